@@ -1,0 +1,25 @@
+# Notes
+
+## Open questions
+SPEC.md is a brief, so these were decided without the owner.
+
+- **What do the real services look like?** No API is given, so README.md defines one. It needs the
+  scheduler to store a `correction` with each order, and to refuse a write to a schedule that has
+  changed since it was read.
+- **Should a release that ran long be taken out of later requests?** It is. There's one account for
+  the whole river, so the soonest requests go short, whoever got the extra water.
+- **Does a shortfall ever expire?** No. It's made up as soon as the limits allow, even if its request
+  is over, unless the operator writes it off by moving `accounts_from`.
+- **What if the pending schedule already breaks the limits,** after an edit by hand or a change to the
+  limits? The command names the first such hour and writes nothing, since a repair that takes several
+  writes would leave the rule broken after the first. Someone has to mend it at the scheduler.
+
+## Rules that must always hold
+1. Wherever a filing stops, the river gets its minimum flow in every pending hour, and the gate is
+   never told to pass more than it can.
+2. Wherever a filing stops, the flow never changes by more than the allowed amount from one hour to
+   the next.
+3. An order that has begun is never edited.
+4. A shortfall is made up at most once, to the unit, however often the command is run or interrupted.
+5. Nothing is filed unless the operator has seen it and approved it.
+6. Water leaves in time to arrive when it was asked for, or the operator is told that it won't.
