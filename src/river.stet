@@ -1,0 +1,22 @@
+// What the operator's river file says: the limits on the gate, and how far away each point is.
+import json { Json }
+import ./hours { Hour }
+
+// With this bound, a total over every hour of the calendar fits in an Int.
+pub const max_units = 10_000_000_000
+
+// Whole units of water in one hour.
+pub type Flow = Int where 0 <= it <= max_units
+pub type FlowChange = Int where 1 <= it <= max_units
+
+pub data Limits { minimum_flow: Flow, maximum_flow: Flow, max_hourly_change: FlowChange }
+  where minimum_flow <= maximum_flow, "minimum_flow is above maximum_flow"
+
+pub data River {
+  limits: Limits,
+  travel_hours: Map<Text, Size>,
+  // What went wrong before this hour isn't made up for.
+  accounts_from: Hour,
+}
+
+pub River is Json

@@ -1,0 +1,27 @@
+// Values that the tests of several modules share.
+import ./hours { Hour }
+import ./river { Limits, River }
+
+// Counts from midnight on 2027-03-01. A scenario's clock begins at 09:00 on that day.
+pub fn at(hour: Int) -> Hour {
+  midnight = Hour.read("2027-03-01T00:00:00Z") else panic("that's an hour")
+  midnight.plus(hour)
+}
+
+pub const sample_limits = Limits { minimum_flow: 10, maximum_flow: 100, max_hourly_change: 20 }
+
+pub fn sample_river() -> River {
+  River {
+    limits: sample_limits,
+    travel_hours: Map.of_pairs([("mill", 2), ("orchards", 5)]),
+    accounts_from: at(9),
+  }
+}
+
+pub const river_json = `
+  {
+    "limits": {"minimum_flow": 10, "maximum_flow": 100, "max_hourly_change": 20},
+    "travel_hours": {"mill": 2, "orchards": 5},
+    "accounts_from": "2027-03-01T09:00:00Z"
+  }
+  `
