@@ -1,0 +1,105 @@
+// Turns requests for water downstream into the flow that has to leave the reservoir in each hour.
+import csv
+import ./hours { Hour }
+import ./river { Flow, River, max_units }
+
+// A row of the requests file. `flow` is wanted at `point` in each hour from `from` up to `until`.
+data Request is csv.Csv { point: Text, from: Hour, until: Hour, flow: Flow }
+
+// A request as it's timed at the gate.
+pub data Release { from: Hour, until: Hour, flow: Flow }
+
+pub table Mistake | message: Str {
+  no_header       | "expected the header point,from,until,flow"
+  unknown_point   | "the river file has no such point"
+  no_duration     | "`until` has to be after `from`"
+  before_calendar | "the water would have to leave before 1970"
+}
+
+pub data BadRequest { line: Int, mistake: Mistake }
+
+pub BadRequest is Shown {
+  fn text(self) -> Text { "line {@line}: {@mistake.message}" }
+}
+
+pub data TooMuchWater { hour: Hour }
+
+pub TooMuchWater is Shown {
+  fn text(self) -> Text { "more than {max_units} units would have to leave at {@hour}" }
+}
+
+fn Request.at_gate(self, river: River) -> Release {
+  // The water arrives just when it was asked for.
+  claim if succeeds {
+    river.travel_hours.get(@point) is some(travel)
+      and result.from.number + travel == @from.number
+      and result.until.number + travel == @until.number
+      and result.flow == @flow
+  }
+
+  travel = river.travel_hours.get(@point) else fail Mistake.unknown_point
+  if @until <= @from { fail Mistake.no_duration }
+  from = @from.checked_plus(-travel) else fail Mistake.before_calendar
+  Release { from, until: @until.plus(-travel), flow: @flow }
+}
+
+pub fn parse(text: Str, river: River) -> List<Release> {
+  var releases = List<Release>(), reader = csv.named_reader(text, ',')
+  if not csv.column_names<Request>().all(name => reader.names.has(name)) {
+    fail BadRequest { line: 1, mistake: :no_header }
+  }
+
+  while reader.next() {
+    request = reader.decode<Request>(csv.RecordOptions { trim_cells: true })
+    release = request.at_gate(river) catch mistake {
+      fail BadRequest { line: reader.line, mistake }
+    }
+
+    releases.push(release)
+  }
+
+  releases
+}
+
+spec fn requested(releases: [Release], hour: Int) -> Int {
+  releases.sum(release => if release.from.number <= hour < release.until.number {
+    release.flow
+  } else {
+    0
+  })
+}
+
+// Returns the flow that's wanted at the gate in each of `count` hours, beginning at `from`.
+pub fn demand(releases: [Release], minimum_flow: Flow, from: Hour, count: Size) -> List<Flow> {
+  claim if succeeds {
+    result.size == count and every i in 0..count {
+      result[i] == minimum_flow + requested(releases, from.number + i)
+    }
+  }
+
+  var flows = List.filled(count, minimum_flow)
+  for done, release in releases {
+    invariant flows.size == count
+    invariant every i in 0..count {
+      flows[i] == minimum_flow + requested(releases[..done], from.number + i)
+    }
+
+    release.add_to(edit flows, from)
+  }
+
+  flows
+}
+
+fn Release.add_to(self, edit flows: List<Flow>, from: Hour) {
+  claim flows.size == (old flows).size
+  claim if succeeds {
+    every i in 0..flows.size {
+      flows[i]
+        == (old flows)[i] + if @from.number <= from.number + i < @until.number { @flow } else { 0 }
+    }
+  }
+
+  for i in max(@from.since(from), 0)..min(@until.since(from), flows.size) {
+    flows[i] = Flow.of(flows[i] + @flow) else fail TooMuchWater { hour: from.plus(i) }
+  }
+}

@@ -1,0 +1,43 @@
+import ./samples { at, sample_river }
+
+fn parse_rows(rows: Str) -> List<Release> { parse("point,from,until,flow\n{rows}", sample_river()) }
+
+test "each request is shifted by its own travel time, and they add up with the minimum flow" {
+  releases = parse_rows("mill,{at(14)},{at(16)},30\norchards, {at(18)}, {at(20)}, 5\n")
+  expect demand(releases, 10, at(11), 5) == [10, 40, 45, 15, 10]
+}
+
+test "only the part of a request that's in the period counts" {
+  releases =
+    parse_rows("mill,{at(4)},{at(40)},30\nmill,{at(2)},{at(3)},7\nmill,{at(50)},{at(51)},7")
+  expect demand(releases, 10, at(11), 2) == [40, 40]
+}
+
+test "a mistake is reported with its line" {
+  expect parse_rows("mill,{at(4)},{at(5)},1\nmoon,{at(4)},{at(5)},1") fails BadRequest {
+    line: 3,
+    mistake: :unknown_point,
+  }
+
+  expect parse_rows("mill,{at(4)},{at(4)},1") fails BadRequest { line: 2, mistake: :no_duration }
+  expect parse_rows("mill,1970-01-01T01:00:00Z,{at(4)},1") fails BadRequest {
+    line: 2,
+    mistake: :before_calendar,
+  }
+}
+
+test "water is counted in whole units" {
+  flow = each("1.5", "-1", "", "10000000001")
+  expect parse_rows("mill,{at(4)},{at(5)},{flow}") fails csv.RecordError { line: 2, .. }
+}
+
+test "a file without the header isn't taken to cancel every request" {
+  expect parse_rows("").is_empty()
+  text = each("", "mill,2027-03-01T14:00:00Z,2027-03-01T15:00:00Z,30\n")
+  expect parse(text, sample_river()) fails BadRequest { line: 1, mistake: :no_header }
+}
+
+test "a total that's out of range is refused" {
+  releases = parse_rows("mill,{at(4)},{at(5)},{max_units}")
+  expect demand(releases, 1, at(0), 9) fails TooMuchWater { .. }
+}
