@@ -3,10 +3,11 @@ import time
 
 const seconds_per_hour = 3600
 
-// Hours since the start of 1970. The last is the last that RFC 3339 can write, in the year 9999.
-type HourNumber = Int where 0 <= it <= 70_389_527
+// The calendar runs from the start of 1970 to the end of 9999, the last year that RFC 3339 can
+// write.
+pub type HourCount = Int where 0 <= it <= 70_389_527
 
-pub data Hour { number: HourNumber }
+pub data Hour { number: HourCount }
 
 pub Hour is Ordered
 
@@ -25,14 +26,14 @@ pub Hour is FromText {
 }
 
 pub fn Hour.containing(moment: Moment) -> Hour? {
-  Hour { number: try HourNumber.of(moment.seconds().floor_div(seconds_per_hour)) }
+  Hour { number: try HourCount.of(moment.seconds().floor_div(seconds_per_hour)) }
 }
 
 pub fn Hour.start(self) -> Moment { Moment.from_seconds(@number * seconds_per_hour) }
 
 // Returns none if the answer is outside the calendar.
 pub fn Hour.checked_plus(self, count: Int) -> Hour? {
-  Hour { number: try HourNumber.of(try count.checked_add(@number)) }
+  Hour { number: try HourCount.of(try count.checked_add(@number)) }
 }
 
 pub fn Hour.plus(self, count: Int) -> Hour { Hour { number: @number + count } }

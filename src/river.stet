@@ -12,6 +12,18 @@ pub type FlowChange = Int where 1 <= it <= max_units
 pub data Limits { minimum_flow: Flow, maximum_flow: Flow, max_hourly_change: FlowChange }
   where minimum_flow <= maximum_flow, "minimum_flow is above maximum_flow"
 
+pub spec fn Limits.is_in_range(self, flow: Int) -> Bool { @minimum_flow <= flow <= @maximum_flow }
+
+pub spec fn Limits.is_gradual(self, flow: Int, next: Int) -> Bool {
+  flow - @max_hourly_change <= next <= flow + @max_hourly_change
+}
+
+// Whether the gate may run at these flows in consecutive hours.
+pub spec fn Limits.allow(self, flows: [Flow]) -> Bool {
+  (every i in 0..flows.size { @is_in_range(flows[i]) })
+    and every i in 1..flows.size { @is_gradual(flows[i - 1], flows[i]) }
+}
+
 pub data River {
   limits: Limits,
   travel_hours: Map<Text, Size>,

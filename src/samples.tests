@@ -25,3 +25,14 @@ pub const river_json = `
     "accounts_from": "2027-03-01T09:00:00Z"
   }
   `
+
+// Generated values are small, so that they often meet the limits and each other.
+pub type SmallFlow = Int where 0 <= it <= 24
+type SmallMinimum = Int where 0 <= it <= 4
+type SmallChange = Int where 1 <= it <= 7
+
+pub data SmallLimits { minimum: SmallMinimum, headroom: SmallFlow, change: SmallChange }
+
+pub fn SmallLimits.limits(self) -> Limits {
+  Limits { minimum_flow: @minimum, maximum_flow: @minimum + @headroom, max_hourly_change: @change }
+}
