@@ -1,0 +1,37 @@
+// Compares what was released with what was ordered, in the hours that can no longer be changed.
+import ./hours { Hour }
+import ./river { Flow }
+import ./schedule { Setting }
+
+// `released` is none if the hour isn't over, or the gauge has no reading for it.
+pub data Entry { hour: Hour, setting: Setting, released: Flow? }
+
+// An hour with no reading is taken to have run as ordered. Taking it as missed would release its
+// water a second time.
+pub fn Entry.shortfall(self) -> Int { @setting.flow - (@released else @setting.flow) }
+
+// `corrected` is the net correction in orders that have begun. `owed` is what's left for the
+// pending orders to make up, or to hold back if it's negative.
+pub data Account { short: Int, over: Int, corrected: Int, owed: Int }
+
+pub fn account(entries: [Entry]) -> Account {
+  // Water that was released is never owed, whether it was planned or a correction, and a correction
+  // that was missed doesn't add to the debt.
+  claim result.owed == entries.sum(entry => entry.undelivered())
+
+  var short = 0, over = 0, corrected = 0
+  for entry in entries {
+    short += max(entry.shortfall(), 0)
+    over += max(-entry.shortfall(), 0)
+    corrected += entry.setting.correction
+  }
+
+  Account { short, over, corrected, owed: short - over - corrected }
+}
+
+spec fn Entry.undelivered(self) -> Int {
+  match @released {
+    some(units) => @setting.flow - @setting.correction - units
+    none => -@setting.correction
+  }
+}

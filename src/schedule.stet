@@ -1,0 +1,32 @@
+// The orders that the scheduler holds, and what they have the gate do in each hour.
+import ./hours { Hour }
+import ./river { Flow, max_units }
+
+pub type Correction = Int where -max_units <= it <= max_units
+
+// `correction` is the part of `flow` that makes up for a shortfall. It's negative for water that's
+// held back after a release ran long. It's stored in the order itself, so there's no second record
+// for an interruption to leave out of step.
+pub data Setting { flow: Flow, correction: Correction = 0 }
+
+pub fn Setting.planned(self) -> Int { @flow - @correction }
+
+// What the gate does in the next hour if that has no order. A correction only counts once.
+pub fn Setting.held(self) -> Setting { Setting { flow: @flow } }
+
+// Every order from the hour `from` on. Until the first of them, the gate is at `opening_flow`.
+pub data Schedule { from: Hour, opening_flow: Flow, orders: Map<Hour, Setting> }
+
+// Returns the hour of the last order, or the first hour if there's none.
+pub fn Schedule.last_change(self) -> Hour { @orders.keys().max() else @from }
+
+// Returns the setting in each of the schedule's first `count` hours.
+pub fn Schedule.hourly(self, count: Size) -> List<Setting> {
+  var settings = List<Setting>(), setting = Setting { flow: @opening_flow }
+  for i in 0..count {
+    setting = @orders.get(@from.plus(i)) else setting.held()
+    settings.push(setting)
+  }
+
+  settings
+}
