@@ -23,6 +23,10 @@ pub fn Reach.nearest(self, hour: HourCount, flow: Flow) -> Flow {
   max(@lowest(hour), min(flow, @highest(hour)))
 }
 
+pub spec fn Reach.contains(self, flows: [Flow]) -> Bool {
+  flows.size == @count and every i in 0..flows.size { @lowest(i) <= flows[i] <= @highest(i) }
+}
+
 // Whether each hour gets as much of its demand as is within reach.
 pub spec fn Reach.covers(self, flows: [Flow], demand: [Flow]) -> Bool {
   flows.size == demand.size
