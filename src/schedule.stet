@@ -1,6 +1,6 @@
 // The orders that the scheduler holds, and what they have the gate do in each hour.
 import ./hours { Hour }
-import ./river { Flow, max_units }
+import ./river { Flow, Limits, max_units }
 
 pub type Correction = Int where -max_units <= it <= max_units
 
@@ -29,4 +29,15 @@ pub fn Schedule.hourly(self, count: Size) -> List<Setting> {
   }
 
   settings
+}
+
+pub spec fn total_correction(settings: [Setting]) -> Int {
+  settings.sum(setting => setting.correction)
+}
+
+// Whether the gate may go through these settings in turn, starting from the flow `previous`.
+pub spec fn is_safe(limits: Limits, previous: Flow, settings: [Setting]) -> Bool {
+  (every i in 0..settings.size { limits.is_in_range(settings[i].flow) })
+    and (settings.is_empty() or limits.is_gradual(previous, settings[0].flow))
+    and every i in 1..settings.size { limits.is_gradual(settings[i - 1].flow, settings[i].flow) }
 }

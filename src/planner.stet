@@ -1,0 +1,75 @@
+// Chooses the setting for each pending hour: the smoothed demand, and corrections on top of it.
+import ./corrections
+import ./river { Flow, Limits, max_units }
+import ./schedule { Setting, is_safe, total_correction }
+import ./smoothing { Reach }
+
+// How long the gate takes to go from one limit to the other.
+pub fn ramp_hours(limits: Limits) -> Size {
+  (limits.maximum_flow - limits.minimum_flow).ceil_div(limits.max_hourly_change)
+}
+
+// `previous` is the setting in the hour before the first of `demand`. The pending orders play no
+// part, so corrections that were filed earlier are replaced and never added to.
+pub fn settings(limits: Limits, demand: [Flow], previous: Setting, owed: Int) -> List<Setting> {
+  proved require demand.size > ramp_hours(limits)
+  proved require previous.flow >= limits.minimum_flow - limits.max_hourly_change
+  proved require previous.flow <= limits.maximum_flow + limits.max_hourly_change
+
+  spec gate = Reach { limits, low: previous.flow, high: previous.flow, count: demand.size }
+  claim result.size == demand.size
+  claim is_safe(limits, previous.flow, result)
+
+  // The gate holds its last setting for ever, so it mustn't be left open.
+  claim result.last() == Setting { flow: limits.minimum_flow }
+
+  // The corrections come to exactly what's owed, unless the gate can't go any further in any hour.
+  claim if total_correction(result) > owed {
+    every i in 0..result.size {
+      result[i].flow == max(limits.minimum_flow, previous.flow - limits.max_hourly_change * (i + 1))
+    }
+  }
+
+  claim if total_correction(result) < owed {
+    every i in 0..result.size { result[i].flow == gate.highest(i) }
+  }
+
+  // Whatever is asked for, and within the gate's reach, is planned.
+  claim every i in 0..result.size { result[i].planned() >= min(demand[i], gate.highest(i)) }
+
+  reach = Reach { limits, low: previous.flow, high: previous.flow, count: demand.size }
+
+  // The plan carries on from what was planned, and not from where the gate is. So the water that
+  // passes while the gate closes after a correction counts as part of that correction. The clamp
+  // only matters for an order that was edited by hand.
+  was_planned = previous.planned().clamp(0, max_units)
+  planned = smoothing.smooth(demand, Reach {
+    ..reach,
+    low: was_planned,
+    high: max(was_planned, previous.flow),
+  })
+
+  reachable = List.filled_by(planned.size, i => reach.nearest(i, planned[i]))
+  flows = corrections.amend(reachable, reach, planned.sum() + owed - reachable.sum())
+  with_corrections(flows, planned)
+}
+
+fn with_corrections(flows: [Flow], planned: [Flow]) -> List<Setting> {
+  require flows.size == planned.size
+
+  claim result.size == flows.size
+  claim every i in 0..flows.size {
+    result[i].flow == flows[i] and result[i].planned() == planned[i]
+  }
+
+  claim total_correction(result) == flows.sum() - planned.sum()
+
+  var corrected = List<Setting>()
+  for i, flow in flows {
+    invariant total_correction(corrected) == flows[..i].sum() - planned[..i].sum()
+
+    corrected.push(Setting { flow, correction: flow - planned[i] })
+  }
+
+  corrected
+}

@@ -1,0 +1,61 @@
+import ./ledger
+import ./samples { SmallFlow, SmallLimits, at, sample_limits }
+
+// Returns the flow and the correction in the first four hours.
+fn outline(wanted: [Flow], previous: Setting, owed: Int) -> List<(Int, Int)> {
+  demand = wanted + List.filled(8, Flow(10))
+  settings(sample_limits, demand, previous, owed)[..4]
+    .map(each_hour => (Int(each_hour.flow), Int(each_hour.correction)))
+}
+
+const idle = Setting { flow: 10 }
+
+test "a shortfall is made up as soon as there's room" {
+  expect outline([30, 30], idle, 25) == [(30, 0), (42, 12), (23, 13), (10, 0)]
+}
+
+test "an overrun comes out of the next request, but never out of the minimum flow" {
+  expect outline([10, 25], idle, -6) == [(10, 0), (19, -6), (10, 0), (10, 0)]
+  expect outline([10, 25], idle, -99) == [(10, 0), (10, -15), (10, 0), (10, 0)]
+}
+
+test "closing the gate after a correction counts toward it" {
+  expect outline([], Setting { flow: 50, correction: 40 }, 20)
+    == [(30, 20), (10, 0), (10, 0), (10, 0)]
+}
+
+test "if a correction turns out not to be owed, what passes as the gate closes is taken back" {
+  expect outline([10, 10, 30, 30], Setting { flow: 50, correction: 40 }, 0)
+    == [(30, 20), (10, 0), (10, -20), (30, 0)]
+}
+
+test "an urgent request makes use of a gate that's open for a correction" {
+  expect outline([70], Setting { flow: 50, correction: 40 }, 0)
+    == [(70, 0), (50, 0), (30, 0), (10, 0)]
+}
+
+data Mishap { wanted: SmallFlow, is_missed: Bool }
+
+test "planning again every hour delivers the first plan's water exactly, whatever is missed" (
+  small: SmallLimits,
+  mishaps: List<Mishap>,
+) {
+  limits = small.limits()
+  quiet = List.filled(mishaps.size * 5 + 80, limits.minimum_flow)
+  demand = mishaps.map(mishap => Flow(limits.minimum_flow + mishap.wanted)) + quiet
+  var setting = Setting { flow: limits.minimum_flow }, entries = List<ledger.Entry>()
+  first_plan = settings(limits, demand, setting, 0)
+
+  for hour in 0..demand.size - 25 {
+    setting = settings(limits, demand[hour..], setting, ledger.account(entries).owed)[0]
+    is_missed = hour < mishaps.size and mishaps[hour].is_missed
+    entries.push(ledger.Entry {
+      hour: at(hour),
+      setting,
+      released: if is_missed { 0 } else { setting.flow },
+    })
+  }
+
+  expect entries.filter_map(entry => entry.released).sum()
+    == first_plan[..entries.size].sum(planned => planned.flow)
+}
