@@ -5,7 +5,8 @@ const seconds_per_hour = 3600
 
 // The calendar runs from the start of 1970 to the end of 9999, the last year that RFC 3339 can
 // write.
-pub type HourCount = Int where 0 <= it <= 70_389_527
+pub const last_number = 70_389_527
+pub type HourCount = Int where 0 <= it <= last_number
 
 pub data Hour { number: HourCount }
 

@@ -14,16 +14,30 @@ pub fn Setting.planned(self) -> Int { @flow - @correction }
 // What the gate does in the next hour if that has no order. A correction only counts once.
 pub fn Setting.held(self) -> Setting { Setting { flow: @flow } }
 
+pub data Order { hour: Hour, setting: Setting }
+
 // Every order from the hour `from` on. Until the first of them, the gate is at `opening_flow`.
 pub data Schedule { from: Hour, opening_flow: Flow, orders: Map<Hour, Setting> }
 
 // Returns the hour of the last order, or the first hour if there's none.
 pub fn Schedule.last_change(self) -> Hour { @orders.keys().max() else @from }
 
-// Returns the setting in each of the schedule's first `count` hours.
+// Whether these are the gate's settings in the schedule's first hours.
+pub spec fn Schedule.runs_as(self, settings: [Setting]) -> Bool {
+  @from.number + settings.size <= hours.last_number + 1 and every i in 0..settings.size {
+    settings[i] == (@orders.get(Hour { number: @from.number + i })
+      else Setting { flow: if i == 0 { @opening_flow } else { settings[i - 1].flow } })
+  }
+}
+
 pub fn Schedule.hourly(self, count: Size) -> List<Setting> {
+  claim result.size == count and @runs_as(result)
+
   var settings = List<Setting>(), setting = Setting { flow: @opening_flow }
   for i in 0..count {
+    invariant settings.size == i and @runs_as(settings)
+    invariant setting.flow == if i == 0 { @opening_flow } else { settings[i - 1].flow }
+
     setting = @orders.get(@from.plus(i)) else setting.held()
     settings.push(setting)
   }
