@@ -22,6 +22,13 @@ pub data Schedule { from: Hour, opening_flow: Flow, orders: Map<Hour, Setting> }
 // Returns the hour of the last order, or the first hour if there's none.
 pub fn Schedule.last_change(self) -> Hour { @orders.keys().max() else @from }
 
+// Returns the part of the schedule that begins at `from`, when the gate is at `opening_flow`.
+pub fn Schedule.rest(self, from: Hour, opening_flow: Flow) -> Schedule {
+  var orders = copy @orders
+  orders.retain((hour, _) => hour >= from)
+  Schedule { from, opening_flow, orders }
+}
+
 // Whether these are the gate's settings in the schedule's first hours.
 pub spec fn Schedule.runs_as(self, settings: [Setting]) -> Bool {
   @from.number + settings.size <= hours.last_number + 1 and every i in 0..settings.size {
@@ -54,4 +61,17 @@ pub spec fn is_safe(limits: Limits, previous: Flow, settings: [Setting]) -> Bool
   (every i in 0..settings.size { limits.is_in_range(settings[i].flow) })
     and (settings.is_empty() or limits.is_gradual(previous, settings[0].flow))
     and every i in 1..settings.size { limits.is_gradual(settings[i - 1].flow, settings[i].flow) }
+}
+
+// Returns the position of the first setting that breaks the limits.
+pub fn first_breach(limits: Limits, previous: Flow, settings: [Setting]) -> Size? {
+  claim (result is none) == is_safe(limits, previous, settings)
+
+  for i, setting in settings {
+    before = if i == 0 { previous } else { settings[i - 1].flow }
+    if setting.flow < limits.minimum_flow or setting.flow > limits.maximum_flow { return i }
+    if (setting.flow - before).abs() > limits.max_hourly_change { return i }
+  }
+
+  none
 }

@@ -1,0 +1,118 @@
+// Puts the requests, the schedule and the readings together into what the operator is asked to
+// approve. Nothing here or below it calls another server.
+import ./filing { Filing }
+import ./hours { Hour }
+import ./ledger { Account, Entry }
+import ./planner
+import ./requests { Release }
+import ./river { Flow, Limits, River }
+import ./schedule { Schedule, Setting, first_breach }
+
+// Corrections may go on for this long after the last request. What doesn't fit stays owed.
+const catch_up_hours = 24
+
+pub type Obstacle = too_late | too_soon | too_large
+
+// Requested water that isn't in the plan.
+pub data Unmet { hour: Hour, units: Int, obstacle: Obstacle }
+
+pub data Proposal { entries: List<Entry>, account: Account, unmet: List<Unmet>, filing: Filing }
+
+pub type Refusal = already_unsafe(Hour) | past_calendar
+
+// Returns the first hour of the schedule that `propose` has to be given.
+pub fn first_hour_needed(river: River, releases: [Release], this_hour: Hour) -> Hour {
+  var first = min(river.accounts_from, this_hour)
+  for release in releases { first = min(first, release.from) }
+  first
+}
+
+// `first_open` is the first hour whose order may still be edited.
+pub fn propose(
+  river: River,
+  releases: [Release],
+  schedule: Schedule,
+  readings: Map<Hour, Flow>,
+  first_open: Hour,
+) -> Proposal {
+  require schedule.from < first_open
+
+  claim if succeeds { result.filing.limits == river.limits }
+
+  limits = river.limits
+  begun = schedule.hourly(first_open.since(schedule.from))
+  previous = begun[begun.size - 1]
+  entries = ledger_entries(schedule.from, begun, readings, river.accounts_from)
+  account = ledger.account(entries)
+
+  count = hours_to_plan(limits, releases, first_open)
+  pending = schedule.rest(first_open, previous.flow)
+  filed = pending.hourly(max(count, pending.last_change().since(first_open) + 1))
+  if first_breach(limits, previous.flow, filed) is some(i) {
+    fail Refusal.already_unsafe(first_open.plus(i))
+  }
+
+  demand = requests.demand(releases, limits.minimum_flow, schedule.from, begun.size + count)
+  var wanted = planner.settings(limits, demand[begun.size..], previous, account.owed)
+  unmet = unmet_demand(limits, schedule.from, demand, begun, wanted)
+
+  // This cancels any orders that are later than the plan's end.
+  wanted.grow_to(filed.size, Setting { flow: limits.minimum_flow })
+  Proposal { entries, account, unmet, filing: Filing.new(limits, pending, filed, wanted) }
+}
+
+fn hours_to_plan(limits: Limits, releases: [Release], first_open: Hour) -> Size {
+  claim if succeeds { result > planner.ramp_hours(limits) }
+
+  var requested = 0
+  for release in releases { requested = max(requested, release.until.since(first_open)) }
+
+  count = requested + catch_up_hours + planner.ramp_hours(limits)
+  if first_open.checked_plus(count) is none { fail Refusal.past_calendar }
+  count
+}
+
+fn ledger_entries(
+  from: Hour,
+  begun: [Setting],
+  readings: Map<Hour, Flow>,
+  accounts_from: Hour,
+) -> List<Entry> {
+  var entries = List<Entry>()
+  for i, setting in begun {
+    hour = from.plus(i)
+    if hour >= accounts_from {
+      entries.push(Entry { hour, setting, released: readings.get(hour) })
+    }
+  }
+
+  entries
+}
+
+fn unmet_demand(
+  limits: Limits,
+  from: Hour,
+  demand: [Flow],
+  begun: [Setting],
+  wanted: [Setting],
+) -> List<Unmet> {
+  var unmet = List<Unmet>()
+  for i, flow in demand {
+    has_begun = i < begun.size
+    setting = if has_begun { begun[i] } else { wanted[i - begun.size] }
+
+    // An old order may be below today's minimum flow, which doesn't make it an unmet request.
+    units = flow - max(setting.planned(), limits.minimum_flow)
+    obstacle: Obstacle = if has_begun {
+      :too_late
+    } else if setting.planned() == limits.maximum_flow {
+      :too_large
+    } else {
+      :too_soon
+    }
+
+    if units > 0 { unmet.push(Unmet { hour: from.plus(i), units, obstacle }) }
+  }
+
+  unmet
+}

@@ -1,0 +1,70 @@
+import ./samples { at, sample_river }
+
+fn release(from: Int, until: Int, flow: Flow) -> Release {
+  Release { from: at(from), until: at(until), flow }
+}
+
+fn empty_schedule() -> Schedule { Schedule { from: at(0), opening_flow: 10, orders: Map() } }
+
+// Proposes during the hour `now`, and makes all of the proposal's writes.
+fn file(
+  edit schedule: Schedule,
+  releases: [Release],
+  now: Int,
+  readings: [(Int, Flow)] = [],
+) -> Proposal {
+  by_hour = Map.of(readings, ((hour, flow)) => (at(hour), flow))
+  proposal = propose(sample_river(), releases, schedule, by_hour, at(now + 1))
+  var steps = copy proposal.filing
+  while steps.next_order() is some(order) {
+    expect order.hour > at(now)
+    schedule.orders[order.hour] = order.setting
+  }
+
+  proposal
+}
+
+test "requests that can't be met are listed, each with its reason" {
+  var schedule = empty_schedule()
+  expect file(edit schedule, [release(9, 11, 25), release(20, 21, 95)], 9).unmet == [
+    Unmet { hour: at(9), units: 25, obstacle: :too_late },
+    Unmet { hour: at(10), units: 5, obstacle: :too_soon },
+    Unmet { hour: at(20), units: 5, obstacle: :too_large },
+  ]
+}
+
+test "a request that's withdrawn has its orders canceled, however far off they are" {
+  var schedule = empty_schedule()
+  _ = file(edit schedule, [release(500, 503, 60)], 9)
+  expect schedule.hourly(600)[501].flow == 70
+  _ = file(edit schedule, [], 9)
+  expect schedule.hourly(600).all(setting => setting == Setting { flow: 10 })
+}
+
+test "a shortfall before accounts_from is written off" {
+  var schedule = empty_schedule()
+  expect file(edit schedule, [], 10, [(8, 0), (9, 7)]).account.owed == 3
+}
+
+test "a shortfall that's too large for one plan doesn't grow the plan at each run" {
+  var schedule = empty_schedule()
+  readings = List.filled_by(400, hour => (Int(hour), Flow(0)))
+  _ = file(edit schedule, [], 400, readings)
+  again = file(edit schedule, [], 400, readings)
+  expect again.filing.current == again.filing.target
+  expect 0 < again.filing.target.sum(setting => setting.correction) < again.account.owed
+}
+
+test "a pending schedule that breaks the limits is refused, but a past one isn't" {
+  var schedule = empty_schedule()
+  schedule.orders[at(12)] = Setting { flow: each(9, 31) }
+  schedule.orders[at(13)] = Setting { flow: 20 }
+  expect file(edit schedule, [], 9) fails Refusal.already_unsafe(_)
+  expect file(edit schedule, [], 12).unmet.is_empty()
+}
+
+test "a plan can't run off the end of the calendar" {
+  var schedule = empty_schedule()
+  endless = Release { from: at(12), until: Hour { number: hours.last_number }, flow: 1 }
+  expect file(edit schedule, [endless], 9) fails Refusal.past_calendar
+}
