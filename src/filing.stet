@@ -80,6 +80,8 @@ pub fn Filing.new(
   Filing { limits, opening_flow, hours: slots, current, target, has_order }
 }
 
+pub fn Filing.is_finished(self) -> Bool { @current == @target }
+
 fn final_flow(opening_flow: Flow, settings: [Setting]) -> Flow {
   settings.last()?.flow else opening_flow
 }

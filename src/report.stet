@@ -1,0 +1,102 @@
+// Words a proposal for the operator.
+import unicode { Align }
+import ./filing { Filing }
+import ./hours { Hour }
+import ./ledger { Account, Entry }
+import ./proposal { Obstacle, Proposal, Unmet }
+
+// Something that's true of each hour from `from` up to `until`, and the total water involved.
+data Finding { from: Hour, until: Hour, units: Int, label: Text }
+
+// Consecutive hours with the same label make one finding.
+fn note(edit findings: List<Finding>, hour: Hour, units: Int, label: Str) {
+  if edit findings.last() is some(last) and last.until == hour and last.label == label {
+    last.until = hour.plus(1)
+    last.units += units
+    return
+  }
+
+  findings.push(Finding { from: hour, until: hour.plus(1), units, label })
+}
+
+fn section(title: Str, rows: [List<Text>], alignments: [Align]) -> Text {
+  lines = unicode.format_table(rows, alignments).lines().map(line => "  {line}\n")
+  "{title}\n{lines.join("")}\n"
+}
+
+fn findings_section(title: Str, findings: [Finding]) -> Text {
+  if findings.is_empty() { return "" }
+  var rows: List<List<Text>> = [["from", "until", "units"]]
+  for found in findings {
+    rows.push(["{found.from}", "{found.until}", "{found.units}", found.label])
+  }
+
+  section(title, rows, [:left, :left, :right])
+}
+
+fn releases_section(entries: [Entry], this_hour: Hour) -> Text {
+  var findings = List<Finding>()
+  for entry in entries {
+    shortfall = entry.shortfall()
+    if shortfall > 0 { note(edit findings, entry.hour, shortfall, "short") }
+    if shortfall < 0 { note(edit findings, entry.hour, -shortfall, "over") }
+    if entry.released is none and entry.hour < this_hour {
+      note(edit findings, entry.hour, entry.setting.flow, "no reading, taken as released")
+    }
+  }
+
+  findings_section("Releases against orders", findings)
+}
+
+fn account_section(account: Account, filing: Filing) -> Text {
+  proposed = filing.target.sum(setting => setting.correction)
+  amounts: [(Str, Int)] = [
+    ("released short", account.short),
+    ("released over", -account.over),
+    ("corrections already begun", -account.corrected),
+    ("corrections in this plan", -proposed),
+    ("left owing", account.owed - proposed),
+  ]
+  if amounts.all(((_, units)) => units == 0) { return "" }
+
+  var rows = List<List<Text>>()
+  for (label, units) in amounts { rows.push([label, "{units}"]) }
+  section("Units owed downstream", rows, [:left, :right])
+}
+
+table explain(obstacle: Obstacle) -> Str {
+  :too_late  => "too late to order"
+  :too_soon  => "the gate can't open that fast"
+  :too_large => "above the maximum flow"
+}
+
+fn unmet_section(unmet: [Unmet]) -> Text {
+  var findings = List<Finding>()
+  for gap in unmet {
+    note(edit findings, gap.hour, gap.units, explain(gap.obstacle))
+  }
+
+  findings_section("Requested but not planned, by time at the gate", findings)
+}
+
+fn changes_section(filing: Filing) -> Text {
+  if filing.is_finished() { return "The pending orders need no changes.\n" }
+
+  // Orders that stay as they are get a row too, since they end the flow of the row before.
+  var rows: List<List<Text>> = [["from", "filed", "proposed", "correction"]]
+  for i, hour in filing.hours {
+    (filed, proposed) = (filing.current[i], filing.target[i])
+    var row: List<Text> = ["{hour}", "{filed.flow}", "{proposed.flow}", "{proposed.correction}"]
+    if filed != proposed { row.push("*") }
+    rows.push(row)
+  }
+
+  section("Proposed orders (* is a change)", rows, [:left, :right, :right, :right])
+}
+
+pub fn describe(proposal: Proposal, this_hour: Hour) -> Text {
+  releases_section(proposal.entries, this_hour)
+    + account_section(proposal.account, proposal.filing)
+    + unmet_section(proposal.unmet)
+    + changes_section(proposal.filing)
+}

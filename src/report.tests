@@ -1,0 +1,45 @@
+import ./requests { Release }
+import ./river { Flow }
+import ./samples { at, sample_river }
+import ./schedule { Schedule }
+
+fn report_at_14(releases: [Release], readings: Map<Hour, Flow>) -> Text {
+  idle = Schedule { from: at(9), opening_flow: 10, orders: Map() }
+  describe(proposal.propose(sample_river(), releases, idle, readings, at(15)), at(14))
+}
+
+test "a quiet day takes one line" {
+  expect report_at_14([], Map.of([9, 10, 11, 12, 13], hour => (at(hour), Flow(10))))
+    == "The pending orders need no changes.\n"
+}
+
+test "a bad day has every section" {
+  readings: Map<Hour, Flow> = Map.of_pairs([(at(9), 4), (at(10), 0), (at(11), 13)])
+  expect report_at_14([Release { from: at(13), until: at(16), flow: 25 }], readings) == """
+    Releases against orders
+      from                  until                 units
+      2027-03-01T09:00:00Z  2027-03-01T11:00:00Z     16  short
+      2027-03-01T11:00:00Z  2027-03-01T12:00:00Z      3  over
+      2027-03-01T12:00:00Z  2027-03-01T14:00:00Z     20  no reading, taken as released
+
+    Units owed downstream
+      released short              16
+      released over               -3
+      corrections already begun    0
+      corrections in this plan   -13
+      left owing                   0
+
+    Requested but not planned, by time at the gate
+      from                  until                 units
+      2027-03-01T13:00:00Z  2027-03-01T15:00:00Z     50  too late to order
+      2027-03-01T15:00:00Z  2027-03-01T16:00:00Z      5  the gate can't open that fast
+
+    Proposed orders (* is a change)
+      from                  filed  proposed  correction
+      2027-03-01T15:00:00Z     10        30           0  *
+      2027-03-01T16:00:00Z     10        23          13  *
+      2027-03-01T17:00:00Z     10        10           0
+
+
+    """
+}
