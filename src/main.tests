@@ -1,0 +1,118 @@
+// These tests run the real main against a fake dam, on a simulated network and clock. Each begins
+// at 09:00, which is `at(9)`.
+import server/scenarios {
+  Behavior, CommandResult, Peers, peer_address, run_command, set_peer, set_peer_behavior, wait,
+  write_file,
+}
+import ./fake_dam { FakeDam, FakeOrder }
+import ./samples { at, river_json }
+
+with scenarios, Peers = FakeDam {}
+
+const header = "point,from,until,flow\n"
+
+// The one request needs a flow of 50 at the gate from 12:00 until 14:00.
+fn with_dam(story: fn()) {
+  variables: [Str] = [
+    "SCHEDULER_URL={peer_address("scheduler")}",
+    "GAUGE_URL={peer_address("gauge")}",
+    "SCHEDULER_TOKEN=placeholder-token",
+  ]
+  wanted = "{header}mill,{at(14)},{at(16)},40\n"
+  scenarios.run(
+    main,
+    autostart: false,
+    settings: variables,
+    files: [("river.json", river_json), ("requests.csv", wanted)],
+    story,
+  )
+}
+
+fn run_plan() -> CommandResult { run_command("plan river.json requests.csv") }
+
+fn stopped(exit_code: Int, message: Str) -> CommandResult {
+  CommandResult { exit_code, stderr: "reservoir: {message}\n" }
+}
+
+// ## Planning
+
+test "plan shows the orders that a request needs" {
+  expected = """
+    Proposed orders (* is a change)
+      from                  filed  proposed  correction
+      2027-03-01T11:00:00Z     10        30           0  *
+      2027-03-01T12:00:00Z     10        50           0  *
+      2027-03-01T14:00:00Z     10        30           0  *
+      2027-03-01T15:00:00Z     10        10           0
+    """
+  with_dam(() => {
+    expect run_plan() == CommandResult { stdout: "{expected}\n\n" }
+  })
+}
+
+test "the scheduler's clock decides which hours are too near to plan" {
+  with_dam(() => {
+    Peers.clock_ahead = 114m
+    expect run_plan().stdout.contains("{at(11)}")
+    Peers.clock_ahead = 116m
+    expect not run_plan().stdout.contains("{at(11)}")
+    expect run_plan().stdout.contains("20  the gate can't open that fast")
+  })
+}
+
+test "a reading of the hour in progress isn't a shortfall" {
+  with_dam(() => {
+    wait(70m)
+    set_peer_behavior("gauge", Behavior {
+      body: `{"readings": [{"hour": "2027-03-01T10:00:00Z", "released": 2}]}`,
+    })
+
+    shown = run_plan().stdout
+    expect shown.contains("{at(9)}  {at(10)}     10  no reading") and not shown.contains("short")
+  })
+}
+
+test "a mistake in a file is named" {
+  with_dam(() => {
+    write_file("requests.csv", "{header}moon,{at(14)},{at(16)},40\n")
+    expect run_plan() == stopped(2, "requests.csv: line 2: the river file has no such point")
+    write_file("requests.csv", "{header}mill,noon,{at(16)},40\n")
+    expect run_plan() == stopped(
+      2,
+      "requests.csv: from: must be a whole hour from 1970 on, such as {at(9)}, on line 2",
+    )
+    write_file("river.json", river_json.replace("100", "9"))
+    expect run_plan() == stopped(2, `river.json: "limits": minimum_flow is above maximum_flow`)
+    expect run_command("plan x y") == stopped(2, `"x": no such file or folder`)
+  })
+}
+
+test "a service that can't be read stops the run" {
+  with_dam(() => {
+    wait(1h)
+    name = each("scheduler", "gauge")
+    set_peer(name, each(:down, :stall, :status(401), :status(500)))
+    ended = run_plan()
+    expect ended.exit_code == 3 and ended.stdout == ""
+    expect ended.stderr.contains("reservoir: can't read the {name}: ")
+  })
+}
+
+test "two readings for one hour are refused" {
+  with_dam(() => {
+    wait(1h)
+    reading = `{"hour": "2027-03-01T09:00:00Z", "released": 2}`
+    set_peer_behavior("gauge", Behavior { body: "\{\"readings\": [{reading}, {reading}]\}" })
+    expect run_plan() == stopped(3, "can't read the gauge: it has two readings for {at(9)}")
+  })
+}
+
+test "a schedule that's already unsafe is refused" {
+  with_dam(() => {
+    Peers.orders[20] = FakeOrder { flow: 31 }
+    expect run_plan() == stopped(
+      1,
+      "the filed schedule already breaks the limits at {at(20)}, so mend it at the scheduler first",
+    )
+  })
+}
