@@ -55,6 +55,27 @@ fn FakeDam.list_releases(self, from: Int, until: Int) -> FakeResponse {
   FakeResponse { body: json.object().raw_list("readings", listed).finish() }
 }
 
+// The spec's rules are checked here, at every write.
+fn FakeDam.write(edit self, hour: Int, request: PeerRequest, now: Moment) -> FakeResponse {
+  expect now < at(hour).start()
+  if request.header("if-match") != "\"{@version}\"" { return FakeResponse { status: 412 } }
+
+  @orders[hour] = FakeOrder {
+    flow: request.int_at("flow"),
+    correction: request.int_at("correction"),
+  }
+
+  @version += 1
+  for start, order in @orders {
+    expect 10 <= order.flow <= 100
+    expect (order.flow - flow_at(@orders, start - 1)).abs() <= 20
+  }
+
+  missed = @mishaps.map((when, released) => max(flow_at(@orders, when) - released, 0)).sum()
+  expect @orders.values().sum(order => order.correction) <= missed
+  FakeResponse { body: json.object().put("version", @version).finish() }
+}
+
 pub FakeDam is Peers {
   fn respond(edit self, request: PeerRequest) -> FakeResponse {
     now = request.at + @clock_ahead
@@ -66,6 +87,7 @@ pub FakeDam is Peers {
       ["GET", "orders"] => @list_orders(read_hour(request.query.get("from")))
       ["GET", "releases"] =>
         @list_releases(read_hour(request.query.get("from")), read_hour(request.query.get("until")))
+      ["PUT", "orders", hour] => @write(read_hour(hour), request, now)
       else => FakeResponse { status: 404 }
     }
   }

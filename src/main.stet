@@ -1,4 +1,5 @@
 // reservoir plan RIVER REQUESTS
+// reservoir file RIVER REQUESTS
 //
 // SCHEDULER_URL and GAUGE_URL say where the two services are, and SCHEDULER_TOKEN is the
 // scheduler's token.
@@ -8,13 +9,29 @@ import io
 import json
 import settings
 import system
+import web
+import ./filing { Filing }
 import ./gauge { Gauge }
 import ./hours { Hour }
-import ./proposal { Proposal, Refusal }
+import ./proposal { Refusal }
 import ./report
 import ./requests { Release }
 import ./river { River }
-import ./scheduler { Scheduler }
+import ./scheduler { GateClock, Scheduler }
+
+// Nothing is filed without the operator's approval.
+claim before Scheduler.write(_, _, _) { last is_approved returned true }
+
+// Each order is checked against the clock before it's written.
+claim before Scheduler.write(_, order, _) { last GateClock.is_open(_, order.hour) returned true }
+
+// There's no other way to reach the services.
+claim never uses web.Http except [
+  Scheduler.clock,
+  Scheduler.snapshot,
+  Scheduler.write,
+  Gauge.readings,
+]
 
 // An hour that begins sooner than this is left alone, to give the operator time to read the plan.
 const planning_lead: Duration = 5m
@@ -22,6 +39,7 @@ const planning_lead: Duration = 5m
 // Turns requests for water into gate orders, and makes up for releases that went wrong.
 type Command =
   | plan(river: cli.File, requests: cli.File)  // report and propose, but change nothing
+  | file(river: cli.File, requests: cli.File)  // the same, and then file the orders if you approve
 
 Command is cli.Cli
 
@@ -29,6 +47,7 @@ table Stop    | exit_code: u8 {
   refused     | 1
   bad_input   | 2
   unavailable | 3
+  interrupted | 4
 }
 
 data Failure { stop: Stop, message: Text }
@@ -75,14 +94,17 @@ table explain(refusal: Refusal) -> Failure {
   :past_calendar        => Stop.bad_input.because("the plan would run past the year 9999")
 }
 
+// What the operator was shown, and what it was based on.
+data Review { filing: Filing, version: Int, clock: GateClock, first_open: Hour }
+
 // Asks the services how things stand, and shows the operator what should change.
-fn review(services: Services, inputs: Inputs) -> Proposal {
-  now = services.scheduler.time() catch e {
+fn review(services: Services, inputs: Inputs) -> Review {
+  clock = services.scheduler.clock() catch e {
     fail Stop.unavailable.because("can't read the scheduler: {e.operator_message()}")
   }
 
-  this_hour = hour_containing(now)
-  first_open = hour_containing(now + planning_lead + 1h)
+  this_hour = hour_containing(clock.told)
+  first_open = hour_containing(clock.told + planning_lead + 1h)
 
   from = proposal.first_hour_needed(inputs.river, inputs.releases, this_hour)
   snapshot = services.scheduler.snapshot(from) catch e {
@@ -103,13 +125,65 @@ fn review(services: Services, inputs: Inputs) -> Proposal {
   }
 
   show(report.describe(proposed, this_hour))
-  proposed
+  Review { filing: proposed.filing, version: snapshot.version, clock, first_open }
+}
+
+fn is_approved() -> Bool {
+  show("File these orders? Type yes to approve: ")
+  answer = io.read_stdin_line(1024) catch e {
+    fail Stop.refused.because("can't read the answer: {e}")
+  }
+
+  answer is some(line) and line.trim().equals_no_case_ascii("yes")
+}
+
+fn file_orders(gate: Scheduler, take reviewed: Review) {
+  if reviewed.filing.is_finished() { return }
+  if not is_approved() {
+    fail Stop.refused.because("not approved, so nothing was filed")
+  }
+
+  if not reviewed.clock.is_open(reviewed.first_open) {
+    fail Stop.refused.because("the plan is out of date, so nothing was filed. Run this again")
+  }
+
+  var version = reviewed.version, written = 0
+  while reviewed.filing.next_order() is some(order) {
+    if not reviewed.clock.is_open(order.hour) {
+      fail interruption(written, "it's too late to change the order for {order.hour}")
+    }
+
+    version = gate.write(order, version) catch e {
+      is_conflict = e.code == "412" and e.had_no_effect()
+      if is_conflict {
+        fail interruption(written, "the schedule has changed since it was read")
+      }
+
+      fail interruption(
+        written,
+        "the order for {order.hour} wasn't confirmed: {e.operator_message()}",
+      )
+    }
+
+    written += 1
+  }
+
+  show("Filed in {written.with_noun("write", "writes")}.\n")
+}
+
+fn interruption(written: Int, reason: Str) -> Failure {
+  count = written.with_noun("write", "writes")
+  Stop.interrupted.because("stopped after {count}, because {reason}. Run this again to finish")
 }
 
 fn run(command: Command) {
+  claim if command is :plan(_, _) { Scheduler.write never called }
+
   services = connect() catch e { fail Stop.bad_input.because("{e}") }
   match command {
     :plan(river_file, requests_file) => _ = review(services, read_inputs(river_file, requests_file))
+    :file(river_file, requests_file) =>
+      file_orders(services.scheduler, review(services, read_inputs(river_file, requests_file)))
   }
 }
 

@@ -1,10 +1,10 @@
 // These tests run the real main against a fake dam, on a simulated network and clock. Each begins
 // at 09:00, which is `at(9)`.
 import server/scenarios {
-  Behavior, CommandResult, Peers, peer_address, run_command, set_peer, set_peer_behavior, wait,
-  write_file,
+  Behavior, CommandResult, Peers, peer_address, run_command, set_peer, set_peer_behavior,
+  HostProcess, becomes_true, start_command, main_host, wait, write_file,
 }
-import ./fake_dam { FakeDam, FakeOrder }
+import ./fake_dam { FakeDam, FakeOrder, flow_at }
 import ./samples { at, river_json }
 
 with scenarios, Peers = FakeDam {}
@@ -29,6 +29,25 @@ fn with_dam(story: fn()) {
 }
 
 fn run_plan() -> CommandResult { run_command("plan river.json requests.csv") }
+
+fn run_file(answer: Str = "yes\n") -> CommandResult {
+  run_command("file river.json requests.csv", input: answer)
+}
+
+fn waiting_for_approval() -> HostProcess {
+  process = start_command("file river.json requests.csv")
+  expect becomes_true(1m, () => process.stdout().contains("Type yes"))
+  process
+}
+
+fn approve(process: HostProcess) -> Int? {
+  process.type_text("yes\n")
+  process.wait_for_exit(10m)
+}
+
+fn ordered_flows(from: Int, count: Size) -> List<Int> {
+  List.filled_by(count, i => flow_at(Peers.orders, from + i))
+}
 
 fn stopped(exit_code: Int, message: Str) -> CommandResult {
   CommandResult { exit_code, stderr: "reservoir: {message}\n" }
@@ -114,5 +133,54 @@ test "a schedule that's already unsafe is refused" {
       1,
       "the filed schedule already breaks the limits at {at(20)}, so mend it at the scheduler first",
     )
+  })
+}
+
+// ## Filing
+
+test "approved orders are filed, and a second run has nothing to do" {
+  with_dam(() => {
+    expect run_file().stdout.ends_with("Filed in 7 writes.\n")
+    expect ordered_flows(10, 7) == [10, 30, 50, 50, 30, 10, 10]
+    wait(each(0h, 2h, 3h, 5h, 9h))
+    expect run_file("") == CommandResult { stdout: "The pending orders need no changes.\n" }
+  })
+}
+
+test "nothing is filed without a yes" {
+  with_dam(() => {
+    expect run_file(each("", "\n", "no\n", "y\n", "yes but\n")).exit_code == 1
+    expect Peers.version == 0
+  })
+}
+
+test "an approval that comes too late files nothing, even if this machine's clock is set back" {
+  with_dam(() => {
+    process = waiting_for_approval()
+    wait(59m)
+    main_host().move_clock(each(0h, -1h))
+    expect approve(process) == 1 and process.stderr().contains("out of date")
+    expect Peers.version == 0
+  })
+}
+
+test "an edit by someone else after the plan was shown stops the filing" {
+  with_dam(() => {
+    process = waiting_for_approval()
+    Peers.version += 1
+    expect approve(process) == 4 and Peers.orders.is_empty()
+    expect process.stderr().contains("after 0 writes, because the schedule has changed")
+  })
+}
+
+test "a slow filing stops short of an order that's about to begin" {
+  with_dam(() => {
+    wait(110m)
+    process = waiting_for_approval()
+    wait(7m + 55s)
+    set_peer("scheduler", :slow(8s))
+    expect approve(process) == 4
+    expect process.stderr()
+      .contains("after 1 write, because it's too late to change the order for {at(11)}")
   })
 }

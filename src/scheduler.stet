@@ -4,19 +4,41 @@ import json { Json }
 import web
 import ./hours { Hour }
 import ./river { Flow }
-import ./schedule { Correction, Schedule, Setting }
+import ./schedule { Correction, Order, Schedule, Setting }
+
+// No order is sent this close to its hour. That's well over the time that a call may take, so even
+// a write that's retried or held up arrives before the order begins.
+const write_margin: Duration = 2m
+const call_time_limit: Duration = 30s
 
 pub type Scheduler { api: web.Client }
 
 pub fn at(url: Url) -> Scheduler {
   auth = web.bearer_from_env("SCHEDULER_TOKEN", url)
-  Scheduler { api: web.Client { site: web.site(url), auth, retry: web.Retry {} } }
+  Scheduler {
+    api: web.Client { site: web.site(url), auth, retry: web.Retry { time_limit: call_time_limit } },
+  }
 }
 
 data ClockReply is Json { now: Moment }
 
 // It's the scheduler's clock that decides when an order begins, and this machine's may differ.
-pub fn Scheduler.time(self) -> Moment { @api.get_json<ClockReply>("/clock").now }
+pub type GateClock {
+  pub readonly told: Moment,
+  asked_at: Moment,
+  asked_at_monotonic: MonotonicTime,
+}
+
+pub fn Scheduler.clock(self) -> GateClock {
+  (asked_at, asked_at_monotonic) = (Clock.now(), Clock.monotonic())
+  GateClock { told: @api.get_json<ClockReply>("/clock").now, asked_at, asked_at_monotonic }
+}
+
+pub fn GateClock.is_open(self, hour: Hour) -> Bool {
+  // The wall clock can be set back, and the monotonic one can stop while the machine sleeps.
+  elapsed = max(Clock.now() - @asked_at, Clock.monotonic() - @asked_at_monotonic)
+  @told + elapsed + write_margin <= hour.start()
+}
 
 // `correction` has no default, since a scheduler that dropped it would have us correct again.
 data FiledOrder { hour: Hour, flow: Flow, correction: Correction }
@@ -38,4 +60,16 @@ pub fn Scheduler.snapshot(self, from: Hour) -> Snapshot {
     schedule: Schedule { from, opening_flow: reply.opening_flow, orders },
     version: reply.version,
   }
+}
+
+data OrderBody is Json { flow: Flow, correction: Correction }
+data WriteReply is Json { version: Int }
+
+// Writes the order if the schedule is still at `version`, and returns the new version. So a write
+// that's repeated, arrives late or races another can't land on a schedule that it wasn't meant for.
+pub fn Scheduler.write(self, order: Order, version: Int) -> Int {
+  body = json.encode(OrderBody { flow: order.setting.flow, correction: order.setting.correction })
+  tag = "\"{version}\""
+  call = web.Request { method: "PUT", headers: [("if-match", tag)], body: :json(body) }
+  @api.request("/orders/{order.hour}", call).parse_json<WriteReply>().version
 }
