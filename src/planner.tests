@@ -56,6 +56,10 @@ test "planning again every hour delivers the first plan's water exactly, whateve
     })
   }
 
-  expect entries.filter_map(entry => entry.released).sum()
+  // A gate with no room above the minimum flow can't make anything up, so that all stays owed.
+  missed = mishaps.count(mishap => mishap.is_missed)
+  still_owed = if small.headroom == 0 { missed * limits.minimum_flow } else { 0 }
+  expect ledger.account(entries).owed == still_owed
+  expect entries.filter_map(entry => entry.released).sum() + still_owed
     == first_plan[..entries.size].sum(planned => planned.flow)
 }
