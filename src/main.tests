@@ -1,5 +1,6 @@
 // These tests run the real main against a fake dam, on a simulated network and clock. Each begins
 // at 09:00, which is `at(9)`.
+import tasks
 import server/scenarios {
   Behavior, CommandResult, Peers, peer_address, run_command, set_peer, set_peer_behavior,
   HostProcess, becomes_true, start_command, main_host, wait, write_file,
@@ -182,5 +183,93 @@ test "a slow filing stops short of an order that's about to begin" {
     expect approve(process) == 4
     expect process.stderr()
       .contains("after 1 write, because it's too late to change the order for {at(11)}")
+  })
+}
+
+// ## Corrections
+
+// The plan for the sample request, from 09:00 for 40 hours.
+const planned_total = 40 * 10 + 20 + 40 + 40 + 20
+
+fn released_total() -> Int {
+  List.filled_by(40, i => Peers.mishaps.get(9 + i) else flow_at(Peers.orders, 9 + i)).sum()
+}
+
+// Files the sample request, has the gate stick at 12:00, and waits until 13:00.
+fn miss_a_release() {
+  expect run_file().exit_code == 0
+  wait(4h)
+  Peers.mishaps[12] = 5
+}
+
+test "a missed release is made up once, though the command is run every hour" {
+  with_dam(() => {
+    miss_a_release()
+    expect run_file().stdout.contains("{at(12)}  {at(13)}     45  short")
+    expect ordered_flows(14, 4) == [51, 32, 12, 10]
+    for _ in 0..6 {
+      expect run_file("").stdout.ends_with("The pending orders need no changes.\n")
+      wait(1h)
+    }
+
+    expect released_total() == planned_total
+  })
+}
+
+test "a release that ran long comes out of the next request" {
+  with_dam(() => {
+    expect run_file().exit_code == 0
+    wait(7h)
+    Peers.mishaps[15] = 23
+    expect run_plan().stdout.contains("left owing                 -13")
+
+    write_file("requests.csv", "{header}orchards,{at(25)},{at(27)},20\n")
+    expect run_file().exit_code == 0
+    expect ordered_flows(19, 4) == [10, 17, 30, 10]
+  })
+}
+
+test "a pending correction is withdrawn when the gauge's reading is put right" {
+  with_dam(() => {
+    miss_a_release()
+    Peers.mishaps[12] = 49
+    expect run_file().exit_code == 0
+    Peers.mishaps.clear()
+    expect run_file().stdout.contains("Filed in 1 write.")
+    expect released_total() == planned_total
+  })
+}
+
+// ## Failures. The fake dam checks the rules at every write.
+
+test "whatever fails while a plan is filed, the next run finishes it" {
+  set_time_limit(120s)
+  with_dam(() => {
+    _ = simulate(() => run_file())
+    expect run_file().exit_code == 0
+    expect ordered_flows(10, 7) == [10, 30, 50, 50, 30, 10, 10]
+  })
+}
+
+test "whatever fails while a correction is filed, it's made once" {
+  set_time_limit(120s)
+  with_dam(() => {
+    miss_a_release()
+    _ = simulate(() => run_file())
+    wait(1h)
+    expect run_file().exit_code == 0
+    expect released_total() == planned_total
+  })
+}
+
+test "two operators who correct at once make up a shortfall once" {
+  set_time_limit(120s)
+  with_dam(() => {
+    miss_a_release()
+    set_peer("scheduler", :flaky(20))
+    _ = simulate(only: [], () => tasks.map_index(2, _ => run_file()))
+    set_peer("scheduler", :ok)
+    expect run_file().exit_code == 0
+    expect released_total() == planned_total
   })
 }

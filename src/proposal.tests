@@ -1,4 +1,4 @@
-import ./samples { at, sample_river }
+import ./samples { SmallFlow, at, sample_river }
 
 fn release(from: Int, until: Int, flow: Flow) -> Release {
   Release { from: at(from), until: at(until), flow }
@@ -67,4 +67,30 @@ test "a plan can't run off the end of the calendar" {
   var schedule = empty_schedule()
   endless = Release { from: at(12), until: Hour { number: hours.last_number }, flow: 1 }
   expect file(edit schedule, [endless], 9) fails Refusal.past_calendar
+}
+
+// In each bad hour, a filing is cut off after some writes, and the gate may pass the wrong amount.
+data BadHour { writes: SmallFlow, released: SmallFlow? }
+
+test "however filings are cut off, the water that's released comes to the plan's" (
+  bad_hours: [BadHour; 10],
+) {
+  releases = [release(11, 14, 40), release(17, 18, 55), release(30, 36, 70)]
+  var schedule = empty_schedule(), readings = Map<Hour, Flow>()
+  _ = file(edit schedule, releases, 8)
+  planned = schedule.hourly(80).sum(setting => setting.flow)
+
+  for i, bad_hour in bad_hours {
+    var steps = propose(sample_river(), releases, schedule, readings, at(10 + i)).filing
+    for _ in 0..bad_hour.writes {
+      order = steps.next_order() else break
+      schedule.orders[order.hour] = order.setting
+    }
+
+    if bad_hour.released is some(units) { readings[at(9 + i)] = units }
+  }
+
+  _ = file(edit schedule, releases, 19, readings.map((hour, units) => (hour.since(at(0)), units)))
+  settings = schedule.hourly(80)
+  expect List.filled_by(80, i => readings.get(at(i)) else settings[i].flow).sum() == planned
 }
