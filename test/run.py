@@ -1,0 +1,60 @@
+#!/usr/bin/env python3
+# Runs the built program, $PROGRAM, over a real socket: first on the demo, and then on a year of requests.
+import datetime
+import os
+import pathlib
+import random
+import subprocess
+import sys
+
+demo = pathlib.Path(__file__).resolve().parent.parent / "demo"
+sys.dont_write_bytecode = True
+sys.path.insert(0, str(demo))
+from dam import Dam
+
+dam = Dam(int(os.environ["PORT"]))
+url = f"http://127.0.0.1:{dam.server_port}"
+os.environ.update(SCHEDULER_URL=url, GAUGE_URL=url, SCHEDULER_TOKEN="placeholder-token")
+
+
+def at(hour):
+    return (datetime.datetime(2027, 3, 1) + datetime.timedelta(hours=hour)).strftime("%Y-%m-%dT%H:%M:%SZ")
+
+
+def file(requests):
+    command = [os.environ["PROGRAM"], "file", demo / "river.json", requests]
+    return subprocess.run(command, input="yes\n", stdout=subprocess.PIPE, text=True, check=True, timeout=120).stdout
+
+
+def hourly_flows(count):
+    flows, flow = [], 10
+    for hour in range(count):
+        flow = dam.orders.get(at(hour), {"flow": flow})["flow"]
+        flows.append(flow)
+    return flows
+
+
+assert "6  short" in file(demo / "requests.csv")
+assert hourly_flows(20)[9:] == [10, 16, 15, 35, 45, 65, 45, 40, 40, 20, 10], hourly_flows(20)
+assert "need no changes" in file(demo / "requests.csv")
+
+random.seed(1)
+demand = [10] * 9000
+with open("year.csv", "w") as year:
+    print("point,from,until,flow", file=year)
+    for _ in range(3000):
+        point, travel = random.choice([("mill", 2), ("orchards", 5)])
+        start, length, flow = random.randrange(30, 8760), random.randint(1, 12), random.randint(1, 25)
+        print(point, at(start), at(start + length), flow, sep=",", file=year)
+        for hour in range(start - travel, start - travel + length):
+            demand[hour] += flow
+
+# Each hour needs its own demand, and whatever it takes to ramp to or from another's.
+expected = [
+    max(min(demand[other], 100) - 20 * abs(other - hour) for other in range(max(hour - 5, 0), hour + 6))
+    for hour in range(8900)
+]
+expected[10] += 6
+file("year.csv")
+assert hourly_flows(8900) == expected
+assert "need no changes" in file("year.csv")
