@@ -22,6 +22,9 @@ import ./scheduler { GateClock, Scheduler }
 // Nothing is filed without the operator's approval.
 claim before Scheduler.write(_, _, _) { last is_approved returned true }
 
+// What's written is the step that a Filing has just taken, which keeps the schedule safe.
+claim before Scheduler.write(_, order, _) { last Filing.next_order returned step and step == order }
+
 // Each order is checked against the clock before it's written.
 claim before Scheduler.write(_, order, _) { last GateClock.is_open(_, order.hour) returned true }
 

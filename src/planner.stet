@@ -34,6 +34,9 @@ pub fn settings(limits: Limits, demand: [Flow], previous: Setting, owed: Int) ->
     every i in 0..result.size { result[i].flow == gate.highest(i) }
   }
 
+  // So only a correction that's already under way can lead to more being made up than is owed.
+  claim if previous.correction <= 0 { total_correction(result) <= max(owed, 0) }
+
   // Whatever is asked for, and within the gate's reach, is planned.
   claim every i in 0..result.size { result[i].planned() >= min(demand[i], gate.highest(i)) }
 

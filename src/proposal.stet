@@ -6,7 +6,7 @@ import ./ledger { Account, Entry }
 import ./planner
 import ./requests { Release }
 import ./river { Flow, Limits, River }
-import ./schedule { Schedule, Setting, first_breach }
+import ./schedule { Schedule, Setting, first_breach, total_correction }
 
 // Corrections may go on for this long after the last request. What doesn't fit stays owed.
 const catch_up_hours = 24
@@ -35,9 +35,12 @@ pub fn propose(
   readings: Map<Hour, Flow>,
   first_open: Hour,
 ) -> Proposal {
-  require schedule.from < first_open
+  require schedule.from < first_open and schedule.from <= river.accounts_from
 
   claim if succeeds { result.filing.limits == river.limits }
+  claim if succeeds and result.entries.last() is some(latest) and latest.setting.correction <= 0 {
+    total_correction(result.filing.target) <= max(result.account.owed, 0)
+  }
 
   limits = river.limits
   begun = schedule.hourly(first_open.since(schedule.from))
@@ -78,15 +81,11 @@ fn ledger_entries(
   readings: Map<Hour, Flow>,
   accounts_from: Hour,
 ) -> List<Entry> {
-  var entries = List<Entry>()
-  for i, setting in begun {
-    hour = from.plus(i)
-    if hour >= accounts_from {
-      entries.push(Entry { hour, setting, released: readings.get(hour) })
-    }
-  }
-
-  entries
+  skipped = min(accounts_from.since(from), begun.size)
+  List.filled_by(begun.size - skipped, i => {
+    hour = from.plus(skipped + i)
+    Entry { hour, setting: begun[skipped + i], released: readings.get(hour) }
+  })
 }
 
 fn unmet_demand(
