@@ -23,3 +23,22 @@ SPEC.md is a brief, so these were decided without the owner.
 4. A shortfall is made up at most once, to the unit, however often the command is run or interrupted.
 5. Nothing is filed unless the operator has seen it and approved it.
 6. Water leaves in time to arrive when it was asked for, or the operator is told that it won't.
+
+## Other rules
+- The command owns the pending schedule, so it proposes to replace orders that were placed by hand.
+  One that has begun counts as planned water, apart from its `correction`.
+- An hour that begins within 5 minutes, by the scheduler's clock, is treated as begun. An approval
+  lapses 2 minutes before the plan's first hour, and no order is sent within 2 minutes of its own.
+- The hourly change is measured between orders, and not from what the gauge read.
+- Water that passes while the gate ramps for a request is planned, and isn't taken back later.
+- Requested water that was never ordered, because it was too late, too soon or too much, is reported
+  but isn't owed.
+- An hour with no reading is reported, and taken to have run as ordered until a reading comes. If the
+  gauge can't be reached, nothing is proposed.
+- The gate can't close at once. If a correction that has begun turns out not to be owed, what passes
+  as it closes is taken back like any overrun.
+- Corrections end within a day, plus one full ramp, of the last request or of now. What doesn't fit is
+  shown as left owing, which is negative for an overrun that no request is there to absorb.
+- A requests file with just its header cancels everything. One without the header is refused.
+- A flow, and the total wanted in one hour, is at most 10,000,000,000 units, so that totals can't
+  overflow. Time and memory grow with the hours covered: a request in the year 9999 takes about 4 GB.
