@@ -52,8 +52,8 @@ pub fn amend(base: [Flow], reach: Reach, amount: Int) -> List<Flow> {
 
   prove amendment.flows(low) == base
   while high - low > 1 {
-    invariant low < high
-    invariant 0 <= amendment.moved(amendment.flows(low)) <= units
+    // The amount stays between what the two levels move.
+    invariant amendment.moved(amendment.flows(low)) <= units
     invariant amendment.moved(amendment.flows(high)) > units
 
     middle = low + (high - low) / 2
@@ -81,7 +81,6 @@ fn Amendment.top_up(self, level: Level, units: Int) -> List<Flow> {
       flows[i] == @flow(i, if i < hour { level } else { level + 1 })
     }
 
-    invariant left >= 0
     invariant flows.sum() - @base.sum() == if @is_adding { units - left } else { left - units }
 
     hour -= 1

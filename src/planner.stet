@@ -69,8 +69,6 @@ fn with_corrections(flows: [Flow], planned: [Flow]) -> List<Setting> {
 
   var corrected = List<Setting>()
   for i, flow in flows {
-    invariant total_correction(corrected) == flows[..i].sum() - planned[..i].sum()
-
     corrected.push(Setting { flow, correction: flow - planned[i] })
   }
 

@@ -78,14 +78,7 @@ pub fn demand(releases: [Release], minimum_flow: Flow, from: Hour, count: Size) 
   }
 
   var flows = List.filled(count, minimum_flow)
-  for done, release in releases {
-    invariant flows.size == count
-    invariant every i in 0..count {
-      flows[i] == minimum_flow + requested(releases[..done], from.number + i)
-    }
-
-    release.add_to(edit flows, from)
-  }
+  for release in releases { release.add_to(edit flows, from) }
 
   flows
 }

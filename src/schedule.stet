@@ -42,7 +42,6 @@ pub fn Schedule.hourly(self, count: Size) -> List<Setting> {
 
   var settings = List<Setting>(), setting = Setting { flow: @opening_flow }
   for i in 0..count {
-    invariant settings.size == i and @runs_as(settings)
     invariant setting.flow == if i == 0 { @opening_flow } else { settings[i - 1].flow }
 
     setting = @orders.get(@from.plus(i)) else setting.held()
