@@ -41,13 +41,13 @@ The gate holds each order's flow until the next order. `correction` is the part 
 ## What's proved
 - A request is shifted by exactly its travel time, and an hour's demand is the minimum flow plus its requests. The planner plans all of the demand that the gate can reach, and ends at the minimum flow.
 - Each step of a filing changes at most one order, and leaves the command's copy of the schedule within the minimum flow, the maximum and the hourly change. Only those steps are sent. When they run out, that copy is the proposed one.
-- What's owed is the water that was planned, less what was released. The planner's corrections come to exactly that, unless the gate is as far open, or as far closed, as it can get in every hour. A proposal makes up no more than is owed, unless the gate is already open for a correction. No step leaves a larger net correction pending than the old schedule or the new one has.
+- What's owed is the water that was planned, less what was released, taking an hour with no reading as ordered. The planner's corrections come to exactly that, unless the gate is as far open, or as far closed, as it can get in every hour. Once `accounts_from` has come, a proposal makes up no more than is owed, unless the gate is already open for a correction. No step leaves a larger net correction pending than the old schedule or the new one has.
 - `plan` writes nothing. `file` writes only after the prompt has reported an approval, and only an order whose hour has passed the check against the clock.
 
 ## What's only tested
 - That the scheduler's schedule matches the command's copy, and that a filing ends. A fake scheduler checks the rules at every write, under lost and late calls, kills, and two operators at once.
 - That the check against the clock keeps begun orders from being edited, and that only "yes" approves. If the process is frozen between that check and its write, only the scheduler can refuse the write.
 - That over a series of runs, with missed releases and interrupted filings, the water released comes to the plan's.
-- That smoothing wastes no water, the reading of files and replies, matching readings to hours, and the report.
+- That smoothing wastes no water, how far the gate can open by each hour, the reading of files and replies, matching readings to hours, and the report.
 
 Arithmetic and indexes are checked at run time.
