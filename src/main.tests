@@ -127,6 +127,53 @@ test "two readings for one hour are refused" {
   })
 }
 
+fn set_orders_reply(body: Str) {
+  set_peer_behavior("scheduler", Behavior { path: "/orders", body })
+}
+
+const two_orders = `
+  {"version": 0, "opening_flow": 10, "orders": [
+    {"hour": "2027-03-01T09:00:00Z", "flow": 16, "correction": 6},
+    {"hour": "2027-03-01T10:00:00Z", "flow": 10, "correction": 0}
+  ]}
+  `
+
+test "nothing that the scheduler leaves out is guessed, not even a correction" {
+  with_dam(() => {
+    set_orders_reply(two_orders)
+    expect run_plan().exit_code == 0
+
+    field = each("correction", "flow", "hour", "orders", "opening_flow", "version")
+    set_orders_reply(two_orders.replace("\"{field}\"", `"other"`))
+    ended = run_file()
+    expect ended.exit_code == 3 and ended.stdout == "" and ended.stderr.contains(field)
+  })
+}
+
+test "two orders for one hour are refused, however the hour is written" {
+  with_dam(() => {
+    set_orders_reply(two_orders.replace("09:00:00Z", each("10:00:00Z", "12:00:00+02:00")))
+    expect run_file() == stopped(3, "can't read the scheduler: it has two orders for {at(10)}")
+  })
+}
+
+test "an order from before the hour that was asked for is refused" {
+  with_dam(() => {
+    set_orders_reply(two_orders.replace("09:00:00Z", "08:00:00Z"))
+    expect run_file()
+      == stopped(3, "can't read the scheduler: it sent an order from before {at(9)}")
+  })
+}
+
+test "a gauge that sends no list isn't taken to have no readings" {
+  with_dam(() => {
+    wait(1h)
+    set_peer_behavior("gauge", Behavior { body: `{"error": "offline"}` })
+    ended = run_file()
+    expect ended.exit_code == 3 and ended.stdout == "" and ended.stderr.contains("readings")
+  })
+}
+
 test "a schedule that's already unsafe is refused" {
   with_dam(() => {
     Peers.orders[20] = FakeOrder { flow: 31 }
