@@ -212,6 +212,30 @@ test "an approval that comes too late files nothing, even if this machine's cloc
   })
 }
 
+test "an approval files nothing if this machine slept at the prompt until it was too late" {
+  with_dam(() => {
+    process = waiting_for_approval()
+
+    // The date moves on during a sleep, but the monotonic clock doesn't.
+    slept = each(59m, 3h)
+    main_host().move_clock(slept)
+    Peers.clock_ahead = slept
+    expect approve(process) == 1 and process.stderr().contains("out of date")
+    expect Peers.version == 0
+  })
+}
+
+test "the time that the scheduler's clock took to answer counts as gone" {
+  with_dam(() => {
+    wait(50m)
+    set_peer_behavior("scheduler", Behavior { path: "/clock", send_duration: 8s })
+    process = start_command("file river.json requests.csv")
+    (waited, exit_code) = each((7m + 56s, 0), (8m + 4s, 1))
+    wait(waited)
+    expect approve(process) == exit_code
+  })
+}
+
 test "an edit by someone else after the plan was shown stops the filing" {
   with_dam(() => {
     process = waiting_for_approval()
@@ -288,6 +312,29 @@ test "a pending correction is withdrawn when the gauge's reading is put right" {
 }
 
 // ## Failures. The fake dam checks the rules at every write.
+
+test "a write to a busy scheduler is tried again, but not once its order has begun" {
+  with_dam(() => {
+    // The one write cancels the order for 10:00, and is first sent at 09:57:55.
+    Peers.orders[10] = FakeOrder { flow: 30 }
+    write_file("requests.csv", header)
+    wait(50m)
+    process = waiting_for_approval()
+    wait(7m + 55s)
+
+    (seconds, exit_code, flow) = each((5, 0, 10), (130, 4, 30))
+    set_peer_behavior("scheduler", Behavior {
+      response: :status(503),
+      headers: [("retry-after", "{seconds}")],
+    })
+
+    process.type_text("yes\n")
+    wait(1s)
+    set_peer("scheduler", :ok)
+    expect process.wait_for_exit(10m) == exit_code
+    expect ordered_flows(10, 1) == [flow]
+  })
+}
 
 test "whatever fails while a plan is filed, the next run finishes it" {
   set_time_limit(120s)

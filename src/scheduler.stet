@@ -12,6 +12,8 @@ const write_margin: Duration = 2m
 const call_time_limit: Duration = 30s
 
 pub type Scheduler { api: web.Client }
+  // A call gives up, retries and all, with at least half of the margin to spare.
+  claim @api.retry is some(retry) and retry.time_limit is some(limit) and limit <= 1m
 
 pub fn at(url: Url) -> Scheduler {
   auth = web.bearer_from_env("SCHEDULER_TOKEN", url)
@@ -30,11 +32,19 @@ pub type GateClock {
 }
 
 pub fn Scheduler.clock(self) -> GateClock {
+  // Time is counted from before the question, so that a slow reply doesn't use up the margin.
   (asked_at, asked_at_monotonic) = (Clock.now(), Clock.monotonic())
   GateClock { told: @api.get_json<ClockReply>("/clock").now, asked_at, asked_at_monotonic }
 }
 
 pub fn GateClock.is_open(self, hour: Hour) -> Bool {
+  // An hour is open just if it's still two minutes away, by both of this machine's clocks.
+  claim last Clock.now returned wall
+    and last Clock.monotonic returned steady
+    and result
+      == (@told + (wall - @asked_at) + 2m <= hour.start()
+        and @told + (steady - @asked_at_monotonic) + 2m <= hour.start())
+
   // The wall clock can be set back, and the monotonic one can stop while the machine sleeps.
   elapsed = max(Clock.now() - @asked_at, Clock.monotonic() - @asked_at_monotonic)
   @told + elapsed + write_margin <= hour.start()
