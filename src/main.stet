@@ -22,6 +22,18 @@ import ./scheduler { GateClock, Scheduler }
 // Nothing is filed without the operator's approval.
 claim before Scheduler.write(_, _, _) { last is_approved returned true }
 
+// The operator is only asked once the report has been written out.
+claim before is_approved() { last report.describe returned text and show(text) returned _ }
+
+// The steps that are taken lead to the orders in that report, and no report follows the question.
+claim before Filing.next_order(filing) {
+  last report.describe(shown, _) returned _
+    and filing.hours == shown.filing.hours
+    and filing.target == shown.filing.target
+}
+
+claim before report.describe(_, _) { is_approved never called }
+
 // What's written is the step that a Filing has just taken, which keeps the schedule safe.
 claim before Scheduler.write(_, order, _) { last Filing.next_order returned step and step == order }
 
@@ -89,6 +101,8 @@ fn hour_containing(moment: Moment) -> Hour {
 }
 
 fn show(text: Str) {
+  claim if succeeds { io.printed() == text.bytes }
+
   io.write_stdout(text) catch e { fail Stop.unavailable.because("output was lost: {e}") }
 }
 
@@ -132,6 +146,11 @@ fn review(services: Services, inputs: Inputs) -> Review {
 }
 
 fn is_approved() -> Bool {
+  claim if succeeds {
+    last io.read_stdin_line returned typed
+      and result == (typed is some(line) and line.trim().equals_no_case_ascii("yes"))
+  }
+
   show("File these orders? Type yes to approve: ")
   answer = io.read_stdin_line(1024) catch e {
     fail Stop.refused.because("can't read the answer: {e}")

@@ -202,6 +202,15 @@ test "nothing is filed without a yes" {
   })
 }
 
+test "a plan that couldn't be shown isn't filed, even with a yes" {
+  with_dam(() => {
+    process = start_command("file river.json requests.csv")
+    process.close_output()
+    expect approve(process) == 3 and process.stderr().contains("output was lost")
+    expect Peers.version == 0
+  })
+}
+
 test "an approval that comes too late files nothing, even if this machine's clock is set back" {
   with_dam(() => {
     process = waiting_for_approval()

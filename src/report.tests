@@ -1,7 +1,7 @@
 import ./requests { Release }
 import ./river { Flow }
-import ./samples { at, sample_river }
-import ./schedule { Schedule }
+import ./samples { SmallFlow, at, sample_river }
+import ./schedule { Schedule, Setting }
 
 fn report_at_14(releases: [Release], readings: Map<Hour, Flow>) -> Text {
   idle = Schedule { from: at(9), opening_flow: 10, orders: Map() }
@@ -42,4 +42,41 @@ test "a bad day has every section" {
 
 
     """
+}
+
+data SmallRelease { start: SmallFlow, length: SmallFlow, quarter_flow: SmallFlow }
+
+fn SmallRelease.release(self) -> Release {
+  Release { from: at(9 + @start), until: at(10 + @start + @length), flow: @quarter_flow * 4 }
+}
+
+// Reads the table of proposed orders as the operator would, or returns none if there's no table.
+fn orders_shown(report: Str) -> Map<Hour, Setting>? {
+  rows = try report.cut_text("Proposed orders (* is a change)\n").1
+  var orders = Map<Hour, Setting>()
+  for row in rows.trim().lines()[1..] {
+    cells = row.words().list()
+    hour = Hour.read(cells[0]) else panic("a row begins with its hour")
+    numbers = cells.filter_map(cell => cell.to_int())
+    orders[hour] = Setting { flow: numbers[1], correction: numbers[2] }
+  }
+
+  orders
+}
+
+test "the orders that are shown are the ones that end up pending" (
+  runs: [(List<SmallRelease>, SmallFlow); 2],
+) {
+  var schedule = Schedule { from: at(9), opening_flow: 10, orders: Map() }
+  for (wanted, released) in runs {
+    releases = wanted.map(small => small.release())
+    readings = Map.of_pairs([(at(9), Flow(released))])
+    var proposed = proposal.propose(sample_river(), releases, schedule, readings, at(15))
+    shown = orders_shown(describe(proposed, at(14))) else copy schedule.orders
+    while proposed.filing.next_order() is some(order) {
+      schedule.orders[order.hour] = order.setting
+    }
+
+    expect schedule.orders == shown
+  }
 }
