@@ -17,7 +17,7 @@ pub data Account { short: Int, over: Int, corrected: Int, owed: Int }
 pub fn account(entries: [Entry]) -> Account {
   // Water that was released is never owed, whether it was planned or a correction, and a correction
   // that was missed doesn't add to the debt.
-  claim result.owed == entries.sum(entry => entry.undelivered())
+  claim result.owed == total_undelivered(entries)
 
   var short = 0, over = 0, corrected = 0
   for entry in entries {
@@ -28,6 +28,8 @@ pub fn account(entries: [Entry]) -> Account {
 
   Account { short, over, corrected, owed: short - over - corrected }
 }
+
+pub spec fn total_undelivered(entries: [Entry]) -> Int { entries.sum(entry => entry.undelivered()) }
 
 spec fn Entry.undelivered(self) -> Int {
   match @released {

@@ -27,6 +27,18 @@ pub fn first_hour_needed(river: River, releases: [Release], this_hour: Hour) -> 
   first
 }
 
+// The water that was planned for the hours from `from` up to `until`, less what was released in
+// them. An hour with no reading counts as ordered.
+spec fn owed(schedule: Schedule, readings: Map<Hour, Flow>, from: Hour, until: Hour) -> Int {
+  decreases until.number
+
+  if until <= from { return 0 }
+  hour = Hour { number: until.number - 1 }
+  setting = schedule.setting_at(hour)
+  released = readings.get(hour) else setting.flow
+  owed(schedule, readings, from, hour) + setting.flow - setting.correction - released
+}
+
 // `first_open` is the first hour whose order may still be edited.
 pub fn propose(
   river: River,
@@ -38,14 +50,19 @@ pub fn propose(
   require schedule.from < first_open and schedule.from <= river.accounts_from
 
   claim if succeeds { result.filing.limits == river.limits }
-  claim if succeeds and result.entries.last() is some(latest) and latest.setting.correction <= 0 {
-    total_correction(result.filing.target) <= max(result.account.owed, 0)
+
+  // No more is made up than is owed, unless the gate is already open for a correction.
+  spec debt = owed(schedule, readings, river.accounts_from, first_open)
+  spec latest = schedule.setting_at(first_open.plus(-1))
+  claim if succeeds { result.account.owed == debt }
+  claim if succeeds and latest.correction <= 0 {
+    total_correction(result.filing.target) <= max(debt, 0)
   }
 
   limits = river.limits
   begun = schedule.hourly(first_open.since(schedule.from))
   previous = begun[begun.size - 1]
-  entries = ledger_entries(schedule.from, begun, readings, river.accounts_from)
+  entries = ledger_entries(schedule, begun, readings, river.accounts_from)
   account = ledger.account(entries)
 
   count = hours_to_plan(limits, releases, first_open)
@@ -76,16 +93,27 @@ fn hours_to_plan(limits: Limits, releases: [Release], first_open: Hour) -> Size 
 }
 
 fn ledger_entries(
-  from: Hour,
+  schedule: Schedule,
   begun: [Setting],
   readings: Map<Hour, Flow>,
   accounts_from: Hour,
 ) -> List<Entry> {
-  skipped = min(accounts_from.since(from), begun.size)
-  List.filled_by(begun.size - skipped, i => {
-    hour = from.plus(skipped + i)
-    Entry { hour, setting: begun[skipped + i], released: readings.get(hour) }
-  })
+  proved require schedule.runs_as(begun) and schedule.from <= accounts_from
+  proved require schedule.from.number + begun.size <= hours.last_number
+
+  claim ledger.total_undelivered(result)
+    == owed(schedule, readings, accounts_from, schedule.from.plus(begun.size))
+
+  var entries = List<Entry>()
+  for i in min(accounts_from.since(schedule.from), begun.size)..begun.size {
+    invariant ledger.total_undelivered(entries)
+      == owed(schedule, readings, accounts_from, schedule.from.plus(i))
+
+    hour = schedule.from.plus(i)
+    entries.push(Entry { hour, setting: begun[i], released: readings.get(hour) })
+  }
+
+  entries
 }
 
 fn unmet_demand(

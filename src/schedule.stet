@@ -19,6 +19,19 @@ pub data Order { hour: Hour, setting: Setting }
 // Every order from the hour `from` on. Until the first of them, the gate is at `opening_flow`.
 pub data Schedule { from: Hour, opening_flow: Flow, orders: Map<Hour, Setting> }
 
+// What the gate does in this hour, as README.md defines it.
+pub spec fn Schedule.setting_at(self, hour: Hour) -> Setting {
+  @orders.get(hour) else Setting { flow: @flow_before(hour) }
+}
+
+pub spec fn Schedule.flow_before(self, hour: Hour) -> Flow {
+  decreases hour.number
+
+  if hour <= @from { return @opening_flow }
+  previous = Hour { number: hour.number - 1 }
+  @orders.get(previous)?.flow else @flow_before(previous)
+}
+
 // Returns the hour of the last order, or the first hour if there's none.
 pub fn Schedule.last_change(self) -> Hour { @orders.keys().max() else @from }
 
@@ -32,8 +45,7 @@ pub fn Schedule.rest(self, from: Hour, opening_flow: Flow) -> Schedule {
 // Whether these are the gate's settings in the schedule's first hours.
 pub spec fn Schedule.runs_as(self, settings: [Setting]) -> Bool {
   @from.number + settings.size <= hours.last_number + 1 and every i in 0..settings.size {
-    settings[i] == (@orders.get(Hour { number: @from.number + i })
-      else Setting { flow: if i == 0 { @opening_flow } else { settings[i - 1].flow } })
+    settings[i] == @setting_at(Hour { number: @from.number + i })
   }
 }
 
