@@ -7,6 +7,7 @@
 import ./hours { Hour }
 import ./river { Flow, Limits }
 import ./schedule { Order, Schedule, Setting, is_safe, total_correction }
+import ./slots
 
 type Phase = lowering | raising
 
@@ -14,31 +15,28 @@ type Phase = lowering | raising
 // between, the gate holds its flow.
 pub type Filing {
   pub readonly limits: Limits,
-  pub readonly opening_flow: Flow,
+  // What the scheduler holds once each step so far has been written.
+  pub readonly pending: Schedule,
   pub readonly hours: List<Hour>,
   pub readonly current: List<Setting>,
   pub readonly target: List<Setting>,
-  has_order: List<Bool>,
   phase: Phase = :lowering,
   // How many slots are done with in this phase.
   done: Size = 0,
 }
-  claim @hours.size == @current.size == @target.size == @has_order.size and @done <= @hours.size
-  claim is_safe(@limits, @opening_flow, @current)
-  claim is_safe(@limits, @opening_flow, @target)
-  // `current` is what the gate would really do, since a slot with no order follows the one before.
-  claim holds_without_orders(@opening_flow, @current, @has_order)
+  // Wherever a filing stops, every pending hour is within the limits.
+  claim @pending.keeps_to(@limits)
+  claim @hours.size == @current.size == @target.size and @done <= @hours.size
+  // The slots are in order of time, are all pending, and take in every pending order.
+  claim slots.mirror(@hours, @current, @pending)
+  // The last begun order may be outside today's limits, and then its flow mustn't carry on.
+  claim @limits.is_in_range(@pending.opening_flow) or @hours.first() == @pending.from
+  claim is_safe(@limits, @pending.opening_flow, @current)
+  claim is_safe(@limits, @pending.opening_flow, @target)
   claim every i in 0..@done { @current[i] == goal(@phase, @current[i], @target[i]) }
   claim if @phase is :raising {
     every i in 0..@current.size { @current[i].correction <= @target[i].correction }
   }
-
-spec fn holds_without_orders(opening_flow: Flow, settings: [Setting], has_order: [Bool]) -> Bool {
-  has_order.size == settings.size and every i in 0..settings.size {
-    has_order[i]
-      or settings[i] == Setting { flow: if i == 0 { opening_flow } else { settings[i - 1].flow } }
-  }
-}
 
 // `filed` and `wanted` have a setting for each hour of `pending`, at least up to its last order.
 pub fn Filing.new(
@@ -47,37 +45,43 @@ pub fn Filing.new(
   filed: [Setting],
   wanted: [Setting],
 ) -> Filing {
-  proved require filed.size == wanted.size and pending.runs_as(filed)
+  proved require filed.size == wanted.size and filed.size > 0 and pending.runs_as(filed)
+  proved require every hour, _ in pending.orders { 0 <= hour.since(pending.from) < filed.size }
   proved require is_safe(limits, pending.opening_flow, filed)
   proved require is_safe(limits, pending.opening_flow, wanted)
 
-  claim result.limits == limits and result.opening_flow == pending.opening_flow
+  claim result.limits == limits and identical(result.pending, pending)
   claim total_correction(result.current) == total_correction(filed)
   claim total_correction(result.target) == total_correction(wanted)
 
   opening_flow = pending.opening_flow
-  var slots = List<Hour>(), has_order = List<Bool>()
-  var current = List<Setting>(), target = List<Setting>()
+  var slot_hours = List<Hour>(), current = List<Setting>(), target = List<Setting>()
   for i in 0..wanted.size {
-    invariant slots.size == current.size == target.size
+    invariant slot_hours.size == current.size == target.size
     invariant is_safe(limits, opening_flow, current) and is_safe(limits, opening_flow, target)
-    invariant holds_without_orders(opening_flow, current, has_order)
+    invariant slots.are_in_order(slot_hours, pending.from)
+    invariant slots.match_orders(slot_hours, current, pending)
+    invariant every slot in slot_hours { slot.since(pending.from) < i }
+    invariant every ordered, _ in pending.orders {
+      ordered.since(pending.from) >= i or slot_hours.has(ordered)
+    }
+
+    invariant i == 0 or limits.is_in_range(opening_flow) or slot_hours.first() == pending.from
     invariant final_flow(opening_flow, current) == final_flow(opening_flow, filed[..i])
     invariant final_flow(opening_flow, target) == final_flow(opening_flow, wanted[..i])
     invariant total_correction(current) == total_correction(filed[..i])
     invariant total_correction(target) == total_correction(wanted[..i])
 
     hour = pending.from.plus(i)
-    is_ordered = pending.orders.has(hour)
-    if is_ordered or wanted[i] != Setting { flow: final_flow(opening_flow, target) } {
-      slots.push(hour)
-      has_order.push(is_ordered)
+    if pending.orders.has(hour) or wanted[i] != Setting { flow: final_flow(opening_flow, target) } {
+      slot_hours.push(hour)
       current.push(filed[i])
       target.push(wanted[i])
     }
   }
 
-  Filing { limits, opening_flow, hours: slots, current, target, has_order }
+  proof slots.safe_in_every_hour(limits, slot_hours, current, pending)
+  Filing { limits, pending, hours: slot_hours, current, target }
 }
 
 pub fn Filing.is_finished(self) -> Bool { @current == @target }
@@ -108,13 +112,23 @@ spec fn is_on_the_way(setting: Setting, from: Setting, to: Setting) -> Bool {
 // Returns the next order to write, and takes it as written. Returns none when there are no more.
 pub fn Filing.next_order(edit self) -> Order? {
   claim @target == old @target and @hours == old @hours
-  claim @limits == old @limits and @opening_flow == old @opening_flow
+  claim @limits == old @limits
+  claim @pending.from == old @pending.from and @pending.opening_flow == old @pending.opening_flow
+
+  // The schedule changes by just the order that's returned, which is for a pending hour.
+  claim every hour: Hour {
+    if result is some(order) and order.hour == hour {
+      hour >= @pending.from and @pending.orders.get(hour) == order.setting
+    } else {
+      @pending.orders.get(hour) == (old @pending).orders.get(hour)
+    }
+  }
+
   claim if result is none { @current == old @current and @current == @target }
   claim if result is some(order) {
     any i in 0..@hours.size {
       order.hour == @hours[i]
         and @current == (old @current).with_item_at(i, order.setting)
-        and @has_order == (old @has_order).with_item_at(i, true)
         and is_on_the_way(order.setting, (old @current)[i], @target[i])
     }
   }
@@ -125,18 +139,19 @@ pub fn Filing.next_order(edit self) -> Order? {
 
   @skip_finished()
   if @done == @hours.size { return none }
-  slot = @first_movable()
+  movable = @first_movable()
 
   // The write would carry on into the next slot, so that first gets an order to stay as it is.
-  if @has_order.get(slot + 1) == false {
-    @has_order[slot + 1] = true
-    return Order { hour: @hours[slot + 1], setting: @current[slot + 1] }
+  (slot, setting) = if @hours.get(movable + 1) is some(next) and not @pending.orders.has(next) {
+    (movable + 1, @current[movable + 1])
+  } else {
+    (movable, partway(@current[movable], @goal_of(movable), @furthest_flow(movable)))
   }
 
-  setting = partway(@current[slot], @goal_of(slot), @furthest_flow(slot))
   @current[slot] = setting
-  @has_order[slot] = true
+  @pending.orders[@hours[slot]] = setting
   proof smaller_total(@current, @target)
+  proof slots.safe_in_every_hour(@limits, @hours, @current, @pending)
   Order { hour: @hours[slot], setting }
 }
 
@@ -170,7 +185,7 @@ fn Filing.is_held_back(self, slot: Size) -> Bool {
 // Returns the flow that's nearest the slot's goal, of those that its neighbors allow.
 fn Filing.furthest_flow(self, slot: Size) -> Flow {
   step = @limits.max_hourly_change
-  before = final_flow(@opening_flow, @current[..slot])
+  before = final_flow(@pending.opening_flow, @current[..slot])
   after = @current.get(slot + 1)?.flow else before
   @goal_of(slot).flow.clamp(max(before, after) - step, min(before, after) + step)
 }

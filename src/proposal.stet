@@ -51,6 +51,11 @@ pub fn propose(
 
   claim if succeeds { result.filing.limits == river.limits }
 
+  // The filing has every pending order and no other, and starts from the last begun hour's flow.
+  claim if succeeds {
+    result.filing.pending.from == first_open and result.filing.pending.is_rest_of(schedule)
+  }
+
   // No more is made up than is owed, unless the gate is already open for a correction.
   spec debt = owed(schedule, readings, river.accounts_from, first_open)
   spec latest = schedule.setting_at(first_open.plus(-1))

@@ -32,11 +32,39 @@ pub spec fn Schedule.flow_before(self, hour: Hour) -> Flow {
   @orders.get(previous)?.flow else @flow_before(previous)
 }
 
+pub spec fn Schedule.is_safe_at(self, limits: Limits, hour: Hour) -> Bool {
+  flow = @setting_at(hour).flow
+  limits.is_in_range(flow) and limits.is_gradual(@flow_before(hour), flow)
+}
+
+// This covers every hour to the end of the calendar, whether or not it has an order.
+pub spec fn Schedule.keeps_to(self, limits: Limits) -> Bool {
+  every hour: Hour {
+    if hour >= @from { @is_safe_at(limits, hour) }
+  }
+}
+
 // Returns the hour of the last order, or the first hour if there's none.
-pub fn Schedule.last_change(self) -> Hour { @orders.keys().max() else @from }
+pub fn Schedule.last_change(self) -> Hour {
+  claim every hour, _ in @orders { hour <= result }
+
+  @orders.keys().max() else @from
+}
+
+// Whether this has just the orders of `whole` from some hour on, and opens as `whole` leaves the
+// gate then.
+pub spec fn Schedule.is_rest_of(self, whole: Schedule) -> Bool {
+  @opening_flow == whole.flow_before(@from) and every hour: Hour {
+    @orders.get(hour) == if hour >= @from { whole.orders.get(hour) } else { none }
+  }
+}
 
 // Returns the part of the schedule that begins at `from`, when the gate is at `opening_flow`.
 pub fn Schedule.rest(self, from: Hour, opening_flow: Flow) -> Schedule {
+  proved require opening_flow == @flow_before(from)
+
+  claim result.from == from and result.is_rest_of(self)
+
   var orders = copy @orders
   orders.retain((hour, _) => hour >= from)
   Schedule { from, opening_flow, orders }

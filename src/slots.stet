@@ -1,0 +1,66 @@
+// What a filing's slots say about every hour. This is only for claims.
+//
+// A slot is an hour and a setting, at the same position in two lists. In the hours between slots,
+// the gate holds its flow.
+import ./hours { Hour }
+import ./river { Flow, Limits }
+import ./schedule { Schedule, Setting, is_safe }
+
+pub spec fn are_in_order(slots: [Hour], from: Hour) -> Bool {
+  every j in 0..slots.size {
+    from <= slots[j] and every i in 0..j { slots[i] < slots[j] }
+  }
+}
+
+pub spec fn flow_before_slot(opening_flow: Flow, settings: [Setting], slot: Int) -> Flow {
+  settings.get(slot - 1)?.flow else opening_flow
+}
+
+// Whether each slot has its hour's order, or follows the slot before if that hour has none.
+pub spec fn match_orders(slots: [Hour], settings: [Setting], schedule: Schedule) -> Bool {
+  slots.size == settings.size and every i in 0..slots.size {
+    settings[i] == (schedule.orders.get(slots[i])
+      else Setting { flow: flow_before_slot(schedule.opening_flow, settings, i) })
+  }
+}
+
+// Whether the slots tell all that there is to know of the schedule.
+pub spec fn mirror(slots: [Hour], settings: [Setting], schedule: Schedule) -> Bool {
+  are_in_order(slots, schedule.from)
+    and match_orders(slots, settings, schedule)
+    and every hour, _ in schedule.orders { slots.has(hour) }
+}
+
+spec fn count_before(slots: [Hour], hour: Hour) -> Int {
+  slots.find_where(slot => slot >= hour) else slots.size
+}
+
+proof fn mirrored_flow(slots: [Hour], settings: [Setting], schedule: Schedule, hour: Hour) {
+  require mirror(slots, settings, schedule)
+  decreases hour.number
+
+  claim schedule.flow_before(hour)
+    == flow_before_slot(schedule.opening_flow, settings, count_before(slots, hour))
+
+  if hour > schedule.from {
+    mirrored_flow(slots, settings, schedule, Hour { number: hour.number - 1 })
+  }
+}
+
+pub proof fn safe_in_every_hour(
+  limits: Limits,
+  slots: [Hour],
+  settings: [Setting],
+  schedule: Schedule,
+) {
+  require mirror(slots, settings, schedule), is_safe(limits, schedule.opening_flow, settings)
+  require limits.is_in_range(schedule.opening_flow) or slots.first() == schedule.from
+
+  claim schedule.keeps_to(limits)
+
+  prove every hour: Hour {
+    if hour >= schedule.from { schedule.is_safe_at(limits, hour) }
+  } by {
+    mirrored_flow(slots, settings, schedule, hour)
+  }
+}
