@@ -38,6 +38,11 @@ pub type Filing {
     every i in 0..@current.size { @current[i].correction <= @target[i].correction }
   }
 
+// What the gate is to do in a pending hour, whether or not that has a slot.
+pub spec fn Filing.target_at(self, hour: Hour) -> Setting {
+  slots.setting_at(@pending.opening_flow, @hours, @target, hour)
+}
+
 // `filed` and `wanted` have a setting for each hour of `pending`, at least up to its last order.
 pub fn Filing.new(
   limits: Limits,
@@ -53,6 +58,12 @@ pub fn Filing.new(
   claim result.limits == limits and identical(result.pending, pending)
   claim total_correction(result.current) == total_correction(filed)
   claim total_correction(result.target) == total_correction(wanted)
+  claim every hour: Hour {
+    if hour >= pending.from {
+      result.target_at(hour)
+        == (wanted.get(hour.since(pending.from)) else wanted[wanted.size - 1].held())
+    }
+  }
 
   opening_flow = pending.opening_flow
   var slot_hours = List<Hour>(), current = List<Setting>(), target = List<Setting>()
@@ -71,9 +82,20 @@ pub fn Filing.new(
     invariant final_flow(opening_flow, target) == final_flow(opening_flow, wanted[..i])
     invariant total_correction(current) == total_correction(filed[..i])
     invariant total_correction(target) == total_correction(wanted[..i])
+    invariant every other: Hour {
+      slots.setting_at(opening_flow, slot_hours, target, other)
+        == if other < pending.from {
+          Setting { flow: opening_flow }
+        } else if other.since(pending.from) < i {
+          wanted[other.since(pending.from)]
+        } else {
+          Setting { flow: final_flow(opening_flow, target) }
+        }
+    }
 
     hour = pending.from.plus(i)
     if pending.orders.has(hour) or wanted[i] != Setting { flow: final_flow(opening_flow, target) } {
+      proof slots.one_more_slot(opening_flow, slot_hours, target, hour, wanted[i])
       slot_hours.push(hour)
       current.push(filed[i])
       target.push(wanted[i])
@@ -122,6 +144,13 @@ pub fn Filing.next_order(edit self) -> Order? {
     } else {
       @pending.orders.get(hour) == (old @pending).orders.get(hour)
     }
+  }
+
+  // Once there are no more, the gate does what was proposed in every hour.
+  claim if result is none {
+    every hour: Hour { @pending.setting_at(hour) == @target_at(hour) }
+  } by {
+    slots.same_in_every_hour(@hours, @current, @pending)
   }
 
   claim if result is none { @current == old @current and @current == @target }

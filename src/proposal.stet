@@ -22,6 +22,9 @@ pub type Refusal = already_unsafe(Hour) | past_calendar
 
 // Returns the first hour of the schedule that `propose` has to be given.
 pub fn first_hour_needed(river: River, releases: [Release], this_hour: Hour) -> Hour {
+  claim result <= this_hour and result <= river.accounts_from
+  claim every release in releases { result <= release.from }
+
   var first = min(river.accounts_from, this_hour)
   for release in releases { first = min(first, release.from) }
   first
@@ -39,6 +42,16 @@ spec fn owed(schedule: Schedule, readings: Map<Hour, Flow>, from: Hour, until: H
   owed(schedule, readings, from, hour) + setting.flow - setting.correction - released
 }
 
+// How much of what's requested in this hour the setting doesn't plan for, over the minimum flow.
+spec fn unplanned(limits: Limits, releases: [Release], hour: Hour, setting: Setting) -> Int {
+  requests.requested(releases, hour.number)
+    - max(setting.flow - setting.correction - limits.minimum_flow, 0)
+}
+
+spec fn is_listed(unmet: [Unmet], hour: Hour, units: Int) -> Bool {
+  any gap in unmet { gap.hour == hour and gap.units == units }
+}
+
 // `first_open` is the first hour whose order may still be edited.
 pub fn propose(
   river: River,
@@ -48,6 +61,7 @@ pub fn propose(
   first_open: Hour,
 ) -> Proposal {
   require schedule.from < first_open and schedule.from <= river.accounts_from
+  proved require every release in releases { schedule.from <= release.from }
 
   claim if succeeds { result.filing.limits == river.limits }
 
@@ -62,6 +76,20 @@ pub fn propose(
   claim if succeeds { result.account.owed == debt }
   claim if succeeds and latest.correction <= 0 {
     total_correction(result.filing.target) <= max(debt, 0)
+  }
+
+  // In every hour, what's requested is planned, or just what's missing is listed as unmet.
+  claim if succeeds {
+    every hour: Hour {
+      setting = if hour < first_open {
+        schedule.setting_at(hour)
+      } else {
+        result.filing.target_at(hour)
+      }
+
+      missing = unplanned(river.limits, releases, hour, setting)
+      missing <= 0 or is_listed(result.unmet, hour, missing)
+    }
   }
 
   limits = river.limits
@@ -88,6 +116,9 @@ pub fn propose(
 
 fn hours_to_plan(limits: Limits, releases: [Release], first_open: Hour) -> Size {
   claim if succeeds { result > planner.ramp_hours(limits) }
+  claim if succeeds {
+    every release in releases { release.until.since(first_open) <= result }
+  }
 
   var requested = 0
   for release in releases { requested = max(requested, release.until.since(first_open)) }
@@ -121,6 +152,22 @@ fn ledger_entries(
   entries
 }
 
+spec fn lists_gaps(
+  unmet: [Unmet],
+  limits: Limits,
+  from: Hour,
+  demand: [Flow],
+  settings: [Setting],
+) -> Bool {
+  every hour: Hour {
+    if demand.get(hour.since(from)) is some(flow)
+        and settings.get(hour.since(from)) is some(setting) {
+      units = flow - max(setting.planned(), limits.minimum_flow)
+      units <= 0 or is_listed(unmet, hour, units)
+    }
+  }
+}
+
 fn unmet_demand(
   limits: Limits,
   from: Hour,
@@ -128,8 +175,14 @@ fn unmet_demand(
   begun: [Setting],
   wanted: [Setting],
 ) -> List<Unmet> {
+  proved require demand.size == begun.size + wanted.size
+
+  claim lists_gaps(result, limits, from, demand, begun + wanted)
+
   var unmet = List<Unmet>()
   for i, flow in demand {
+    invariant lists_gaps(unmet, limits, from, demand[..i], begun + wanted)
+
     has_begun = i < begun.size
     setting = if has_begun { begun[i] } else { wanted[i - begun.size] }
 

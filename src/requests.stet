@@ -61,7 +61,7 @@ pub fn parse(text: Str, river: River) -> List<Release> {
   releases
 }
 
-spec fn requested(releases: [Release], hour: Int) -> Int {
+pub spec fn requested(releases: [Release], hour: Int) -> Int {
   releases.sum(release => if release.from.number <= hour < release.until.number {
     release.flow
   } else {

@@ -35,6 +35,39 @@ spec fn count_before(slots: [Hour], hour: Hour) -> Int {
   slots.find_where(slot => slot >= hour) else slots.size
 }
 
+// What the gate does in any hour, if it follows these slots.
+pub spec fn setting_at(
+  opening_flow: Flow,
+  slots: [Hour],
+  settings: [Setting],
+  hour: Hour,
+) -> Setting {
+  slot = count_before(slots, hour)
+  if slots.get(slot) == hour and settings.get(slot) is some(setting) { return setting }
+  Setting { flow: flow_before_slot(opening_flow, settings, slot) }
+}
+
+pub proof fn one_more_slot(
+  opening_flow: Flow,
+  slots: [Hour],
+  settings: [Setting],
+  next: Hour,
+  setting: Setting,
+) {
+  require slots.size == settings.size, every slot in slots { slot < next }
+
+  claim every hour: Hour {
+    setting_at(opening_flow, slots + [next], settings + [setting], hour)
+      == if hour < next {
+        setting_at(opening_flow, slots, settings, hour)
+      } else if hour == next {
+        setting
+      } else {
+        setting.held()
+      }
+  }
+}
+
 proof fn mirrored_flow(slots: [Hour], settings: [Setting], schedule: Schedule, hour: Hour) {
   require mirror(slots, settings, schedule)
   decreases hour.number
@@ -44,6 +77,16 @@ proof fn mirrored_flow(slots: [Hour], settings: [Setting], schedule: Schedule, h
 
   if hour > schedule.from {
     mirrored_flow(slots, settings, schedule, Hour { number: hour.number - 1 })
+  }
+}
+
+pub proof fn same_in_every_hour(slots: [Hour], settings: [Setting], schedule: Schedule) {
+  require mirror(slots, settings, schedule)
+
+  claim every hour: Hour {
+    schedule.setting_at(hour) == setting_at(schedule.opening_flow, slots, settings, hour)
+  } by {
+    mirrored_flow(slots, settings, schedule, hour)
   }
 }
 
