@@ -37,6 +37,11 @@ pub fn amend(base: [Flow], reach: Reach, amount: Int) -> List<Flow> {
   claim reach.contains(result)
   claim min(amount, 0) <= result.sum() - base.sum() <= max(amount, 0)
 
+  // Adding water takes none from any hour.
+  claim if amount >= 0 {
+    every i in 0..result.size { result[i] >= base[i] }
+  }
+
   // It moves less than the whole amount only if there's no room for another unit in any hour.
   claim result.sum() - base.sum() == amount or every i in 0..result.size {
     result[i] == if amount >= 0 { reach.highest(i) } else { reach.lowest(i) }
@@ -73,6 +78,9 @@ fn Amendment.top_up(self, level: Level, units: Int) -> List<Flow> {
   claim @reach.limits.allow(result)
   claim @reach.contains(result)
   claim result.sum() - @base.sum() == if @is_adding { units } else { -units }
+  claim if @is_adding {
+    every i in 0..result.size { result[i] >= @base[i] }
+  }
 
   var flows = @flows(level), left = units - @moved(flows), hour = flows.size
   while left > 0 and hour > 0 {

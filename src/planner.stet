@@ -37,6 +37,11 @@ pub fn settings(limits: Limits, demand: [Flow], previous: Setting, owed: Int) ->
   // So only a correction that's already under way can lead to more being made up than is owed.
   claim if previous.correction <= 0 { total_correction(result) <= max(owed, 0) }
 
+  // Nothing is held back, unless there's an overrun or a correction under way.
+  claim if owed >= 0 and previous.correction == 0 {
+    every setting in result { setting.correction >= 0 }
+  }
+
   // Whatever is asked for, and within the gate's reach, is planned.
   claim every i in 0..result.size { result[i].planned() >= min(demand[i], gate.highest(i)) }
 
@@ -53,6 +58,7 @@ pub fn settings(limits: Limits, demand: [Flow], previous: Setting, owed: Int) ->
   })
 
   reachable = List.filled_by(planned.size, i => reach.nearest(i, planned[i]))
+  prove if previous.correction == 0 { reachable == planned }
   flows = corrections.amend(reachable, reach, planned.sum() + owed - reachable.sum())
   with_corrections(flows, planned)
 }

@@ -52,6 +52,15 @@ spec fn is_listed(unmet: [Unmet], hour: Hour, units: Int) -> Bool {
   any gap in unmet { gap.hour == hour and gap.units == units }
 }
 
+// The flows that the gate can get to from `flow` in this many hours.
+spec fn most_flow(limits: Limits, flow: Flow, count: Int) -> Int {
+  min(flow + limits.max_hourly_change * count, limits.maximum_flow)
+}
+
+spec fn least_flow(limits: Limits, flow: Flow, count: Int) -> Int {
+  max(flow - limits.max_hourly_change * count, limits.minimum_flow)
+}
+
 // `first_open` is the first hour whose order may still be edited.
 pub fn propose(
   river: River,
@@ -78,6 +87,26 @@ pub fn propose(
     total_correction(result.filing.target) <= max(debt, 0)
   }
 
+  // Even then, more is only made up because the gate can't close any faster.
+  claim if succeeds and total_correction(result.filing.target) > debt {
+    every hour: Hour {
+      ahead = hour.since(first_open) + 1
+      if ahead > 0 {
+        result.filing.target_at(hour).flow == least_flow(river.limits, latest.flow, ahead)
+      }
+    }
+  }
+
+  // Less is only made up if the gate is as far open as it can get for a whole day.
+  claim if succeeds and total_correction(result.filing.target) < debt {
+    every hour: Hour {
+      ahead = hour.since(first_open) + 1
+      if 0 < ahead <= 24 {
+        result.filing.target_at(hour).flow == most_flow(river.limits, latest.flow, ahead)
+      }
+    }
+  }
+
   // In every hour, what's requested is planned, or just what's missing is listed as unmet.
   claim if succeeds {
     every hour: Hour {
@@ -89,6 +118,24 @@ pub fn propose(
 
       missing = unplanned(river.limits, releases, hour, setting)
       missing <= 0 or is_listed(result.unmet, hour, missing)
+    }
+  }
+
+  // Nobody goes without water that the gate could have passed in time.
+  claim if succeeds {
+    every hour: Hour {
+      (ahead, requested) = (hour.since(first_open) + 1, requests.requested(releases, hour.number))
+      if ahead > 0 and requested > 0 {
+        result.filing.target_at(hour).planned()
+          >= min(river.limits.minimum_flow + requested, most_flow(river.limits, latest.flow, ahead))
+      }
+    }
+  }
+
+  // And what's planned is all ordered, unless there's an overrun or a correction under way.
+  claim if succeeds and debt >= 0 and latest.correction == 0 {
+    every hour: Hour {
+      hour < first_open or result.filing.target_at(hour).correction >= 0
     }
   }
 
@@ -115,9 +162,11 @@ pub fn propose(
 }
 
 fn hours_to_plan(limits: Limits, releases: [Release], first_open: Hour) -> Size {
-  claim if succeeds { result > planner.ramp_hours(limits) }
+  claim if succeeds { result >= catch_up_hours + planner.ramp_hours(limits) }
   claim if succeeds {
-    every release in releases { release.until.since(first_open) <= result }
+    every release in releases {
+      release.until.since(first_open) + planner.ramp_hours(limits) <= result
+    }
   }
 
   var requested = 0
