@@ -37,8 +37,54 @@ claim before report.describe(_, _) { is_approved never called }
 // What's written is the step that a Filing has just taken, which keeps the schedule safe.
 claim before Scheduler.write(_, order, _) { last Filing.next_order returned step and step == order }
 
+// The filing's schedule stays in step with the scheduler's. It begins as the one that was shown, is
+// only changed by its own steps, and takes no step until the one before has been confirmed.
+claim before Filing.next_order(filing) {
+  if Filing.next_order called {
+    last Filing.next_order(stepped) returned _ and identical(filing, stepped)
+  } else {
+    last report.describe(shown, _) returned _ and identical(filing, shown.filing)
+  }
+}
+
+claim before Filing.next_order(_) {
+  Scheduler.write.calls.size == Filing.next_order.calls.size and Scheduler.write never failed
+}
+
+// Each write is conditional on the version that the one before it left, or else that was read.
+claim before Scheduler.write(_, _, version) {
+  if Scheduler.write called {
+    last Scheduler.write returned latest and version == latest
+  } else {
+    last Scheduler.snapshot returned snapshot and version == snapshot.version
+  }
+}
+
 // Each order is checked against the clock before it's written.
 claim before Scheduler.write(_, order, _) { last GateClock.is_open(_, order.hour) returned true }
+
+claim before GateClock.is_open(clock, _) { last Scheduler.clock returned told and clock == told }
+
+// Whatever this machine's clocks say, no order is edited that had begun when the run did.
+claim before Scheduler.write(_, order, _) {
+  last Scheduler.clock returned clock and order.hour.start() > clock.told + 5m
+}
+
+// The proposal is made from what was read, and is the one that's reported.
+claim before proposal.propose(river, releases, schedule, readings, _) {
+  last read_inputs returned inputs
+    and last Scheduler.snapshot returned snapshot
+    and last Gauge.readings(_, river.accounts_from, _) returned released
+    and identical((river, schedule, readings), (inputs.river, snapshot.schedule, released))
+    and releases == inputs.releases
+}
+
+claim before report.describe(shown, _) {
+  last proposal.propose returned proposed and identical(shown, proposed)
+}
+
+// A second look at the schedule would give a version that the proposal wasn't made for.
+claim before Scheduler.snapshot(_, _) { proposal.propose never called }
 
 // There's no other way to reach the services.
 claim never uses web.Http except [
@@ -160,6 +206,11 @@ fn is_approved() -> Bool {
 }
 
 fn file_orders(gate: Scheduler, take reviewed: Review) {
+  // It doesn't report success with steps still to take.
+  claim if succeeds {
+    (old reviewed).filing.is_finished() or last Filing.next_order returned none
+  }
+
   if reviewed.filing.is_finished() { return }
   if not is_approved() {
     fail Stop.refused.because("not approved, so nothing was filed")
@@ -171,6 +222,13 @@ fn file_orders(gate: Scheduler, take reviewed: Review) {
 
   var version = reviewed.version, written = 0
   while reviewed.filing.next_order() is some(order) {
+    invariant reviewed.filing.pending.from == (old reviewed).filing.pending.from
+    invariant if Scheduler.write called {
+      last Scheduler.write returned latest and version == latest
+    } else {
+      version == (old reviewed).version
+    }
+
     if not reviewed.clock.is_open(order.hour) {
       fail interruption(written, "it's too late to change the order for {order.hour}")
     }

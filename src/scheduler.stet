@@ -57,10 +57,28 @@ data OrdersReply is Json { version: Int, opening_flow: Flow, orders: List<FiledO
 // The version changes whenever anyone writes any order.
 pub data Snapshot { schedule: Schedule, version: Int }
 
+// Whether no order has been added, changed or lost, as one would be if two had the same hour.
+spec fn has_just(orders: Map<Hour, Setting>, sent: [FiledOrder]) -> Bool {
+  orders.size == sent.size and every order in sent {
+    orders.get(order.hour) == Setting { flow: order.flow, correction: order.correction }
+  }
+}
+
 pub fn Scheduler.snapshot(self, from: Hour) -> Snapshot {
+  claim if succeeds {
+    any web.Client.get_json<OrdersReply>(_, _) returned sent {
+      result.schedule.from == from
+        and result.version == sent.version
+        and result.schedule.opening_flow == sent.opening_flow
+        and has_just(result.schedule.orders, sent.orders)
+    }
+  }
+
   reply = @api.get_json<OrdersReply>("/orders?from={from}")
   var orders = Map<Hour, Setting>()
-  for order in reply.orders {
+  for i, order in reply.orders {
+    invariant has_just(orders, reply.orders[..i])
+
     if order.hour < from { fail error.other("it sent an order from before {from}") }
     if orders.has(order.hour) { fail error.other("it has two orders for {order.hour}") }
     orders[order.hour] = Setting { flow: order.flow, correction: order.correction }
