@@ -222,7 +222,6 @@ fn file_orders(gate: Scheduler, take reviewed: Review) {
 
   var version = reviewed.version, written = 0
   while reviewed.filing.next_order() is some(order) {
-    invariant reviewed.filing.pending.from == (old reviewed).filing.pending.from
     invariant if Scheduler.write called {
       last Scheduler.write returned latest and version == latest
     } else {

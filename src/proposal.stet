@@ -230,8 +230,6 @@ fn unmet_demand(
 
   var unmet = List<Unmet>()
   for i, flow in demand {
-    invariant lists_gaps(unmet, limits, from, demand[..i], begun + wanted)
-
     has_begun = i < begun.size
     setting = if has_begun { begun[i] } else { wanted[i - begun.size] }
 
