@@ -6,7 +6,7 @@ import ./ledger { Account, Entry }
 import ./planner
 import ./requests { Release }
 import ./river { Flow, Limits, River }
-import ./schedule { Schedule, Setting, first_breach, total_correction }
+import ./schedule { Schedule, Setting, first_breach, same_flow_as_whole, total_correction }
 
 // Corrections may go on for this long after the last request. What doesn't fit stays owed.
 const catch_up_hours = 24
@@ -52,7 +52,7 @@ spec fn is_listed(unmet: [Unmet], hour: Hour, units: Int) -> Bool {
   any gap in unmet { gap.hour == hour and gap.units == units }
 }
 
-// The flows that the gate can get to from `flow` in this many hours.
+// The most and the least that the gate can get to from `flow` in this many hours.
 spec fn most_flow(limits: Limits, flow: Flow, count: Int) -> Int {
   min(flow + limits.max_hourly_change * count, limits.maximum_flow)
 }
@@ -73,6 +73,11 @@ pub fn propose(
   proved require every release in releases { schedule.from <= release.from }
 
   claim if succeeds { result.filing.limits == river.limits }
+
+  // A schedule is only refused for a pending hour that really breaks the limits.
+  claim if fails Refusal.already_unsafe(hour) {
+    hour >= first_open and not schedule.is_safe_at(river.limits, hour)
+  }
 
   // The filing has every pending order and no other, and starts from the last begun hour's flow.
   claim if succeeds {
@@ -149,6 +154,7 @@ pub fn propose(
   pending = schedule.rest(first_open, previous.flow)
   filed = pending.hourly(max(count, pending.last_change().since(first_open) + 1))
   if first_breach(limits, previous.flow, filed) is some(i) {
+    proof same_flow_as_whole(pending, schedule, first_open.plus(i))
     fail Refusal.already_unsafe(first_open.plus(i))
   }
 

@@ -46,6 +46,29 @@ test "a shortfall before accounts_from is written off" {
   expect file(edit schedule, [], 10, [(8, 0), (9, 7)]).account.owed == 3
 }
 
+test "nothing is owed until accounts_from has come" {
+  river = River { ..sample_river(), accounts_from: at(each(12, 13, 1_000_000)) }
+  proposal = propose(river, [], empty_schedule(), Map.of_pairs([(at(10), Flow(0))]), at(12))
+  expect proposal.account.owed == 0 and proposal.filing.is_finished()
+}
+
+test "orders may come in any order, and a request that's repeated counts twice" {
+  var schedule = empty_schedule()
+  for (hour, flow) in [(900, 10), (8, 30), (13, 20), (9, 40), (10, 30)] {
+    schedule.orders[at(hour)] = Setting { flow }
+  }
+
+  expect file(edit schedule, [release(11, 12, 30), release(11, 12, 30)], 9).unmet.is_empty()
+  flows = schedule.hourly(1000).map(setting => setting.flow)
+  expect flows[8..14] == [30, 40, 50, 70, 50, 30] and flows[14..].all(flow => flow == 10)
+}
+
+test "a begun order below a new minimum flow is refused if it would carry on" {
+  var schedule = empty_schedule()
+  schedule.orders[at(5)] = Setting { flow: 9 }
+  expect file(edit schedule, [], 9) fails Refusal.already_unsafe(hour) and hour == at(10)
+}
+
 test "a shortfall that's too large for one plan doesn't grow the plan at each run" {
   var schedule = empty_schedule()
   readings = List.filled_by(400, hour => (Int(hour), Flow(0)))

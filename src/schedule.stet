@@ -59,6 +59,17 @@ pub spec fn Schedule.is_rest_of(self, whole: Schedule) -> Bool {
   }
 }
 
+pub proof fn same_flow_as_whole(rest: Schedule, whole: Schedule, hour: Hour) {
+  require rest.is_rest_of(whole), whole.from <= rest.from <= hour
+  decreases hour.number
+
+  claim rest.flow_before(hour) == whole.flow_before(hour)
+
+  if hour > rest.from {
+    same_flow_as_whole(rest, whole, Hour { number: hour.number - 1 })
+  }
+}
+
 // Returns the part of the schedule that begins at `from`, when the gate is at `opening_flow`.
 pub fn Schedule.rest(self, from: Hour, opening_flow: Flow) -> Schedule {
   proved require opening_flow == @flow_before(from)
