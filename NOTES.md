@@ -7,7 +7,8 @@ SPEC.md is a brief, so these were decided without the owner.
   scheduler to store a `correction` with each order, and to refuse a write to a schedule that has
   changed since it was read.
 - **Should a release that ran long be taken out of later requests?** It is. There's one account for
-  the whole river, so the soonest requests go short, whoever got the extra water.
+  the whole river, so the soonest requests go short, whoever got the extra water. The operator is
+  told by a negative correction in the proposed orders, and not in the list of unmet requests.
 - **Does a shortfall ever expire?** No. It's made up as soon as the limits allow, even if its request
   is over, unless the operator writes it off by moving `accounts_from`.
 - **What if the pending schedule already breaks the limits,** after an edit by hand or a change to the
@@ -29,6 +30,9 @@ SPEC.md is a brief, so these were decided without the owner.
   One that has begun counts as planned water, apart from its `correction`.
 - An hour that begins within 5 minutes, by the scheduler's clock, is treated as begun. An approval
   lapses 2 minutes before the plan's first hour, and no order is sent within 2 minutes of its own.
+- A call to the scheduler is given up after 30 seconds, retries included.
+- A reply stops the run if it lacks a field, has two orders or two readings for one hour, or has an
+  order from before the hour that was asked for.
 - The hourly change is measured between orders, and not from what the gauge read.
 - Water that passes while the gate ramps for a request is planned, and isn't taken back later.
 - Requested water that was never ordered, because it was too late, too soon or too much, is reported
