@@ -309,6 +309,18 @@ test "a release that ran long comes out of the next request" {
   })
 }
 
+test "a request that's cut to take back an overrun is listed as unmet, at every run" {
+  with_dam(() => {
+    wait(1h)
+    Peers.mishaps[9] = 60
+    expect run_file().exit_code == 0
+    expect ordered_flows(12, 2) == [25, 45]
+
+    wait(each(0h, 2h, 4h))
+    expect run_plan().stdout.contains("{at(12)}  {at(14)}     30  cut to take back an overrun")
+  })
+}
+
 test "a pending correction is withdrawn when the gauge's reading is put right" {
   with_dam(() => {
     miss_a_release()
