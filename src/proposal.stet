@@ -42,10 +42,11 @@ spec fn owed(schedule: Schedule, readings: Map<Hour, Flow>, from: Hour, until: H
   owed(schedule, readings, from, hour) + setting.flow - setting.correction - released
 }
 
-// How much of what's requested in this hour the setting doesn't plan for, over the minimum flow.
-spec fn unplanned(limits: Limits, releases: [Release], hour: Hour, setting: Setting) -> Int {
+// How much of what's requested in this hour the gate isn't told to pass, on top of the minimum flow
+// and any water that it's making up.
+spec fn unordered(limits: Limits, releases: [Release], hour: Hour, setting: Setting) -> Int {
   requests.requested(releases, hour.number)
-    - max(setting.flow - setting.correction - limits.minimum_flow, 0)
+    - max(setting.flow - max(setting.correction, 0) - limits.minimum_flow, 0)
 }
 
 spec fn is_listed(unmet: [Unmet], hour: Hour, units: Int) -> Bool {
@@ -112,7 +113,7 @@ pub fn propose(
     }
   }
 
-  // In every hour, what's requested is planned, or just what's missing is listed as unmet.
+  // In every hour, what's requested is ordered, or just what's missing is listed as unmet.
   claim if succeeds {
     every hour: Hour {
       setting = if hour < first_open {
@@ -121,7 +122,7 @@ pub fn propose(
         result.filing.target_at(hour)
       }
 
-      missing = unplanned(river.limits, releases, hour, setting)
+      missing = unordered(river.limits, releases, hour, setting)
       missing <= 0 or is_listed(result.unmet, hour, missing)
     }
   }
