@@ -7,8 +7,7 @@ SPEC.md is a brief, so these were decided without the owner.
   scheduler to store a `correction` with each order, and to refuse a write to a schedule that has
   changed since it was read.
 - **Should a release that ran long be taken out of later requests?** It is. There's one account for
-  the whole river, so the soonest requests go short, whoever got the extra water. The operator is
-  told by a negative correction in the proposed orders, and not in the list of unmet requests.
+  the whole river, so the soonest requests go short, whoever got the extra water. They're listed as unmet.
 - **Does a shortfall ever expire?** No. It's made up as soon as the limits allow, even if its request
   is over, unless the operator writes it off by moving `accounts_from`.
 - **What if the pending schedule already breaks the limits,** after an edit by hand or a change to the

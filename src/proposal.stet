@@ -11,9 +11,9 @@ import ./schedule { Schedule, Setting, first_breach, same_flow_as_whole, total_c
 // Corrections may go on for this long after the last request. What doesn't fit stays owed.
 const catch_up_hours = 24
 
-pub type Obstacle = too_late | too_soon | too_large
+pub type Obstacle = too_late | too_soon | too_large | held_back
 
-// Requested water that isn't in the plan.
+// Requested water that the gate isn't told to pass.
 pub data Unmet { hour: Hour, units: Int, obstacle: Obstacle }
 
 pub data Proposal { entries: List<Entry>, account: Account, unmet: List<Unmet>, filing: Filing }
@@ -218,7 +218,7 @@ spec fn lists_gaps(
   every hour: Hour {
     if demand.get(hour.since(from)) is some(flow)
         and settings.get(hour.since(from)) is some(setting) {
-      units = flow - max(setting.planned(), limits.minimum_flow)
+      units = flow - max(min(setting.flow, setting.planned()), limits.minimum_flow)
       units <= 0 or is_listed(unmet, hour, units)
     }
   }
@@ -241,8 +241,10 @@ fn unmet_demand(
     setting = if has_begun { begun[i] } else { wanted[i - begun.size] }
 
     // An old order may be below today's minimum flow, which doesn't make it an unmet request.
-    units = flow - max(setting.planned(), limits.minimum_flow)
-    obstacle: Obstacle = if has_begun {
+    units = flow - max(min(setting.flow, setting.planned()), limits.minimum_flow)
+    obstacle: Obstacle = if setting.correction < 0 {
+      :held_back
+    } else if has_begun {
       :too_late
     } else if setting.planned() == limits.maximum_flow {
       :too_large

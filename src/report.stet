@@ -68,6 +68,7 @@ table explain(obstacle: Obstacle) -> Str {
   :too_late  => "too late to order"
   :too_soon  => "the gate can't open that fast"
   :too_large => "above the maximum flow"
+  :held_back => "cut to take back an overrun"
 }
 
 fn unmet_section(unmet: [Unmet]) -> Text {
@@ -76,7 +77,7 @@ fn unmet_section(unmet: [Unmet]) -> Text {
     note(edit findings, gap.hour, gap.units, explain(gap.obstacle))
   }
 
-  findings_section("Requested but not planned, by time at the gate", findings)
+  findings_section("Requested but not ordered, by time at the gate", findings)
 }
 
 fn changes_section(filing: Filing) -> Text {

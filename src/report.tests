@@ -29,7 +29,7 @@ test "a bad day has every section" {
       corrections in this plan   -13
       left owing                   0
 
-    Requested but not planned, by time at the gate
+    Requested but not ordered, by time at the gate
       from                  until                 units
       2027-03-01T13:00:00Z  2027-03-01T15:00:00Z     50  too late to order
       2027-03-01T15:00:00Z  2027-03-01T16:00:00Z      5  the gate can't open that fast
