@@ -321,6 +321,20 @@ test "a request that's cut to take back an overrun is listed as unmet, at every 
   })
 }
 
+test "a request that's withdrawn while it's held back doesn't open the gate" {
+  with_dam(() => {
+    wait(1h)
+    Peers.mishaps[9] = 350
+    write_file("requests.csv", "{header}mill,{at(18)},{at(20)},90\n")
+    expect run_file().exit_code == 0
+
+    wait(6h)
+    write_file("requests.csv", header)
+    expect run_file().exit_code == 0
+    expect ordered_flows(16, 6) == [14, 10, 10, 10, 10, 10]
+  })
+}
+
 test "a pending correction is withdrawn when the gauge's reading is put right" {
   with_dam(() => {
     miss_a_release()
