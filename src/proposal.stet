@@ -58,8 +58,16 @@ spec fn most_flow(limits: Limits, flow: Flow, count: Int) -> Int {
   min(flow + limits.max_hourly_change * count, limits.maximum_flow)
 }
 
-spec fn least_flow(limits: Limits, flow: Flow, count: Int) -> Int {
+spec fn least_flow(limits: Limits, flow: Int, count: Int) -> Int {
   max(flow - limits.max_hourly_change * count, limits.minimum_flow)
+}
+
+// Whether this hour needs all of `flow` for a request, or to ramp to or from another hour's.
+spec fn is_needed(limits: Limits, releases: [Release], hour: Hour, flow: Int) -> Bool {
+  any other: Int {
+    flow + limits.max_hourly_change * (hour.number - other).abs()
+      <= min(limits.minimum_flow + requests.requested(releases, other), limits.maximum_flow)
+  }
 }
 
 // `first_open` is the first hour whose order may still be edited.
@@ -134,6 +142,18 @@ pub fn propose(
       if ahead > 0 and requested > 0 {
         result.filing.target_at(hour).planned()
           >= min(river.limits.minimum_flow + requested, most_flow(river.limits, latest.flow, ahead))
+      }
+    }
+  }
+
+  // No water is planned unless a request needs it, or it passes as the gate closes after a planned
+  // release. So none is spilled, and none is made up without being counted as a correction.
+  claim if succeeds {
+    every hour: Hour {
+      (ahead, planned) = (hour.since(first_open) + 1, result.filing.target_at(hour).planned())
+      if ahead > 0 {
+        is_needed(river.limits, releases, hour, planned)
+          or planned <= least_flow(river.limits, min(latest.flow, latest.planned()), ahead)
       }
     }
   }
