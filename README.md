@@ -53,5 +53,5 @@ The rule numbers are those of [NOTES.md](NOTES.md). The proofs are about calls t
 **Approval (rule 5).** `plan` writes nothing. `file` writes only after the proposal's whole report has gone to standard output, and the answer then read is "yes", in any case and with any spaces around it. The steps that it writes are that proposal's.
 - Only tested: the report's wording, and that its table lists the orders that end up pending.
 
-**Requests (rule 6).** A request is shifted by exactly its travel time. In every hour, the requested water is ordered on top of the minimum flow, or just what's missing is in the proposal's list of unmet requests, even if it was cut to take back an overrun. A pending hour is planned all of it that the gate can reach. No pending hour is ordered less than is planned for it, unless there's an overrun to take back or a correction under way.
-- Only tested: the reading of files and times, that the report shows the unmet requests, and that smoothing wastes no water.
+**Requests (rule 6).** A request is shifted by exactly its travel time. In every hour, the requested water is ordered on top of the minimum flow, or just what's missing is in the proposal's list of unmet requests, even if it was cut to take back an overrun. A pending hour is planned all of it that the gate can reach, and no more than it takes to meet a request, to ramp to or from one, or to close the gate after a planned release. No pending hour is ordered less than is planned for it, unless there's an overrun to take back or a correction under way.
+- Only tested: the reading of files and times, that the report shows the unmet requests, and that a filed plan stands until the requests or readings change.

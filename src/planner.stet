@@ -9,9 +9,16 @@ pub fn ramp_hours(limits: Limits) -> Size {
   (limits.maximum_flow - limits.minimum_flow).ceil_div(limits.max_hourly_change)
 }
 
-// `previous` is the setting in the hour before the first of `demand`. The pending orders play no
-// part, so corrections that were filed earlier are replaced and never added to.
-pub fn settings(limits: Limits, demand: [Flow], previous: Setting, owed: Int) -> List<Setting> {
+// `previous` is the setting in the hour before the first of `demand`, and `was_needed` is the flow
+// that the requests up to then needed in that hour. The pending orders play no part, so corrections
+// that were filed earlier are replaced and never added to.
+pub fn settings(
+  limits: Limits,
+  demand: [Flow],
+  previous: Setting,
+  was_needed: Flow,
+  owed: Int,
+) -> List<Setting> {
   proved require demand.size > ramp_hours(limits)
   proved require previous.flow >= limits.minimum_flow - limits.max_hourly_change
   proved require previous.flow <= limits.maximum_flow + limits.max_hourly_change
@@ -45,6 +52,14 @@ pub fn settings(limits: Limits, demand: [Flow], previous: Setting, owed: Int) ->
   // Whatever is asked for, and within the gate's reach, is planned.
   claim every i in 0..result.size { result[i].planned() >= min(demand[i], gate.highest(i)) }
 
+  // Nothing else is, apart from ramps.
+  spec closing_from = max(min(previous.flow, previous.planned()), was_needed)
+  claim every i in 0..result.size {
+    result[i].planned()
+        <= max(limits.minimum_flow, closing_from - limits.max_hourly_change * (i + 1))
+      or smoothing.is_demanded(limits, demand, i, result[i].planned())
+  }
+
   reach = Reach { limits, low: previous.flow, high: previous.flow, count: demand.size }
 
   // The plan carries on from what was planned, and not from where the gate is. So the water that
@@ -53,7 +68,8 @@ pub fn settings(limits: Limits, demand: [Flow], previous: Setting, owed: Int) ->
   was_planned = previous.planned().clamp(0, max_units)
   planned = smoothing.smooth(demand, Reach {
     ..reach,
-    low: was_planned,
+    // A request that was held back and then withdrawn leaves nothing to close from.
+    low: min(was_planned, max(previous.flow, was_needed)),
     high: max(was_planned, previous.flow),
   })
 

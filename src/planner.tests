@@ -4,7 +4,7 @@ import ./samples { SmallFlow, SmallLimits, at, sample_limits }
 // Returns the flow and the correction in the first four hours.
 fn outline(wanted: [Flow], previous: Setting, owed: Int) -> List<(Int, Int)> {
   demand = wanted + List.filled(8, Flow(10))
-  settings(sample_limits, demand, previous, owed)[..4]
+  settings(sample_limits, demand, previous, was_needed: 10, owed)[..4]
     .map(each_hour => (Int(each_hour.flow), Int(each_hour.correction)))
 }
 
@@ -44,10 +44,11 @@ test "planning again every hour delivers the first plan's water exactly, whateve
   quiet = List.filled(mishaps.size * 5 + 80, limits.minimum_flow)
   demand = mishaps.map(mishap => Flow(limits.minimum_flow + mishap.wanted)) + quiet
   var setting = Setting { flow: limits.minimum_flow }, entries = List<ledger.Entry>()
-  first_plan = settings(limits, demand, setting, 0)
+  first_plan = settings(limits, demand, setting, was_needed: setting.flow, owed: 0)
 
   for hour in 0..demand.size - 25 {
-    setting = settings(limits, demand[hour..], setting, ledger.account(entries).owed)[0]
+    was_needed = smoothing.least_after(limits, demand[..hour])
+    setting = settings(limits, demand[hour..], setting, was_needed, ledger.account(entries).owed)[0]
     is_missed = hour < mishaps.size and mishaps[hour].is_missed
     entries.push(ledger.Entry {
       hour: at(hour),

@@ -7,6 +7,7 @@ import ./planner
 import ./requests { Release }
 import ./river { Flow, Limits, River }
 import ./schedule { Schedule, Setting, first_breach, same_flow_as_whole, total_correction }
+import ./smoothing
 
 // Corrections may go on for this long after the last request. What doesn't fit stays owed.
 const catch_up_hours = 24
@@ -180,7 +181,8 @@ pub fn propose(
   }
 
   demand = requests.demand(releases, limits.minimum_flow, schedule.from, begun.size + count)
-  var wanted = planner.settings(limits, demand[begun.size..], previous, account.owed)
+  was_needed = smoothing.least_after(limits, demand[..begun.size])
+  var wanted = planner.settings(limits, demand[begun.size..], previous, was_needed, account.owed)
   unmet = unmet_demand(limits, schedule.from, demand, begun, wanted)
 
   // This cancels any orders that are later than the plan's end.

@@ -1,4 +1,4 @@
-import ./samples { SmallFlow, at, sample_river }
+import ./samples { SmallFlow, SmallLimits, at, sample_river }
 
 fn release(from: Int, until: Int, flow: Flow) -> Release {
   Release { from: at(from), until: at(until), flow }
@@ -92,6 +92,13 @@ test "a plan can't run off the end of the calendar" {
   expect file(edit schedule, [endless], 9) fails Refusal.past_calendar
 }
 
+fn write(edit schedule: Schedule, take steps: Filing, max_writes: Int = Int.max_value()) {
+  for _ in 0..max_writes {
+    order = steps.next_order() else break
+    schedule.orders[order.hour] = order.setting
+  }
+}
+
 // In each bad hour, a filing is cut off after some writes, and the gate may pass the wrong amount.
 data BadHour { writes: SmallFlow, released: SmallFlow? }
 
@@ -104,16 +111,39 @@ test "however filings are cut off, the water that's released comes to the plan's
   planned = schedule.hourly(80).sum(setting => setting.flow)
 
   for i, bad_hour in bad_hours {
-    var steps = propose(sample_river(), releases, schedule, readings, at(10 + i)).filing
-    for _ in 0..bad_hour.writes {
-      order = steps.next_order() else break
-      schedule.orders[order.hour] = order.setting
-    }
-
+    steps = propose(sample_river(), releases, schedule, readings, at(10 + i)).filing
+    write(edit schedule, steps, bad_hour.writes)
     if bad_hour.released is some(units) { readings[at(9 + i)] = units }
   }
 
   _ = file(edit schedule, releases, 19, readings.map((hour, units) => (hour.since(at(0)), units)))
   settings = schedule.hourly(80)
   expect List.filled_by(80, i => readings.get(at(i)) else settings[i].flow).sum() == planned
+}
+
+data SmallRelease { start: SmallFlow, length: SmallFlow, flow: SmallFlow }
+
+fn SmallRelease.release(self) -> Release { release(@start, @start + 1 + @length / 4, @flow) }
+
+test "whatever came before, a plan that's filed stands until there's news" (
+  small: SmallLimits,
+  history: [([SmallRelease?; 2]?, BadHour); 12],
+  hours_later: SmallFlow,
+) {
+  river = River { ..sample_river(), limits: small.limits(), accounts_from: at(0) }
+  var schedule = Schedule { ..empty_schedule(), opening_flow: small.minimum }
+  var releases = List<Release>(), readings = Map<Hour, Flow>()
+  for now, (wanted, bad_hour) in history {
+    if wanted is some(rows) { releases = rows.filter_map(row => row?.release()) }
+    steps = propose(river, releases, schedule, readings, at(now + 1)).filing
+    write(edit schedule, steps, bad_hour.writes)
+    if bad_hour.released is some(units) { readings[at(now)] = units }
+  }
+
+  filed = propose(river, releases, schedule, readings, at(13))
+  write(edit schedule, filed.filing)
+
+  // A shortfall that didn't fit is the one thing that a later plan may add.
+  expect propose(river, releases, schedule, readings, at(13 + hours_later)).filing.is_finished()
+    or filed.filing.target.sum(setting => setting.correction) < filed.account.owed
 }

@@ -33,23 +33,52 @@ pub spec fn Reach.covers(self, flows: [Flow], demand: [Flow]) -> Bool {
     and every i in 0..flows.size { @nearest(i, demand[i]) <= flows[i] <= @highest(i) }
 }
 
+// Whether this hour needs all of `flow` for its own demand, or to ramp to or from another hour's.
+pub spec fn is_demanded(limits: Limits, demand: [Flow], hour: Int, flow: Int) -> Bool {
+  any other in 0..demand.size {
+    flow + limits.max_hourly_change * (hour - other).abs()
+      <= min(demand[other], limits.maximum_flow)
+  }
+}
+
+pub spec fn Reach.wastes_none(self, flows: [Flow], demand: [Flow]) -> Bool {
+  every i in 0..flows.size {
+    flows[i] <= @lowest(i) or is_demanded(@limits, demand, i, flows[i])
+  }
+}
+
+// Returns the least flow that the gate can have in the last of these hours, if it met their demand.
+pub fn least_after(limits: Limits, demand: [Flow]) -> Flow {
+  claim result == 0 or is_demanded(limits, demand, demand.size - 1, result)
+
+  var least: Flow = 0
+  for i, flow in demand {
+    invariant least == 0 or is_demanded(limits, demand, i - 1, least)
+
+    least = max(min(flow, limits.maximum_flow), least - limits.max_hourly_change)
+  }
+
+  least
+}
+
 // Opens the gate ahead of each rise and closes it after each fall, so that smoothing never takes
 // water from a request that's within reach.
 pub fn smooth(demand: [Flow], reach: Reach) -> List<Flow> {
   claim reach.limits.allow(result)
   claim reach.covers(result, demand)
+  claim reach.wastes_none(result, demand)
 
   step = reach.limits.max_hourly_change
   var flows = List.filled_by(demand.size, i => reach.nearest(i, demand[i]))
   for i in 1..flows.size {
-    invariant reach.covers(flows, demand)
+    invariant reach.covers(flows, demand) and reach.wastes_none(flows, demand)
     invariant every j in 1..i { flows[j] >= flows[j - 1] - step }
 
     flows[i] = max(flows[i], flows[i - 1] - step)
   }
 
   for i in reverse 1..flows.size {
-    invariant reach.covers(flows, demand)
+    invariant reach.covers(flows, demand) and reach.wastes_none(flows, demand)
     invariant every j in 1..flows.size { flows[j] >= flows[j - 1] - step }
     invariant every j in i..flows.size { flows[j - 1] >= flows[j] - step }
 
