@@ -70,6 +70,14 @@ test "plan shows the orders that a request needs" {
   })
 }
 
+test "a gate with the largest maximum flow gets the same plan" {
+  with_dam(() => {
+    usual = run_plan()
+    write_file("river.json", river_json.replace("100", "10000000000"))
+    expect run_plan() == usual
+  })
+}
+
 test "the scheduler's clock decides which hours are too near to plan" {
   with_dam(() => {
     Peers.clock_ahead = 114m
