@@ -1,3 +1,4 @@
+import ./river { max_units }
 import ./samples { SmallFlow, SmallLimits, at, sample_river }
 
 fn release(from: Int, until: Int, flow: Flow) -> Release {
@@ -146,4 +147,31 @@ test "whatever came before, a plan that's filed stands until there's news" (
   // A shortfall that didn't fit is the one thing that a later plan may add.
   expect propose(river, releases, schedule, readings, at(13 + hours_later)).filing.is_finished()
     or filed.filing.target.sum(setting => setting.correction) < filed.account.owed
+}
+
+type AmpleFlow = Int where 1000 <= it <= max_units
+
+test "a maximum that the gate never gets near makes no difference, and leaves nothing owing" (
+  small: SmallLimits,
+  maximum_flow: AmpleFlow,
+  wanted: [SmallRelease?; 3],
+  previous: (u8, u8),
+  missed: u16,
+) {
+  var schedule = empty_schedule()
+  (flow, planned) = (small.minimum + previous.0, small.minimum + previous.1)
+  schedule.orders[at(9)] = Setting { flow: missed }
+  schedule.orders[at(10)] = Setting { flow, correction: flow - planned }
+  readings = Map.of_pairs([(at(9), Flow(0))])
+  releases = wanted.filter_map(row => row?.release())
+
+  var targets = List<List<Setting>>()
+  for most in [1000, maximum_flow] {
+    river = River { ..sample_river(), limits: Limits { ..small.limits(), maximum_flow: most } }
+    proposed = propose(river, releases, schedule, readings, at(11))
+    expect proposed.filing.target.sum(setting => setting.correction) >= proposed.account.owed
+    targets.push(proposed.filing.target)
+  }
+
+  expect targets[0] == targets[1]
 }
