@@ -42,6 +42,7 @@ SPEC.md is a brief, so these were decided without the owner.
   as it closes is taken back like any overrun.
 - Corrections end within a day, plus one full ramp, of the last request or of now. What doesn't fit is
   shown as left owing, which is negative for an overrun that no request is there to absorb.
+- For a gate with no maximum, give the largest flow that's allowed.
 - A requests file with just its header cancels everything. One without the header is refused.
 - A flow, and the total wanted in one hour, is at most 10,000,000,000 units, so that totals can't
   overflow. Time and memory grow with the hours covered: a request in the year 9999 takes about 4 GB.

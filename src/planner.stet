@@ -4,9 +4,10 @@ import ./river { Flow, Limits, max_units }
 import ./schedule { Setting, is_safe, total_correction }
 import ./smoothing { Reach }
 
-// How long the gate takes to go from one limit to the other.
-pub fn ramp_hours(limits: Limits) -> Size {
-  (limits.maximum_flow - limits.minimum_flow).ceil_div(limits.max_hourly_change)
+// How long the gate takes to close from this flow, or from its maximum if that's less.
+pub fn closing_hours(limits: Limits, flow: Int) -> Size {
+  opening = flow.clamp(limits.minimum_flow, limits.maximum_flow) - limits.minimum_flow
+  opening.ceil_div(limits.max_hourly_change)
 }
 
 // `previous` is the setting in the hour before the first of `demand`, and `was_needed` is the flow
@@ -19,7 +20,7 @@ pub fn settings(
   was_needed: Flow,
   owed: Int,
 ) -> List<Setting> {
-  proved require demand.size > ramp_hours(limits)
+  proved require demand.size > closing_hours(limits, previous.flow)
   proved require previous.flow >= limits.minimum_flow - limits.max_hourly_change
   proved require previous.flow <= limits.maximum_flow + limits.max_hourly_change
 

@@ -172,7 +172,7 @@ pub fn propose(
   entries = ledger_entries(schedule, begun, readings, river.accounts_from)
   account = ledger.account(entries)
 
-  count = hours_to_plan(limits, releases, first_open)
+  count = hours_to_plan(limits, releases, first_open, previous, account.owed)
   pending = schedule.rest(first_open, previous.flow)
   filed = pending.hourly(max(count, pending.last_change().since(first_open) + 1))
   if first_breach(limits, previous.flow, filed) is some(i) {
@@ -190,18 +190,41 @@ pub fn propose(
   Proposal { entries, account, unmet, filing: Filing.new(limits, pending, filed, wanted) }
 }
 
-fn hours_to_plan(limits: Limits, releases: [Release], first_open: Hour) -> Size {
-  claim if succeeds { result >= catch_up_hours + planner.ramp_hours(limits) }
+// Whether a gate that opens from `flow` for `open_hours` can be closed again by the end of `count`.
+spec fn has_time_to_close(limits: Limits, flow: Flow, open_hours: Int, count: Int) -> Bool {
+  open_hours <= count
+    and most_flow(limits, flow, open_hours)
+      <= limits.minimum_flow + limits.max_hourly_change * (count - open_hours)
+}
+
+// A plan ends once the gate has had time to close from the highest flow that it could need. That
+// can be far below its maximum.
+fn hours_to_plan(
+  limits: Limits,
+  releases: [Release],
+  first_open: Hour,
+  previous: Setting,
+  debt: Int,
+) -> Size {
+  claim if succeeds {
+    has_time_to_close(limits, previous.flow, catch_up_hours, result)
+  }
+
   claim if succeeds {
     every release in releases {
-      release.until.since(first_open) + planner.ramp_hours(limits) <= result
+      has_time_to_close(limits, previous.flow, release.until.since(first_open), result)
     }
   }
 
   var requested = 0
   for release in releases { requested = max(requested, release.until.since(first_open)) }
 
-  count = requested + catch_up_hours + planner.ramp_hours(limits)
+  open_hours = requested + catch_up_hours
+  most_planned = max(previous.flow, previous.planned()) + limits.max_hourly_change * open_hours
+
+  // A gate that's held back also has to make up what it misses while it opens.
+  most_correction = max(debt, 0) + max(-previous.correction, 0)
+  count = open_hours + planner.closing_hours(limits, most_planned + most_correction)
   if first_open.checked_plus(count) is none { fail Refusal.past_calendar }
   count
 }

@@ -175,3 +175,12 @@ test "a maximum that the gate never gets near makes no difference, and leaves no
 
   expect targets[0] == targets[1]
 }
+
+test "a slow gate that's held far below its plan has time to catch up" {
+  var schedule = empty_schedule()
+  schedule.orders[at(8)] = Setting { flow: 10, correction: -1000 }
+  limits = Limits { minimum_flow: 10, maximum_flow: max_units, max_hourly_change: 1 }
+  river = River { ..sample_river(), limits }
+  proposed = propose(river, [release(8, 9, 1000)], schedule, Map(), at(9))
+  expect proposed.filing.target.sum(setting => setting.correction) == 0
+}
