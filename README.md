@@ -41,17 +41,17 @@ The gate holds each order's flow until the next order. `correction` is the part 
 ## What's proved, and where each proof stops
 The rule numbers are those of [NOTES.md](NOTES.md). The proofs are about calls that return. Arithmetic and indexes are checked at run time.
 
-**The limits (rules 1 and 2).** The command's copy of the schedule begins with just the pending orders that the scheduler sent, and the flow of the last begun hour. After each step of a filing, that copy is within the minimum flow, the maximum and the hourly change in every pending hour, to the end of the calendar. Only those steps are written, each on the version that was last read or written, and no step is taken until the one before is confirmed. When they run out, the copy does what was proposed in every hour. A schedule is only refused as unsafe for a pending hour that breaks the limits.
-- Only tested: that a write's HTTP call carries its order and version, so that the scheduler's schedule matches the copy, and that a filing ends. A fake scheduler checks the rules at every write, under lost and late calls, kills, and two operators at once.
+**The limits (rules 1 and 2).** The command's copy of the schedule begins with just the pending orders that the scheduler sent, and the flow of the last begun hour. After each step of a filing, that copy is within the minimum flow, the maximum and the hourly change in every pending hour, to the end of the calendar. Only those steps are written, each on the version that was last read or written, and no step is taken until the one before is confirmed. A write's HTTP call carries that version, and the order's flow and correction. When they run out, the copy does what was proposed in every hour. A schedule is only refused as unsafe for a pending hour that breaks the limits.
+- Only tested: that each call's address names the right hour, so that the scheduler's schedule matches the copy, and that a filing ends. A fake scheduler checks the rules at every write, under lost and late calls, kills, and two operators at once.
 
 **Begun orders (rule 3).** An order is only written if its hour was more than 5 minutes off when the scheduler told the time, and has just been found to be at least 2 minutes off, counting the time since by both of this machine's clocks. The scheduler's HTTP client is set to give up within a minute, retries included.
 - Only tested: that the count starts before the time is asked for, and that all this keeps a write from arriving late, with a slow or busy scheduler, a clock that's set back, or a sleep at the prompt. If the process is frozen between the check and the write, or the network holds a call for minutes, only the scheduler can refuse it.
 
-**Shortfalls (rule 4).** What's owed is the water that the scheduler's begun orders planned since `accounts_from`, less the readings for those hours, taking an hour with no reading as ordered. A proposal's corrections come to exactly that, with two exceptions. They come to less only if the gate is as far open as it can get for the first 24 hours. They come to more only if it's as far closed as it can get in every hour, and even then no water is made up that isn't owed, unless the gate is already open for a correction. No step leaves a larger net correction pending than the old schedule or the new one has.
-- Only tested: that over a series of runs, with missed releases and interrupted filings, the water released comes to the plan's. Also that a reply with no `correction`, or with two readings for an hour, is refused, and that a reading of an unfinished hour is ignored.
+**Shortfalls (rule 4).** What's owed is the water that the scheduler's begun orders planned since `accounts_from`, less the readings for those hours, taking an hour with no reading as ordered. The readings are just those that the gauge sent for hours that are over. A proposal's corrections come to exactly that, with two exceptions. They come to less only if the gate is as far open as it can get for the first 24 hours. They come to more only if it's as far closed as it can get in every hour, and even then no water is made up that isn't owed, unless the gate is already open for a correction. No step leaves a larger net correction pending than the old schedule or the new one has.
+- Only tested: that over a series of runs, with missed releases and interrupted filings, the water released comes to the plan's. Also that a reply with no `correction`, or with two readings for an hour, is refused.
 
 **Approval (rule 5).** `plan` writes nothing. `file` writes only after the proposal's whole report has gone to standard output, and the answer then read is "yes", in any case and with any spaces around it. The steps that it writes are that proposal's.
 - Only tested: the report's wording, and that its table lists the orders that end up pending.
 
-**Requests (rule 6).** A request is shifted by exactly its travel time. In every hour, the requested water is ordered on top of the minimum flow, or just what's missing is in the proposal's list of unmet requests, even if it was cut to take back an overrun. A pending hour is planned all of it that the gate can reach, and no more than it takes to meet a request, to ramp to or from one, or to close the gate after a planned release. No pending hour is ordered less than is planned for it, unless there's an overrun to take back or a correction under way.
+**Requests (rule 6).** A request is shifted by exactly its travel time. In every hour, the requested water is ordered on top of the minimum flow, or just what's missing is in the proposal's list of unmet requests, even if it was cut to take back an overrun. No other hour is in that list. Every hour that's more than 5 minutes off is pending. A pending hour is planned all of it that the gate can reach, and no more than it takes to meet a request, to ramp to or from one, or to close the gate after a planned release. No pending hour is ordered less than is planned for it, unless there's an overrun to take back or a correction under way.
 - Only tested: the reading of files and times, that the report shows the unmet requests, and that a filed plan stands until the requests or readings change.

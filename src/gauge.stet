@@ -14,13 +14,35 @@ pub fn at(url: Url) -> Gauge {
 data Reading { hour: Hour, released: Flow }
 data Readings is Json { readings: List<Reading> }
 
+// Whether these are all of the readings that were sent for the period, and no others.
+spec fn has_just(released: Map<Hour, Flow>, sent: [Reading], from: Hour, until: Hour) -> Bool {
+  (every reading in sent {
+    if from <= reading.hour and reading.hour < until {
+      released.get(reading.hour) == reading.released
+    }
+  })
+    and every hour, _ in released {
+      from <= hour and hour < until and any reading in sent { reading.hour == hour }
+    }
+}
+
 // `until` mustn't be later than the present hour, since a reading of part of an hour would look
 // like a shortfall.
 pub fn Gauge.readings(self, from: Hour, until: Hour) -> Map<Hour, Flow> {
+  claim if succeeds and until <= from { result.is_empty() }
+  claim if succeeds and from < until {
+    any web.Client.get_json<Readings>(_, _) returned sent {
+      has_just(result, sent.readings, from, until)
+    }
+  }
+
   var released = Map<Hour, Flow>()
   if until <= from { return released }
 
-  for reading in @api.get_json<Readings>("/releases?from={from}&until={until}").readings {
+  reply = @api.get_json<Readings>("/releases?from={from}&until={until}")
+  for i, reading in reply.readings {
+    invariant has_just(released, reply.readings[..i], from, until)
+
     if reading.hour < from or reading.hour >= until { continue }
     if released.has(reading.hour) { fail error.other("it has two readings for {reading.hour}") }
     released[reading.hour] = reading.released

@@ -79,6 +79,18 @@ claim before proposal.propose(river, releases, schedule, readings, _) {
     and releases == inputs.releases
 }
 
+// The gauge is read for just the hours that are over, and no more hours are left alone than those
+// that begin within 5 minutes.
+claim before Gauge.readings(_, _, until) {
+  last Scheduler.clock returned clock
+    and until.start() <= clock.told
+    and clock.told < until.start() + 1h
+}
+
+claim before proposal.propose(_, _, _, _, first_open) {
+  last Scheduler.clock returned clock and first_open.start() <= clock.told + 5m + 1h
+}
+
 claim before report.describe(shown, _) {
   last proposal.propose returned proposed and identical(shown, proposed)
 }

@@ -50,8 +50,10 @@ spec fn unordered(limits: Limits, releases: [Release], hour: Hour, setting: Sett
     - max(setting.flow - max(setting.correction, 0) - limits.minimum_flow, 0)
 }
 
-spec fn is_listed(unmet: [Unmet], hour: Hour, units: Int) -> Bool {
-  any gap in unmet { gap.hour == hour and gap.units == units }
+// Whether the hour is listed just if some units are missing, and with no other amount.
+spec fn is_listed_truly(unmet: [Unmet], hour: Hour, units: Int) -> Bool {
+  (units <= 0 or any gap in unmet { gap.hour == hour })
+    and every gap in unmet { gap.hour != hour or (units > 0 and gap.units == units) }
 }
 
 // The most and the least that the gate can get to from `flow` in this many hours.
@@ -132,7 +134,7 @@ pub fn propose(
       }
 
       missing = unordered(river.limits, releases, hour, setting)
-      missing <= 0 or is_listed(result.unmet, hour, missing)
+      is_listed_truly(result.unmet, hour, missing)
     }
   }
 
@@ -264,7 +266,7 @@ spec fn lists_gaps(
     if demand.get(hour.since(from)) is some(flow)
         and settings.get(hour.since(from)) is some(setting) {
       units = flow - max(min(setting.flow, setting.planned()), limits.minimum_flow)
-      units <= 0 or is_listed(unmet, hour, units)
+      is_listed_truly(unmet, hour, units)
     }
   }
 }
@@ -279,6 +281,7 @@ fn unmet_demand(
   proved require demand.size == begun.size + wanted.size
 
   claim lists_gaps(result, limits, from, demand, begun + wanted)
+  claim every gap in result { 0 <= gap.hour.since(from) < demand.size }
 
   var unmet = List<Unmet>()
   for i, flow in demand {

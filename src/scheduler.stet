@@ -96,6 +96,15 @@ data WriteReply is Json { version: Int }
 // Writes the order if the schedule is still at `version`, and returns the new version. So a write
 // that's repeated, arrives late or races another can't land on a schedule that it wasn't meant for.
 pub fn Scheduler.write(self, order: Order, version: Int) -> Int {
+  claim before web.Client.request(_, _, call) {
+    call.method == "PUT"
+      and call.headers is [("if-match", tag)]
+      and tag == "\"{version}\""
+      and call.body is :json(body)
+      and json.try_decode<OrderBody>(body)
+        == OrderBody { flow: order.setting.flow, correction: order.setting.correction }
+  }
+
   body = json.encode(OrderBody { flow: order.setting.flow, correction: order.setting.correction })
   tag = "\"{version}\""
   call = web.Request { method: "PUT", headers: [("if-match", tag)], body: :json(body) }
