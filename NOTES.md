@@ -5,14 +5,29 @@ SPEC.md is a brief, so these were decided without the owner.
 
 - **What do the real services look like?** No API is given, so README.md defines one. It needs the
   scheduler to store a `correction` with each order, and to refuse a write to a schedule that has
-  changed since it was read.
+  changed since it was read. It should also refuse an hour that has begun, since nothing else can stop
+  a write that's held up for minutes after the command has checked the clock.
 - **Should a release that ran long be taken out of later requests?** It is. There's one account for
   the whole river, so the soonest requests go short, whoever got the extra water. They're listed as unmet.
+- **Should a request that's cut keep its closing ramp?** It does, since water is taken back from the
+  earliest hours, and the total stays the plan's. On the demo's river, after an overrun of 340, a
+  request for 180 units over two hours gets 27, and 133 more pass once it's over. The alternatives
+  are to center what's left on the request, or to cut the request and release no ramp for it.
+- **Should moving `accounts_from` also write off the corrections for the hours before it?** It doesn't,
+  since an order doesn't say what its correction is for. A correction whose cause is no longer in the
+  accounts, or whose reading the gauge has dropped, is undone: made-up water is cut from the next
+  request, and held-back water is released. README.md says how to avoid that. The alternative is an
+  opening balance in the river file.
 - **Does a shortfall ever expire?** No. It's made up as soon as the limits allow, even if its request
   is over, unless the operator writes it off by moving `accounts_from`.
 - **What if the pending schedule already breaks the limits,** after an edit by hand or a change to the
   limits? The command names the first such hour and writes nothing, since a repair that takes several
-  writes would leave the rule broken after the first. Someone has to mend it at the scheduler.
+  writes would leave the rule broken after the first. Someone has to mend it at the scheduler. That
+  includes raising the minimum flow above an idle gate's, and until it's mended `plan` reports no
+  shortfalls either. The alternative is to allow writes that only bring it nearer the limits.
+- **How far ahead may a request be?** There's no limit. One that's mistyped as the year 9027 takes
+  about 20 seconds and over 3 GB, and is filed if it's approved. The alternative is a limit in the
+  river file.
 
 ## Rules that must always hold
 1. Wherever a filing stops, the river gets its minimum flow in every pending hour, and the gate is
@@ -35,7 +50,7 @@ SPEC.md is a brief, so these were decided without the owner.
 - The hourly change is measured between orders, and not from what the gauge read.
 - Water that passes while the gate ramps for a request is planned, and isn't taken back later.
 - Requested water that was never ordered, because it was too late, too soon or too much, is reported
-  but isn't owed.
+  but isn't owed. An hour's unmet water is listed with one reason, even if there were several.
 - An hour with no reading is reported, and taken to have run as ordered until a reading comes. If the
   gauge can't be reached, nothing is proposed.
 - The gate can't close at once. If a correction that has begun turns out not to be owed, what passes
@@ -45,4 +60,4 @@ SPEC.md is a brief, so these were decided without the owner.
 - For a gate with no maximum, give the largest flow that's allowed.
 - A requests file with just its header cancels everything. One without the header is refused.
 - A flow, and the total wanted in one hour, is at most 10,000,000,000 units, so that totals can't
-  overflow. Time and memory grow with the hours covered: a request in the year 9999 takes about 4 GB.
+  overflow. Time and memory grow with the hours covered.

@@ -17,7 +17,7 @@ This uses a stand-in for the two services, whose gauge reports a shortfall of 6 
 ## Inputs
 Flows are whole units of water per hour. Times are RFC 3339, on a whole hour of UTC.
 
-- **RIVER** ([example](demo/river.json)) has the limits, each point's travel time in whole hours, and `accounts_from`, the first hour whose release is checked. To write off all that's owed, set that to the next hour.
+- **RIVER** ([example](demo/river.json)) has the limits, each point's travel time in whole hours, and `accounts_from`, the first hour whose release is checked. To write off all that's owed, set that to the first hour that's more than 5 minutes off, and file. If the gate was open for a correction, do both again once it has closed, or what passed meanwhile is taken from later requests. Don't move it to an hour between a bad release and its correction, since the correction would then be undone.
 - **REQUESTS** ([example](demo/requests.csv)) has a row for each request: `flow` is wanted at `point` from `from` up to `until`. List all that still stand, since one that's left out has its pending orders canceled.
 
 | Exit code | Meaning |
@@ -36,7 +36,7 @@ The gate holds each order's flow until the next order. `correction` is the part 
 | scheduler | `GET /clock` | `{now}` |
 | scheduler | `GET /orders?from=HOUR` | `{version, opening_flow, orders: [{hour, flow, correction}]}`: every order from that hour on, and the flow just before it. |
 | scheduler | `PUT /orders/HOUR` with `{flow, correction}` and `If-Match: "VERSION"` | `{version}`, an integer that's new after every write. It must answer 412 if the schedule is at another version, and should refuse an hour that has begun. |
-| gauge | `GET /releases?from=HOUR&until=HOUR` | `{readings: [{hour, released}]}`, leaving out hours with no reading. |
+| gauge | `GET /releases?from=HOUR&until=HOUR` | `{readings: [{hour, released}]}`, leaving out hours with no reading. It has to keep its readings back to `accounts_from`. |
 
 ## What's proved, and where each proof stops
 The rule numbers are those of [NOTES.md](NOTES.md). The proofs are about calls that return. Arithmetic and indexes are checked at run time.
@@ -54,4 +54,4 @@ The rule numbers are those of [NOTES.md](NOTES.md). The proofs are about calls t
 - Only tested: the report's wording, and that its table lists the orders that end up pending.
 
 **Requests (rule 6).** A request is shifted by exactly its travel time. In every hour, the requested water is ordered on top of the minimum flow, or just what's missing is in the proposal's list of unmet requests, even if it was cut to take back an overrun. No other hour is in that list. Every hour that's more than 5 minutes off is pending. A pending hour is planned all of it that the gate can reach, and no more than it takes to meet a request, to ramp to or from one, or to close the gate after a planned release. No pending hour is ordered less than is planned for it, unless there's an overrun to take back or a correction under way.
-- Only tested: the reading of files and times, that the report shows the unmet requests, and that a filed plan stands until the requests or readings change.
+- Only tested: the reading of files and times, that the report shows the unmet requests with the right reasons, and that no ramp is planned for water that was asked for too late. Also that a filed plan stands until its inputs change, unless it left a shortfall owing.

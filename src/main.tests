@@ -354,6 +354,20 @@ test "a pending correction is withdrawn when the gauge's reading is put right" {
   })
 }
 
+test "a write-off while the gate is open for a correction has to be repeated once it's closed" {
+  with_dam(() => {
+    miss_a_release()
+    expect run_file().exit_code == 0
+    wait(1h)
+    write_file("river.json", river_json.replace("{at(9)}", "{at(15)}"))
+    expect run_file().stdout.contains("left owing                 -22")
+
+    wait(2h)
+    write_file("river.json", river_json.replace("{at(9)}", "{at(17)}"))
+    expect run_file() == CommandResult { stdout: "The pending orders need no changes.\n" }
+  })
+}
+
 // ## Failures. The fake dam checks the rules at every write.
 
 test "a write to a busy scheduler is tried again, but not once its order has begun" {

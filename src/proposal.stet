@@ -150,7 +150,7 @@ pub fn propose(
   }
 
   // No water is planned unless a request needs it, or it passes as the gate closes after a planned
-  // release. So none is spilled, and none is made up without being counted as a correction.
+  // release. Otherwise water could be made up without being counted as a correction.
   claim if succeeds {
     every hour: Hour {
       (ahead, planned) = (hour.since(first_open) + 1, result.filing.target_at(hour).planned())
