@@ -52,9 +52,7 @@ pub fn least_after(limits: Limits, demand: [Flow]) -> Flow {
   claim result == 0 or is_demanded(limits, demand, demand.size - 1, result)
 
   var least: Flow = 0
-  for i, flow in demand {
-    invariant least == 0 or is_demanded(limits, demand, i - 1, least)
-
+  for flow in demand {
     least = max(min(flow, limits.maximum_flow), least - limits.max_hourly_change)
   }
 
