@@ -34,6 +34,11 @@ test "requests that can't be met are listed, each with its reason" {
   ]
 }
 
+test "a request that came too late gets no closing ramp" {
+  var schedule = empty_schedule()
+  expect file(edit schedule, [release(8, 10, 90)], 9).filing.is_finished()
+}
+
 test "a request that's withdrawn has its orders canceled, however far off they are" {
   var schedule = empty_schedule()
   _ = file(edit schedule, [release(500, 503, 60)], 9)
