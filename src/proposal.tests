@@ -156,7 +156,7 @@ test "whatever came before, a plan that's filed stands until there's news" (
 
 type AmpleFlow = Int where 1000 <= it <= max_units
 
-test "a maximum that the gate never gets near makes no difference, and leaves nothing owing" (
+test "a maximum that the gate never gets near doesn't change a plan that ends in time" (
   small: SmallLimits,
   maximum_flow: AmpleFlow,
   wanted: [SmallRelease?; 3],
@@ -170,15 +170,30 @@ test "a maximum that the gate never gets near makes no difference, and leaves no
   readings = Map.of_pairs([(at(9), Flow(0))])
   releases = wanted.filter_map(row => row?.release())
 
-  var targets = List<List<Setting>>()
-  for most in [1000, maximum_flow] {
-    river = River { ..sample_river(), limits: Limits { ..small.limits(), maximum_flow: most } }
-    proposed = propose(river, releases, schedule, readings, at(11))
-    expect proposed.filing.target.sum(setting => setting.correction) >= proposed.account.owed
-    targets.push(proposed.filing.target)
-  }
+  limits = Limits { ..small.limits(), maximum_flow }
+  var river = River { ..sample_river(), limits: Limits { ..limits, maximum_flow: max_units } }
+  unlimited = propose(river, releases, schedule, readings, at(11))
+  expect unlimited.filing.target.sum(setting => setting.correction) >= unlimited.account.owed
 
-  expect targets[0] == targets[1]
+  // The maximum also sets how long corrections may go on for, which the next test covers.
+  requested = releases.map(asked => max(asked.until.since(at(11)), 0)).max() else 0
+  ramp = (maximum_flow - small.minimum).ceil_div(small.change)
+  river.limits = limits
+  limited = propose(river, releases, schedule, readings, at(11))
+  expect (limited.filing.target == unlimited.filing.target)
+    == unlimited.filing.hours.all(hour => hour.since(at(11)) < requested + 24 + ramp)
+}
+
+test "what can't be made up within a day and one full ramp is left owing" {
+  var schedule = empty_schedule()
+  schedule.orders[at(9)] = Setting { flow: 54_151 }
+  schedule.orders[at(10)] = Setting { flow: 4 }
+  limits = Limits { minimum_flow: 4, maximum_flow: 1000, max_hourly_change: 6 }
+  readings = Map.of_pairs([(at(9), Flow(0))])
+  proposed = propose(River { ..sample_river(), limits }, [], schedule, readings, at(11))
+
+  // That's 24 + 166 hours, so the gate opens for 95 and closes for 95.
+  expect proposed.filing.target.sum(setting => setting.correction) == 95 * 95 * 6
 }
 
 test "a slow gate that's held far below its plan has time to catch up" {
