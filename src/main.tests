@@ -54,6 +54,35 @@ fn stopped(exit_code: Int, message: Str) -> CommandResult {
   CommandResult { exit_code, stderr: "reservoir: {message}\n" }
 }
 
+// Sets the scheduler's clock, which counts hours as `at` does.
+fn set_time(hour: Int, past: Duration = 10m) {
+  Peers.clock_ahead = at(hour).start() + past - Clock.now()
+}
+
+fn ask_for(flow: Int, from: Int, until: Int) {
+  write_file("requests.csv", "{header}mill,{at(from)},{at(until)},{flow}\n")
+}
+
+// The story begins at 00:10, with the accounts kept from midnight and no requests.
+fn from_midnight(story: fn()) {
+  with_dam(() => {
+    set_time(0)
+    write_file("river.json", river_json.replace("{at(9)}", "{at(0)}"))
+    write_file("requests.csv", header)
+    story()
+  })
+}
+
+// Adds up the last number in each of the report's rows that has this label.
+fn units_listed(report: Str, label: Str) -> Int {
+  rows = report.lines().filter(line => line.contains(label))
+  rows.sum(row => row.words().filter_map(word => word.to_int()).last() else panic("no number"))
+}
+
+fn needs_no_changes() -> Bool {
+  run_plan().stdout.ends_with("The pending orders need no changes.\n")
+}
+
 // ## Planning
 
 test "plan shows the orders that a request needs" {
@@ -326,6 +355,50 @@ test "a request that's cut to take back an overrun is listed as unmet, at every 
 
     wait(each(0h, 2h, 4h))
     expect run_plan().stdout.contains("{at(12)}  {at(14)}     30  cut to take back an overrun")
+  })
+}
+
+test "the ramps of a request that's cut shrink with it" {
+  from_midnight(() => {
+    for hour, released in [100, 100, 100, 80] { Peers.mishaps[hour] = released }
+    set_time(4)
+    ask_for(90, 22, 24)
+    shown = run_file().stdout
+    expect ordered_flows(0, 48) == List.filled(19, 10) + [26, 46, 66, 46, 26] + List.filled(24, 10)
+    expect units_listed(shown, "cut to take back") == 88
+    expect units_listed(shown, "corrections in this plan") == 340
+    expect units_listed(shown, "left owing") == 0
+
+    for hour in 5..28 {
+      set_time(hour)
+      expect needs_no_changes()
+    }
+  })
+}
+
+test "an overrun is taken back to the unit, whether or not the ramps come out even" {
+  from_midnight(() => {
+    (released, flows, cut) = each((80, [10, 20, 40, 20, 10], 40), (60, [10, 27, 46, 27, 10], 27))
+    Peers.mishaps[0] = released
+    set_time(1)
+    ask_for(40, 12, 14)
+    expect units_listed(run_file().stdout, "cut to take back") == cut
+    expect ordered_flows(9, 5) == flows
+
+    for hour in 2..15 {
+      set_time(hour)
+      expect needs_no_changes()
+    }
+  })
+}
+
+test "the earliest requested hours go short first" {
+  from_midnight(() => {
+    Peers.mishaps[0] = 70
+    set_time(1)
+    ask_for(20, 12, 16)
+    expect run_file().exit_code == 0
+    expect ordered_flows(10, 5) == [10, 10, 10, 30, 10]
   })
 }
 
