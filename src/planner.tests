@@ -34,6 +34,46 @@ test "an urgent request makes use of a gate that's open for a correction" {
     == [(70, 0), (50, 0), (30, 0), (10, 0)]
 }
 
+// The least flow in each hour that serves all of `demand` and closes the gate from `previous`.
+fn least_flows(limits: Limits, previous: Int, demand: [Int]) -> List<Int> {
+  List.filled_by(demand.size, i => {
+    var flow = max(limits.minimum_flow, previous - limits.max_hourly_change * (i + 1))
+    for j, other in demand {
+      flow = max(flow, other - limits.max_hourly_change * (i - j).abs())
+    }
+
+    flow
+  })
+}
+
+test "an overrun is taken from the earliest requested hours, and from their ramps" (
+  small: SmallLimits,
+  opening: SmallFlow,
+  wanted: [SmallFlow?; 6],
+  overrun: u8,
+) {
+  limits = small.limits()
+  previous = Setting { flow: small.minimum + min(opening, small.headroom) }
+  demand =
+    wanted.map(flow => Flow(small.minimum + (flow else 0))) + List.filled(25, limits.minimum_flow)
+
+  // The model takes one unit at a time from the first hour that still has a request.
+  var kept = List.filled_by(demand.size, i => {
+    min(demand[i], min(previous.flow + small.change * (i + 1), limits.maximum_flow))
+  })
+
+  total = least_flows(limits, previous.flow, kept).sum() - overrun
+  while least_flows(limits, previous.flow, kept).sum() > total {
+    first = kept.find_where(flow => flow > small.minimum) else break
+    kept[first] -= 1
+  }
+
+  model = least_flows(limits, previous.flow, kept)
+  plan = settings(limits, demand, previous, was_needed: previous.flow, owed: -Int(overrun))
+  expect plan.sum(setting => setting.flow) == max(total, model.sum())
+  for i, setting in plan { expect model[i] <= setting.flow <= model[i] + 1 }
+}
+
 data Mishap { wanted: SmallFlow, is_missed: Bool }
 
 test "planning again every hour delivers the first plan's water exactly, whatever is missed" (

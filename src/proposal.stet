@@ -73,6 +73,24 @@ spec fn is_needed(limits: Limits, releases: [Release], hour: Hour, flow: Int) ->
   }
 }
 
+// How much of what's requested in a pending hour gets through the gate.
+spec fn served(releases: [Release], filing: Filing, hour: Hour) -> Int {
+  passed = filing.target_at(hour).flow - filing.limits.minimum_flow
+  min(requests.requested(releases, hour.number), passed)
+}
+
+// Whether a pending hour's flow is for water that a request really gets, in that hour or at the top
+// of a ramp. There may be one unit over.
+spec fn serves_a_request(releases: [Release], filing: Filing, hour: Hour) -> Bool {
+  any other: Hour {
+    ramp = filing.limits.max_hourly_change * hour.since(other).abs()
+    other >= filing.pending.from
+      and served(releases, filing, other) > 0
+      and filing.target_at(hour).flow + ramp
+        <= filing.limits.minimum_flow + served(releases, filing, other) + 1
+  }
+}
+
 // `first_open` is the first hour whose order may still be edited.
 pub fn propose(
   river: River,
@@ -165,6 +183,25 @@ pub fn propose(
   claim if succeeds and debt >= 0 and latest.correction == 0 {
     every hour: Hour {
       hour < first_open or result.filing.target_at(hour).correction >= 0
+    }
+  }
+
+  // If there's an overrun and the gate isn't yet held back, or any request gets less than the gate
+  // could pass, then the gate is only open for water that a request gets.
+  claim if succeeds {
+    is_cut = (debt < 0 and latest.correction >= 0) or any hour: Hour {
+      (ahead, requested) = (hour.since(first_open) + 1, requests.requested(releases, hour.number))
+      ahead > 0
+        and result.filing.target_at(hour).flow
+          < min(river.limits.minimum_flow + requested, most_flow(river.limits, latest.flow, ahead))
+    }
+
+    every hour: Hour {
+      ahead = hour.since(first_open) + 1
+      if is_cut and ahead > 0 {
+        result.filing.target_at(hour).flow <= least_flow(river.limits, latest.flow, ahead)
+          or serves_a_request(releases, result.filing, hour)
+      }
     }
   }
 

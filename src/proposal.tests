@@ -154,6 +154,21 @@ test "whatever came before, a plan that's filed stands until there's news" (
     or filed.filing.target.sum(setting => setting.correction) < filed.account.owed
 }
 
+test "a plan that cuts requests stands in every later hour" (
+  small: SmallLimits,
+  wanted: [SmallRelease; 2],
+  overrun: u8,
+) {
+  river = River { ..sample_river(), limits: small.limits(), accounts_from: at(0) }
+  var schedule = Schedule { ..empty_schedule(), opening_flow: small.minimum }
+  releases = wanted.map(row => row.release())
+  readings = Map.of_pairs([(at(0), Flow(small.minimum + overrun))])
+  write(edit schedule, propose(river, releases, schedule, readings, at(2)).filing)
+  for first_open in 2..60 {
+    expect propose(river, releases, schedule, readings, at(first_open)).filing.is_finished()
+  }
+}
+
 type AmpleFlow = Int where 1000 <= it <= max_units
 
 test "a maximum that the gate never gets near doesn't change a plan that ends in time" (
