@@ -9,10 +9,10 @@ SPEC.md is a brief, so these were decided without the owner.
   a write that's held up for minutes after the command has checked the clock.
 - **Should a release that ran long be taken out of later requests?** It is. There's one account for
   the whole river, so the soonest requests go short, whoever got the extra water. They're listed as unmet.
-- **Should a request that's cut keep its closing ramp?** It does, since water is taken back from the
-  earliest hours, and the total stays the plan's. On the demo's river, after an overrun of 340, a
-  request for 180 units over two hours gets 27, and 133 more pass once it's over. The alternatives
-  are to center what's left on the request, or to cut the request and release no ramp for it.
+- **What if the gate was held back for longer than it turns out to need?** That happens if a reading is
+  put right, or a request is raised or added too near its hour for the gate to reopen. The requests then
+  get all that the gate can reach, and what's left of the plan's water follows at once, even if they're
+  over, so that the overrun is taken back to the unit and no more. The alternative is to drop that water.
 - **Should moving `accounts_from` also write off the corrections for the hours before it?** It doesn't,
   since an order doesn't say what its correction is for. A correction whose cause is no longer in the
   accounts, or whose reading the gauge has dropped, is undone: made-up water is cut from the next
@@ -38,6 +38,9 @@ SPEC.md is a brief, so these were decided without the owner.
 4. A shortfall is made up at most once, to the unit, however often the command is run or interrupted.
 5. Nothing is filed unless the operator has seen it and approved it.
 6. Water leaves in time to arrive when it was asked for, or the operator is told that it won't.
+7. No plan opens the gate just to ramp to or from a coming request that it cuts to nothing.
+8. A plan that's been filed stands, hour after hour, until its inputs change, unless it left a
+   shortfall owing.
 
 ## Other rules
 - The command owns the pending schedule, so it proposes to replace orders that were placed by hand.
@@ -48,6 +51,10 @@ SPEC.md is a brief, so these were decided without the owner.
 - A reply stops the run if it lacks a field, has two orders or two readings for one hour, or has an
   order from before the hour that was asked for.
 - The hourly change is measured between orders, and not from what the gauge read.
+- An overrun is taken from the earliest requested hours first, and their ramps shrink with them: no
+  other hour passes more than it takes to ramp to and from what the requests really get. Where the total
+  doesn't come out even, an hour may pass one unit more, on the opening ramp first.
+- What a cut ramp would have passed counts as taken back only while its request is still listed.
 - Water that passes while the gate ramps for a request is planned, and isn't taken back later.
 - Requested water that was never ordered, because it was too late, too soon or too much, is reported
   but isn't owed. An hour's unmet water is listed with one reason, even if there were several.

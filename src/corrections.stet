@@ -1,38 +1,66 @@
-// Adds an exact amount of water to smooth flows, or takes it out, as early as the limits allow.
-import ./hours { HourCount }
-import ./river { Flow, max_units }
+// Adds an exact amount of water to the smoothed demand, or takes it out, as early as the limits
+// allow.
+import ./river { Flow, Limits, max_units }
 import ./smoothing { Reach }
 
-// To add water, picture a line that starts at some level and falls as fast as the gate may close.
-// Each hour is raised to that line, or as near as it can reach, so a higher level adds more and the
-// flows stay smooth. Taking water out is the mirror image.
-data Amendment { base: [Flow], reach: Reach, is_adding: Bool } where base.size == reach.count
+// To add water, picture a line that starts at `level` and falls as fast as the gate may close, and
+// raise each hour's demand to that line. A negative level takes water out by the mirror image, a
+// line that rises. It's the demand that's cut, and not the flows, so its ramps shrink with it.
+fn amended_demand(demand: [Flow], limits: Limits, level: Int) -> List<Flow> {
+  List.filled_by(demand.size, hour => {
+    line = (level.abs() - limits.max_hourly_change * hour).clamp(0, max_units)
+    if level >= 0 { max(demand[hour], line) } else { min(demand[hour], max_units - line) }
+  })
+}
 
-type Level = Int where it >= -max_units
+// A higher level never has less in any hour, and level 0 is just the smoothed demand.
+fn flows_at(demand: [Flow], reach: Reach, level: Int) -> List<Flow> {
+  proved require demand.size == reach.count
 
-fn Amendment.flow(self, hour: HourCount, level: Level) -> Flow {
-  line = level - @reach.limits.max_hourly_change * hour
-  if @is_adding {
-    max(@base[hour], min(line, @reach.highest(hour)))
-  } else {
-    min(@base[hour], max(-line, @reach.lowest(hour)))
+  spec amended = amended_demand(demand, reach.limits, level)
+  claim reach.limits.allow(result) and reach.contains(result)
+  claim reach.covers(result, amended) and reach.wastes_none(result, amended)
+  claim if level == 0 { result == smoothing.smooth(demand, reach) }
+  claim if level.abs() >= max_units + reach.limits.max_hourly_change * demand.size {
+    every i in 0..result.size {
+      result[i] == if level > 0 { reach.highest(i) } else { reach.lowest(i) }
+    }
+  }
+
+  smoothing.smooth(amended_demand(demand, reach.limits, level), reach)
+}
+
+// Whether the gate is only open for demand that's met, or to ramp to or from it, give or take a
+// unit.
+pub spec fn serve_demand(flows: [Flow], demand: [Flow], reach: Reach) -> Bool {
+  flows.size == demand.size and every i in 0..flows.size {
+    flows[i] <= reach.lowest(i) or any j in 0..flows.size {
+      met = min(demand[j], flows[j])
+      met > reach.limits.minimum_flow
+        and flows[i] + reach.limits.max_hourly_change * (i - j).abs() <= met + 1
+    }
   }
 }
 
-fn Amendment.flows(self, level: Level) -> List<Flow> {
-  claim @moved(result) >= 0
+proof fn cut_serves_demand(
+  reach: Reach,
+  demand: [Flow],
+  cut: [Flow],
+  upper: [Flow],
+  flows: [Flow],
+) {
+  require demand.size == cut.size == upper.size == flows.size == reach.count
+  require reach.covers(upper, cut), reach.wastes_none(upper, cut)
+  require every i in 0..flows.size { cut[i] <= demand[i] and flows[i] <= upper[i] <= flows[i] + 1 }
 
-  List.filled_by(@base.size, hour => @flow(hour, level))
+  claim serve_demand(flows, demand, reach)
 }
 
-fn Amendment.moved(self, flows: [Flow]) -> Int {
-  if @is_adding { flows.sum() - @base.sum() } else { @base.sum() - flows.sum() }
-}
+// Smooths the demand and adds `amount`, which takes water out if it's negative.
+pub fn amend(demand: [Flow], reach: Reach, amount: Int) -> List<Flow> {
+  proved require demand.size == reach.count
 
-// Adds `amount` to the flows, which takes water out if it's negative.
-pub fn amend(base: [Flow], reach: Reach, amount: Int) -> List<Flow> {
-  proved require reach.limits.allow(base) and reach.contains(base)
-
+  spec base = smoothing.smooth(demand, reach)
   claim reach.limits.allow(result)
   claim reach.contains(result)
   claim min(amount, 0) <= result.sum() - base.sum() <= max(amount, 0)
@@ -42,61 +70,97 @@ pub fn amend(base: [Flow], reach: Reach, amount: Int) -> List<Flow> {
     every i in 0..result.size { result[i] >= base[i] }
   }
 
+  // Taking water out leaves no ramp for demand that's been cut.
+  claim if amount < 0 { serve_demand(result, demand, reach) }
+
   // It moves less than the whole amount only if there's no room for another unit in any hour.
   claim result.sum() - base.sum() == amount or every i in 0..result.size {
     result[i] == if amount >= 0 { reach.highest(i) } else { reach.lowest(i) }
   }
 
-  amendment = Amendment { base, reach, is_adding: amount >= 0 }
-  units = amount.abs()
+  // This level takes every hour as far as it can go.
+  furthest = max_units + reach.limits.max_hourly_change * demand.size
+  is_adding = amount >= 0
+  var low = if is_adding { 0 } else { -furthest }, high = if is_adding { furthest } else { 0 }
+  var lower = flows_at(demand, reach, low), upper = flows_at(demand, reach, high)
+  total = amount + if is_adding { lower.sum() } else { upper.sum() }
+  prove every i in 0..base.size { lower[i] <= base[i] <= upper[i] }
+  prove lower.sum() <= base.sum() <= upper.sum()
+  if total <= lower.sum() { return lower }
+  if total >= upper.sum() { return upper }
 
-  // The low level changes nothing, and the high one takes every hour as far as it can go.
-  var low: Level = -max_units
-  var high: Level = max_units + reach.limits.max_hourly_change * base.size
-  if amendment.moved(amendment.flows(high)) <= units { return amendment.flows(high) }
-
-  prove amendment.flows(low) == base
   while high - low > 1 {
-    // The amount stays between what the two levels move.
-    invariant amendment.moved(amendment.flows(low)) <= units
-    invariant amendment.moved(amendment.flows(high)) > units
+    invariant low < high and if is_adding { low >= 0 } else { high <= 0 }
+    invariant lower == flows_at(demand, reach, low) and upper == flows_at(demand, reach, high)
+    invariant lower.sum() <= total < upper.sum()
 
     middle = low + (high - low) / 2
-    if amendment.moved(amendment.flows(middle)) <= units { low = middle } else { high = middle }
+    flows = flows_at(demand, reach, middle)
+    if flows.sum() <= total {
+      (low, lower) = (middle, flows)
+    } else {
+      (high, upper) = (middle, flows)
+    }
   }
 
-  amendment.top_up(low, units)
+  proof smoothing.are_least(reach, lower, amended_demand(demand, reach.limits, low), upper, 0)
+  proof smoothing.are_least(reach, upper, amended_demand(demand, reach.limits, high), lower, 1)
+  proof if is_adding { smoothing.are_least(reach, base, demand, lower, 0) }
+  flows = top_up(reach.limits, lower, upper, total)
+  proof if not is_adding {
+    cut_serves_demand(reach, demand, amended_demand(demand, reach.limits, high), upper, flows)
+  }
+
+  flows
 }
 
-// Moves exactly `units`, which is more than `level` moves and less than the next level does. The
-// odd units go to the later hours, where they flatten the line. Earlier, they'd make it too steep.
-fn Amendment.top_up(self, level: Level, units: Int) -> List<Flow> {
-  proved require @reach.limits.allow(@base) and @reach.contains(@base)
-  proved require level < Int.max_value()
-  proved require @moved(@flows(level)) <= units < @moved(@flows(level + 1))
+// Gets to `total` by raising some hours from `lower` to `upper`, which is at most one unit more.
+// Each ramp is raised from its foot, since it would otherwise be too steep: first the hours that
+// the gate doesn't close from at full speed, in order, and then the rest, backward. A later run has
+// to put the odd units that are left in the same hours, or it would change the plan.
+fn top_up(limits: Limits, lower: [Flow], upper: [Flow], total: Int) -> List<Flow> {
+  proved require limits.allow(lower) and limits.allow(upper) and lower.size == upper.size
+  proved require every i in 0..lower.size { lower[i] <= upper[i] <= lower[i] + 1 }
+  proved require lower.sum() <= total <= upper.sum()
 
-  claim @reach.limits.allow(result)
-  claim @reach.contains(result)
-  claim result.sum() - @base.sum() == if @is_adding { units } else { -units }
-  claim if @is_adding {
-    every i in 0..result.size { result[i] >= @base[i] }
-  }
+  claim limits.allow(result) and result.size == lower.size and result.sum() == total
+  claim every i in 0..result.size { lower[i] <= result[i] <= upper[i] }
 
-  var flows = @flows(level), left = units - @moved(flows), hour = flows.size
-  while left > 0 and hour > 0 {
-    invariant flows.size == @base.size and 0 <= hour <= flows.size
-    invariant every i in 0..flows.size {
-      flows[i] == @flow(i, if i < hour { level } else { level + 1 })
+  var flows = copy lower, left = total - lower.sum()
+  for i in 1..flows.size {
+    invariant flows.size == lower.size and limits.allow(flows)
+    invariant left >= 0 and flows.sum() + left == total
+    invariant every j in 0..flows.size { lower[j] <= flows[j] <= upper[j] }
+    invariant every j in 1..i {
+      left == 0
+        or lower[j] <= lower[j - 1] - limits.max_hourly_change
+        or flows[j - 1] == upper[j - 1]
     }
 
-    invariant flows.sum() - @base.sum() == if @is_adding { units - left } else { left - units }
-
-    hour -= 1
-    flow = @flow(hour, level + 1)
-    left -= (flow - flows[hour]).abs()
-    flows[hour] = flow
+    if left > 0 and lower[i] > lower[i - 1] - limits.max_hourly_change {
+      left -= upper[i - 1] - flows[i - 1]
+      flows[i - 1] = upper[i - 1]
+    }
   }
 
-  prove if hour == 0 { flows == @flows(level + 1) }
+  for i in reverse 0..flows.size {
+    invariant flows.size == lower.size and limits.allow(flows)
+    invariant left >= 0 and flows.sum() + left == total
+    invariant every j in 0..flows.size { lower[j] <= flows[j] <= upper[j] }
+    invariant every j in 1..flows.size {
+      left == 0
+        or lower[j] <= lower[j - 1] - limits.max_hourly_change
+        or flows[j - 1] == upper[j - 1]
+    }
+
+    invariant every j in i..flows.size { left == 0 or flows[j] == upper[j] }
+
+    if left > 0 {
+      left -= upper[i] - flows[i]
+      flows[i] = upper[i]
+    }
+  }
+
+  prove left == 0 or flows == upper
   flows
 }

@@ -13,6 +13,11 @@ test amend_from_idle {
   [30, 50, 50, 30, 10], -1   => [30, 49, 50, 30, 10]
   [30, 50, 50, 30, 10], -40  => [10, 30, 50, 30, 10]
   [30, 50, 50, 30, 10], -999 => [10, 10, 10, 10, 10]
+  [10, 10, 50, 10, 10], -1   => [10, 30, 49, 30, 10]
+  [10, 10, 50, 10, 10], -2   => [10, 30, 49, 29, 10]
+  [10, 10, 50, 10, 10], -3   => [10, 29, 49, 29, 10]
+  [10, 10, 50, 10, 10], -79  => [10, 10, 11, 10, 10]
+  [10, 10, 50, 10, 10], -80  => [10, 10, 10, 10, 10]
 }
 
 test "the whole amount is moved, or all that there's room for" (

@@ -351,10 +351,10 @@ test "a request that's cut to take back an overrun is listed as unmet, at every 
     wait(1h)
     Peers.mishaps[9] = 60
     expect run_file().exit_code == 0
-    expect ordered_flows(12, 2) == [25, 45]
+    expect ordered_flows(12, 2) == [27, 46]
 
     wait(each(0h, 2h, 4h))
-    expect run_plan().stdout.contains("{at(12)}  {at(14)}     30  cut to take back an overrun")
+    expect run_plan().stdout.contains("{at(12)}  {at(14)}     27  cut to take back an overrun")
   })
 }
 
@@ -412,7 +412,7 @@ test "a request that's withdrawn while it's held back doesn't open the gate" {
     wait(6h)
     write_file("requests.csv", header)
     expect run_file().exit_code == 0
-    expect ordered_flows(16, 6) == [14, 10, 10, 10, 10, 10]
+    expect ordered_flows(16, 6) == [46, 26, 10, 10, 10, 10]
   })
 }
 

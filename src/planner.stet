@@ -61,23 +61,42 @@ pub fn settings(
       or smoothing.is_demanded(limits, demand, i, result[i].planned())
   }
 
+  // An overrun, or anything else that cuts a request, leaves no more of a ramp than the rest needs.
+  claim if (owed < 0 and previous.correction >= 0)
+      or any i in 0..result.size { result[i].flow < min(demand[i], gate.highest(i)) } {
+    corrections.serve_demand(result.map(setting => setting.flow), demand, gate)
+  }
+
   reach = Reach { limits, low: previous.flow, high: previous.flow, count: demand.size }
 
   // The plan carries on from what was planned, and not from where the gate is. So the water that
   // passes while the gate closes after a correction counts as part of that correction. The clamp
   // only matters for an order that was edited by hand.
   was_planned = previous.planned().clamp(0, max_units)
-  planned = smoothing.smooth(demand, Reach {
+  plan_reach = Reach {
     ..reach,
     // A request that was held back and then withdrawn leaves nothing to close from.
     low: min(was_planned, max(previous.flow, was_needed)),
     high: max(was_planned, previous.flow),
-  })
+  }
 
-  reachable = List.filled_by(planned.size, i => reach.nearest(i, planned[i]))
-  prove if previous.correction == 0 { reachable == planned }
-  flows = corrections.amend(reachable, reach, planned.sum() + owed - reachable.sum())
-  with_corrections(flows, planned)
+  planned = smoothing.smooth(demand, plan_reach)
+  uncut = smoothing.smooth(demand, reach)
+  proof if previous.correction >= 0 { smoothing.are_least(plan_reach, planned, demand, uncut, 0) }
+  prove if previous.correction >= 0 { planned.sum() <= uncut.sum() }
+
+  flows = corrections.amend(demand, reach, planned.sum() + owed - uncut.sum())
+  corrected = with_corrections(flows, planned)
+  prove if previous.correction <= 0 and flows.sum() > planned.sum() + owed {
+    every i in 0..flows.size { flows[i] <= planned[i] }
+  }
+
+  prove if previous.correction <= 0 and flows.sum() > planned.sum() + owed {
+    flows.sum() <= planned.sum()
+  }
+
+  prove corrected.map(setting => setting.flow) == flows
+  corrected
 }
 
 fn with_corrections(flows: [Flow], planned: [Flow]) -> List<Setting> {

@@ -34,6 +34,12 @@ test "an urgent request makes use of a gate that's open for a correction" {
     == [(70, 0), (50, 0), (30, 0), (10, 0)]
 }
 
+test "a gate that was held back for too long serves the request before it releases the rest" {
+  held_back = Setting { flow: 10, correction: -40 }
+  expect outline([70], held_back, -100) == [(30, -40), (10, -40), (10, -20), (10, 0)]
+  expect outline([70], held_back, -70) == [(30, -40), (35, -15), (15, -15), (10, 0)]
+}
+
 // The least flow in each hour that serves all of `demand` and closes the gate from `previous`.
 fn least_flows(limits: Limits, previous: Int, demand: [Int]) -> List<Int> {
   List.filled_by(demand.size, i => {

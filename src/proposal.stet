@@ -1,5 +1,6 @@
 // Puts the requests, the schedule and the readings together into what the operator is asked to
 // approve. Nothing here or below it calls another server.
+import ./corrections
 import ./filing { Filing }
 import ./hours { Hour }
 import ./ledger { Account, Entry }
@@ -7,7 +8,7 @@ import ./planner
 import ./requests { Release }
 import ./river { Flow, Limits, River }
 import ./schedule { Schedule, Setting, first_breach, same_flow_as_whole, total_correction }
-import ./smoothing
+import ./smoothing { Reach }
 
 // Corrections may go on for this long after the last request. What doesn't fit stays owed.
 const catch_up_hours = 24
@@ -88,6 +89,32 @@ spec fn serves_a_request(releases: [Release], filing: Filing, hour: Hour) -> Boo
       and served(releases, filing, other) > 0
       and filing.target_at(hour).flow + ramp
         <= filing.limits.minimum_flow + served(releases, filing, other) + 1
+  }
+}
+
+// Whether some pending hour's requests get less than the gate could have passed.
+spec fn cuts_a_request(releases: [Release], filing: Filing) -> Bool {
+  opaque
+
+  any hour: Hour {
+    ahead = hour.since(filing.pending.from) + 1
+    wanted = filing.limits.minimum_flow + requests.requested(releases, hour.number)
+    ahead > 0
+      and filing.target_at(hour).flow
+        < min(wanted, most_flow(filing.limits, filing.pending.opening_flow, ahead))
+  }
+}
+
+// Whether the gate is as far closed as it can get in each pending hour that serves no request.
+spec fn only_serves_requests(releases: [Release], filing: Filing) -> Bool {
+  opaque
+
+  every hour: Hour {
+    ahead = hour.since(filing.pending.from) + 1
+    if ahead > 0 {
+      filing.target_at(hour).flow <= least_flow(filing.limits, filing.pending.opening_flow, ahead)
+        or serves_a_request(releases, filing, hour)
+    }
   }
 }
 
@@ -188,21 +215,9 @@ pub fn propose(
 
   // If there's an overrun and the gate isn't yet held back, or any request gets less than the gate
   // could pass, then the gate is only open for water that a request gets.
-  claim if succeeds {
-    is_cut = (debt < 0 and latest.correction >= 0) or any hour: Hour {
-      (ahead, requested) = (hour.since(first_open) + 1, requests.requested(releases, hour.number))
-      ahead > 0
-        and result.filing.target_at(hour).flow
-          < min(river.limits.minimum_flow + requested, most_flow(river.limits, latest.flow, ahead))
-    }
-
-    every hour: Hour {
-      ahead = hour.since(first_open) + 1
-      if is_cut and ahead > 0 {
-        result.filing.target_at(hour).flow <= least_flow(river.limits, latest.flow, ahead)
-          or serves_a_request(releases, result.filing, hour)
-      }
-    }
+  claim if succeeds
+      and ((debt < 0 and latest.correction >= 0) or cuts_a_request(releases, result.filing)) {
+    only_serves_requests(releases, result.filing)
   }
 
   limits = river.limits
@@ -224,9 +239,47 @@ pub fn propose(
   var wanted = planner.settings(limits, demand[begun.size..], previous, was_needed, account.owed)
   unmet = unmet_demand(limits, schedule.from, demand, begun, wanted)
 
+  spec plan = wanted
+
   // This cancels any orders that are later than the plan's end.
   wanted.grow_to(filed.size, Setting { flow: limits.minimum_flow })
-  Proposal { entries, account, unmet, filing: Filing.new(limits, pending, filed, wanted) }
+  filing = Filing.new(limits, pending, filed, wanted)
+  prove if (debt < 0 and latest.correction >= 0) or cuts_a_request(releases, filing) {
+    only_serves_requests(releases, filing)
+  } by {
+    cuts_by_hour(releases, filing, demand[begun.size..], plan)
+  }
+
+  Proposal { entries, account, unmet, filing }
+}
+
+// Puts what the planner claims of a cut in terms of hours and requests.
+proof fn cuts_by_hour(releases: [Release], filing: Filing, demand: [Flow], plan: [Setting]) {
+  spec (limits, from, opening) = (filing.limits, filing.pending.from, filing.pending.opening_flow)
+
+  require demand.size == plan.size and from.number + plan.size <= hours.last_number
+  require every i in 0..demand.size {
+    demand[i] == limits.minimum_flow + requests.requested(releases, from.number + i)
+  }
+
+  require every hour: Hour {
+    if hour >= from {
+      filing.target_at(hour).flow == (plan.get(hour.since(from))?.flow else limits.minimum_flow)
+    }
+  }
+
+  require every release in releases {
+    has_time_to_close(limits, opening, release.until.since(from), plan.size)
+  }
+
+  spec gate = Reach { limits, low: opening, high: opening, count: plan.size }
+  claim if cuts_a_request(releases, filing) {
+    any i in 0..plan.size { plan[i].flow < min(demand[i], gate.highest(i)) }
+  }
+
+  claim if corrections.serve_demand(plan.map(setting => setting.flow), demand, gate) {
+    only_serves_requests(releases, filing)
+  }
 }
 
 // Whether a gate that opens from `flow` for `open_hours` can be closed again by the end of `count`.

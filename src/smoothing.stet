@@ -41,10 +41,41 @@ pub spec fn is_demanded(limits: Limits, demand: [Flow], hour: Int, flow: Int) ->
   }
 }
 
+// Whether each hour has just what it takes to close the gate, or to meet demand that's within
+// reach.
 pub spec fn Reach.wastes_none(self, flows: [Flow], demand: [Flow]) -> Bool {
   every i in 0..flows.size {
-    flows[i] <= @lowest(i) or is_demanded(@limits, demand, i, flows[i])
+    flows[i] <= @lowest(i) or any j in 0..demand.size {
+      flows[i] + @limits.max_hourly_change * (i - j).abs() <= min(demand[j], @highest(j))
+    }
   }
+}
+
+// Flows that waste none are the least that meet the demand. Others that come within `spare` units
+// of the demand come as near to these.
+pub proof fn are_least(reach: Reach, flows: [Flow], demand: [Flow], others: [Flow], spare: Int) {
+  require flows.size == demand.size == others.size == reach.count
+  require reach.wastes_none(flows, demand), reach.limits.allow(others)
+  require every i in 0..demand.size { reach.nearest(i, demand[i]) <= others[i] + spare }
+
+  claim every i in 0..flows.size { flows[i] <= others[i] + spare }
+
+  prove every i in 0..others.size {
+    every j in 0..others.size {
+      others[j] <= others[i] + reach.limits.max_hourly_change * (i - j).abs()
+    }
+  } by {
+    change_is_limited(reach.limits, others, min(i, j), max(i, j))
+  }
+}
+
+proof fn change_is_limited(limits: Limits, flows: [Flow], from: Int, to: Int) {
+  require limits.allow(flows), 0 <= from <= to < flows.size
+  decreases to
+
+  claim (flows[to] - flows[from]).abs() <= limits.max_hourly_change * (to - from)
+
+  if from < to { change_is_limited(limits, flows, from, to - 1) }
 }
 
 // Returns the least flow that the gate can have in the last of these hours, if it met their demand.
