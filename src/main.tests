@@ -441,6 +441,86 @@ test "a write-off while the gate is open for a correction has to be repeated onc
   })
 }
 
+// ## Moving the accounts on
+
+fn open_accounts(hour: Int, balance: Int) {
+  opening = "\"{at(hour)}\", \"opening_balance\": {balance}"
+  write_file("river.json", river_json.replace("\"{at(9)}\"", opening))
+}
+
+// The release at 03:00 is 20 short, which is made up at 06:00.
+fn file_a_correction() {
+  ask_for(20, 4, 12)
+  expect run_file().exit_code == 0
+  Peers.mishaps[3] = 10
+  set_time(5)
+  expect run_file().stdout.contains("Owed at {at(5)}: 20\n")
+  expect ordered_flows(5, 3) == [30, 50, 30]
+}
+
+test "a shortfall that's been made up isn't taken back when the accounts move past it" {
+  from_midnight(() => {
+    file_a_correction()
+    set_time(8)
+    open_accounts(5, 20)
+    Peers.oldest_reading = each(0, 5)
+    expect run_plan().stdout == """
+      Owed at 2027-03-01T08:00:00Z: 0
+
+      Units owed downstream
+        brought forward             20
+        released short               0
+        released over                0
+        corrections already begun  -20
+        corrections in this plan     0
+        left owing                   0
+
+      The pending orders need no changes.
+
+      """
+  })
+}
+
+test "the accounts can move on while a correction runs" {
+  from_midnight(() => {
+    file_a_correction()
+    set_time(6)
+    expect run_plan().stdout.contains("Owed at {at(6)}: 20\n")
+    open_accounts(6, 20)
+    for (hour, past) in [(6, 20m), (6, 57m), (7, 10m)] {
+      set_time(hour, past)
+      expect needs_no_changes()
+    }
+  })
+}
+
+test "an overrun that's brought forward is taken back" {
+  from_midnight(() => {
+    open_accounts(0, -20)
+    ask_for(20, 12, 14)
+    shown = run_file().stdout
+    expect shown.starts_with("Owed at {at(0)}: -20\n")
+    expect units_listed(shown, "cut to take back") == 20
+    expect ordered_flows(9, 4) == [10, 10, 30, 10]
+  })
+}
+
+test "accounts that haven't begun have no figure, and can't have a balance" {
+  from_midnight(() => {
+    set_time(0, each(10m, 57m))
+    open_accounts(1, 0)
+    expect run_plan() == CommandResult { stdout: "The pending orders need no changes.\n" }
+
+    ask_for(20, 12, 14)
+    open_accounts(1, each(-20, 1))
+    expect run_file() == stopped(
+      2,
+      "river.json: opening_balance has to be 0 while accounts_from is after the hour in progress, {at(0)}",
+    )
+    expect Peers.version == 0
+  })
+}
+
 // ## Failures. The fake dam checks the rules at every write.
 
 test "a write to a busy scheduler is tried again, but not once its order has begun" {
