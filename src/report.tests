@@ -1,6 +1,7 @@
+import json
 import ./requests { Release }
-import ./river { Flow }
-import ./samples { SmallFlow, at, sample_river }
+import ./river { Flow, River }
+import ./samples { SmallFlow, at, river_json, sample_river }
 import ./schedule { Schedule, Setting }
 
 fn report_at_14(releases: [Release], readings: Map<Hour, Flow>) -> Text {
@@ -78,5 +79,69 @@ test "the orders that are shown are the ones that end up pending" (
     }
 
     expect schedule.orders == shown
+  }
+}
+
+// Copies the report's "Owed at" hour and figure into the river file, as the operator would.
+fn moved_on(report: Str) -> River {
+  line = report.lines().first_where(line => line.starts_with("Owed at "))
+  expect line is not none
+  (hour, some(figure)) =
+    (line else "").trim_prefix("Owed at ").cut_text(": ") else panic("no figure")
+  opening = "\"{hour}\", \"opening_balance\": {figure}"
+  json.decode_strict<River>(river_json.replace("\"{at(9)}\"", opening))
+}
+
+// Proposes from just what the services would be asked for.
+fn propose_at(
+  now: Int,
+  first_open: Int,
+  river: River,
+  releases: [Release],
+  schedule: Schedule,
+  readings: Map<Hour, Flow>,
+) -> Proposal {
+  from = proposal.first_hour_needed(river, releases, at(now))
+  flow_before = schedule.hourly(from.since(schedule.from)).last()?.flow else schedule.opening_flow
+  var orders = copy schedule.orders, kept = copy readings
+  orders.retain((hour, _) => hour >= from)
+  kept.retain((hour, _) => hour >= river.accounts_from)
+  sent = Schedule { from, opening_flow: flow_before, orders }
+  proposal.propose(river, releases, sent, kept, at(first_open))
+}
+
+// What happens in one hour. A late run is within 5 minutes of the next.
+data Shift {
+  wanted: [SmallRelease?; 2]?,
+  is_late: Bool,
+  moves_accounts: Bool,
+  writes: SmallFlow,
+  released: u8?,
+}
+
+test "moving the accounts on makes no difference to the orders, then or later" (
+  shifts: [Shift; 14],
+) {
+  var schedule = Schedule { from: at(9), opening_flow: 10, orders: Map() }
+  var moved = sample_river(), releases = List<Release>(), readings = Map<Hour, Flow>()
+  for i, shift in shifts {
+    now = 9 + i
+    first_open = now + if shift.is_late { 2 } else { 1 }
+    if shift.wanted is some(rows) { releases = rows.filter_map(row => row?.release()) }
+    if shift.moves_accounts {
+      before = propose_at(now, first_open, moved, releases, schedule, readings)
+      moved = moved_on(describe(before, at(now)))
+    }
+
+    var steps = propose_at(now, first_open, moved, releases, schedule, readings).filing
+    unmoved = propose_at(now, first_open, sample_river(), releases, schedule, readings).filing
+    expect steps.hours == unmoved.hours and steps.target == unmoved.target
+
+    for _ in 0..shift.writes {
+      order = steps.next_order() else break
+      schedule.orders[order.hour] = order.setting
+    }
+
+    if shift.released is some(units) { readings[at(now)] = units }
   }
 }
