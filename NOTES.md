@@ -13,11 +13,8 @@ SPEC.md is a brief, so these were decided without the owner.
   put right, or a request is raised or added too near its hour for the gate to reopen. The requests then
   get all that the gate can reach, and what's left of the plan's water follows at once, even if they're
   over, so that the overrun is taken back to the unit and no more. The alternative is to drop that water.
-- **Should moving `accounts_from` also write off the corrections for the hours before it?** It doesn't,
-  since an order doesn't say what its correction is for. A correction whose cause is no longer in the
-  accounts, or whose reading the gauge has dropped, is undone: made-up water is cut from the next
-  request, and held-back water is released. README.md says how to avoid that. The alternative is an
-  opening balance in the river file.
+- **What if more than 10,000,000,000 units are owed?** The report gives the true figure, but the river
+  file refuses it, so the accounts can't move on until the debt is smaller.
 - **Does a shortfall ever expire?** No. It's made up as soon as the limits allow, even if its request
   is over, unless the operator writes it off by moving `accounts_from`.
 - **What if the pending schedule already breaks the limits,** after an edit by hand or a change to the
@@ -41,6 +38,9 @@ SPEC.md is a brief, so these were decided without the owner.
 7. No plan opens the gate just to ramp to or from a coming request that it cuts to nothing.
 8. A plan that's been filed stands, hour after hour, until its inputs change, unless it left a
    shortfall owing.
+9. Copying the "Owed at" hour and figure into the river file makes no difference to the orders, then or
+   later, so long as no reading for an earlier hour arrives or changes. Nothing is made up twice, and
+   nothing is lost.
 
 ## Other rules
 - The command owns the pending schedule, so it proposes to replace orders that were placed by hand.

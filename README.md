@@ -17,7 +17,7 @@ This uses a stand-in for the two services, whose gauge reports a shortfall of 6 
 ## Inputs
 Flows are whole units of water per hour. Times are RFC 3339, on a whole hour of UTC.
 
-- **RIVER** ([example](demo/river.json)) has the limits, each point's travel time in whole hours, and `accounts_from`, the first hour whose release is checked. To write off all that's owed, set that to the first hour that's more than 5 minutes off, and file. If the gate was open for a correction, do both again once it has closed, or what passed meanwhile is taken from later requests. Don't move it to an hour between a bad release and its correction, since the correction would then be undone.
+- **RIVER** ([example](demo/river.json)) has the limits, each point's travel time in whole hours, and `accounts_from`, the first hour whose release is checked. It may have an `opening_balance`: the whole units that were owed when that hour began, negative for an overrun, and at most 10,000,000,000 either way. That's 0 if it's left out, and has to be 0 while `accounts_from` is later than the hour in progress.
 - **REQUESTS** ([example](demo/requests.csv)) has a row for each request: `flow` is wanted at `point` from `from` up to `until`. List all that still stand, since one that's left out has its pending orders canceled.
 
 | Exit code | Meaning |
@@ -27,6 +27,15 @@ Flows are whole units of water per hour. Times are RFC 3339, on a whole hour of 
 | 2 | An argument, a setting or a file is wrong. |
 | 3 | A service couldn't be read, or output was lost. |
 | 4 | The filing stopped partway. Run it again. |
+
+## Moving the accounts on
+Gauges drop old readings, so move `accounts_from` on before yours drops that hour's. Each report has a line such as this, unless `accounts_from` is later than the hour in progress:
+
+    Owed at 2027-03-01T05:00:00Z: 20
+
+That's the opening balance plus what's owed for the hours that are over, without the present hour's correction. Copy the hour to `accounts_from` and the figure to `opening_balance`, both from the same report. It changes no orders, even while a correction is pending or under way, and the next report lists the figure as "brought forward". A reading for an earlier hour no longer counts if it arrives or changes afterward, so first look for hours with "no reading".
+
+To write off all that's owed, set `opening_balance` to 0 and `accounts_from` to the first hour that's more than 5 minutes off, and file. If the gate was open for a correction, do that again once it has closed, or what passed meanwhile is taken from later requests.
 
 ## The services
 The gate holds each order's flow until the next order. `correction` is the part of the order's first hour that makes up for earlier releases, and the scheduler only has to store it. Calls to the scheduler carry `SCHEDULER_TOKEN` as a bearer token, so it needs https unless it's on the same machine.
@@ -47,7 +56,7 @@ The rule numbers are those of [NOTES.md](NOTES.md). The proofs are about calls t
 **Begun orders (rule 3).** An order is only written if its hour was more than 5 minutes off when the scheduler told the time, and has just been found to be at least 2 minutes off, counting the time since by both of this machine's clocks. The scheduler's HTTP client is set to give up within a minute, retries included.
 - Only tested: that the count starts before the time is asked for, and that all this keeps a write from arriving late, with a slow or busy scheduler, a clock that's set back, or a sleep at the prompt. If the process is frozen between the check and the write, or the network holds a call for minutes, only the scheduler can refuse it.
 
-**Shortfalls (rule 4).** What's owed is the water that the scheduler's begun orders planned since `accounts_from`, less the readings for those hours, taking an hour with no reading as ordered. The readings are just those that the gauge sent for hours that are over. A proposal's corrections come to exactly that, with two exceptions. They come to less only if the gate is as far open as it can get for the first 24 hours. They come to more only if it's as far closed as it can get in every hour, and even then no water is made up that isn't owed, unless the gate is already open for a correction. No step leaves a larger net correction pending than the old schedule or the new one has.
+**Shortfalls (rule 4).** What's owed is the opening balance plus the water that the scheduler's begun orders planned since `accounts_from`, less the readings for those hours, taking an hour with no reading as ordered. The readings are just those that the gauge sent for hours that are over. A proposal's corrections come to exactly that, with two exceptions. They come to less only if the gate is as far open as it can get for the first 24 hours. They come to more only if it's as far closed as it can get in every hour, and even then no water is made up that isn't owed, unless the gate is already open for a correction. No step leaves a larger net correction pending than the old schedule or the new one has.
 - Only tested: that over a series of runs, with missed releases and interrupted filings, the water released comes to the plan's. Also that a reply with no `correction`, or with two readings for an hour, is refused.
 
 **Approval (rule 5).** `plan` writes nothing. `file` writes only after the proposal's whole report has gone to standard output, and the answer then read is "yes", in any case and with any spaces around it. The steps that it writes are that proposal's.
@@ -55,6 +64,9 @@ The rule numbers are those of [NOTES.md](NOTES.md). The proofs are about calls t
 
 **Requests (rule 6).** A request is shifted by exactly its travel time. In every hour, the requested water is ordered on top of the minimum flow, or just what's missing is in the proposal's list of unmet requests, even if it was cut to take back an overrun. No other hour is in that list. Every hour that's more than 5 minutes off is pending. A pending hour is planned all of it that the gate can reach, and no more than it takes to meet a request, to ramp to or from one, or to close the gate after a planned release. No pending hour is ordered less than is planned for it, unless there's an overrun to take back or a correction under way.
 - Only tested: the reading of files and times, that the report shows the unmet requests with the right reasons, and that no ramp is planned for water that was asked for too late.
+
+**Moving the accounts on (rule 9).** The balance that's worked out for the report is what was owed when the hour in progress began, counted as above. Accounts that begin at that hour with that balance owe the same as the old ones at every later hour, whatever has become of the earlier orders and readings. A balance other than 0 is never planned for before its hour.
+- Only tested: that the report prints that hour and figure, and that the orders then come out the same.
 
 **Cut requests (rules 7 and 8).** Take a plan that gives any request less than the gate could pass, or that takes back an overrun when the gate isn't yet held back. In each of its hours, the gate is as far closed as it can get, or passes at most one unit more than it takes to serve, or ramp to or from, an hour in which a request really gets water.
 - Only tested: that the earliest requested hours go short first, and that a filed plan stands until its inputs change, unless it left a shortfall owing.

@@ -12,6 +12,7 @@ pub shared type FakeDam {
   pub version: Int = 0,
   // What left in the hours that didn't run as ordered.
   pub mishaps: Map<Int, Int> = Map(),
+  pub owed_at_first: Int = 0,
   // The gauge has dropped its readings from before this hour.
   pub oldest_reading: Int = 0,
   pub clock_ahead: Duration = 0s,
@@ -74,7 +75,7 @@ fn FakeDam.write(edit self, hour: Int, request: PeerRequest, now: Moment) -> Fak
   }
 
   missed = @mishaps.map((when, released) => max(flow_at(@orders, when) - released, 0)).sum()
-  expect @orders.values().sum(order => order.correction) <= missed
+  expect @orders.values().sum(order => order.correction) <= @owed_at_first + missed
   FakeResponse { body: json.object().put("version", @version).finish() }
 }
 

@@ -91,6 +91,19 @@ claim before proposal.propose(_, _, _, _, first_open) {
   last Scheduler.clock returned clock and first_open.start() <= clock.told + 5m + 1h
 }
 
+// No balance is made up or taken back before its hour has come.
+claim before proposal.propose(river, _, _, _, _) {
+  last Scheduler.clock returned clock
+    and (river.opening_balance == 0 or river.accounts_from.start() <= clock.told)
+}
+
+// The report's balance is for the hour in progress.
+claim before report.describe(_, hour) {
+  last Scheduler.clock returned clock
+    and hour.start() <= clock.told
+    and clock.told < hour.start() + 1h
+}
+
 claim before report.describe(shown, _) {
   last proposal.propose returned proposed and identical(shown, proposed)
 }
@@ -135,7 +148,7 @@ fn connect() -> Services {
   Services { scheduler: scheduler.at(scheduler_url), gauge: gauge.at(gauge_url) }
 }
 
-data Inputs { river: River, releases: List<Release> }
+data Inputs { river_name: Text, river: River, releases: List<Release> }
 
 fn read_text(file: cli.File) -> Text {
   io.read_text(file.path()) catch e { fail Stop.bad_input.because("{e}") }
@@ -151,7 +164,16 @@ fn read_inputs(river_file: cli.File, requests_file: cli.File) -> Inputs {
     fail Stop.bad_input.because("{requests_file.text()}: {e}")
   }
 
-  Inputs { river, releases }
+  Inputs { river_name: river_file.text(), river, releases }
+}
+
+// Refuses what can only be seen to be wrong once the scheduler has told the time.
+fn check_dates(inputs: Inputs, this_hour: Hour) {
+  if inputs.river.opening_balance != 0 and inputs.river.accounts_from > this_hour {
+    fail Stop.bad_input.because(
+      "{inputs.river_name}: opening_balance has to be 0 while accounts_from is after the hour in progress, {this_hour}"
+    )
+  }
 }
 
 fn hour_containing(moment: Moment) -> Hour {
@@ -180,6 +202,7 @@ fn review(services: Services, inputs: Inputs) -> Review {
 
   this_hour = hour_containing(clock.told)
   first_open = hour_containing(clock.told + planning_lead + 1h)
+  check_dates(inputs, this_hour)
 
   from = proposal.first_hour_needed(inputs.river, inputs.releases, this_hour)
   snapshot = services.scheduler.snapshot(from) catch e {

@@ -87,6 +87,8 @@ fn needs_no_changes() -> Bool {
 
 test "plan shows the orders that a request needs" {
   expected = """
+    Owed at 2027-03-01T09:00:00Z: 0
+
     Proposed orders (* is a change)
       from                  filed  proposed  correction
       2027-03-01T11:00:00Z     10        30           0  *
@@ -227,8 +229,11 @@ test "approved orders are filed, and a second run has nothing to do" {
   with_dam(() => {
     expect run_file().stdout.ends_with("Filed in 7 writes.\n")
     expect ordered_flows(10, 7) == [10, 30, 50, 50, 30, 10, 10]
-    wait(each(0h, 2h, 3h, 5h, 9h))
-    expect run_file("") == CommandResult { stdout: "The pending orders need no changes.\n" }
+    later = each(0, 2, 3, 5, 9)
+    wait(1h * later)
+    expect run_file("") == CommandResult {
+      stdout: "Owed at {at(9 + later)}: 0\n\nThe pending orders need no changes.\n",
+    }
   })
 }
 
@@ -502,6 +507,18 @@ test "an overrun that's brought forward is taken back" {
     expect shown.starts_with("Owed at {at(0)}: -20\n")
     expect units_listed(shown, "cut to take back") == 20
     expect ordered_flows(9, 4) == [10, 10, 30, 10]
+  })
+}
+
+test "a shortfall that's brought forward is made up once" {
+  from_midnight(() => {
+    Peers.owed_at_first = 15
+    open_accounts(0, 15)
+    for hour in 0..4 {
+      set_time(hour)
+      expect run_file().stdout.starts_with("Owed at {at(hour)}: {if hour < 2 { 15 } else { 0 }}\n")
+      expect ordered_flows(0, 6) == [10, 25, 10, 10, 10, 10]
+    }
   })
 }
 

@@ -3,7 +3,7 @@
 import ./corrections
 import ./filing { Filing }
 import ./hours { Hour }
-import ./ledger { Account, Entry }
+import ./ledger { Account, Entry, Ledger }
 import ./planner
 import ./requests { Release }
 import ./river { Flow, Limits, River }
@@ -18,7 +18,7 @@ pub type Obstacle = too_late | too_soon | too_large | held_back
 // Requested water that the gate isn't told to pass.
 pub data Unmet { hour: Hour, units: Int, obstacle: Obstacle }
 
-pub data Proposal { entries: List<Entry>, account: Account, unmet: List<Unmet>, filing: Filing }
+pub data Proposal { books: Ledger, account: Account, unmet: List<Unmet>, filing: Filing }
 
 pub type Refusal = already_unsafe(Hour) | past_calendar
 
@@ -42,6 +42,58 @@ spec fn owed(schedule: Schedule, readings: Map<Hour, Flow>, from: Hour, until: H
   setting = schedule.setting_at(hour)
   released = readings.get(hour) else setting.flow
   owed(schedule, readings, from, hour) + setting.flow - setting.correction - released
+}
+
+// What's owed is the same if the accounts begin at a later hour, `middle`, with what was owed then.
+// The orders and readings from before that hour aren't needed any more.
+pub proof fn balance_carries_forward(
+  schedule: Schedule,
+  readings: Map<Hour, Flow>,
+  later_schedule: Schedule,
+  later_readings: Map<Hour, Flow>,
+  from: Hour,
+  middle: Hour,
+  until: Hour,
+) {
+  require from <= middle and middle <= until
+  require every hour: Hour {
+    if hour >= middle {
+      later_schedule.setting_at(hour) == schedule.setting_at(hour)
+        and later_readings.get(hour) == readings.get(hour)
+    }
+  }
+
+  decreases until.number
+
+  claim owed(schedule, readings, from, until)
+    == owed(schedule, readings, from, middle) + owed(later_schedule, later_readings, middle, until)
+
+  if middle < until {
+    balance_carries_forward(schedule, readings, later_schedule, later_readings, from, middle, Hour {
+      number: until.number - 1,
+    })
+  }
+}
+
+// Whether the books say what was owed at the start of each hour that's before `until`.
+spec fn are_true(
+  books: Ledger,
+  river: River,
+  schedule: Schedule,
+  readings: Map<Hour, Flow>,
+  until: Hour,
+) -> Bool {
+  opaque
+
+  books.from == river.accounts_from
+    and books.opening_balance == river.opening_balance
+    and books.entries.size == max(until.since(books.from), 0)
+    and every hour: Hour {
+      if books.from <= hour and hour < until {
+        ledger.total_undelivered(books.entries[..hour.since(books.from)])
+          == owed(schedule, readings, books.from, hour)
+      }
+    }
 }
 
 // How much of what's requested in this hour the gate isn't told to pass, on top of the minimum flow
@@ -141,8 +193,12 @@ pub fn propose(
     result.filing.pending.from == first_open and result.filing.pending.is_rest_of(schedule)
   }
 
+  claim if succeeds {
+    are_true(result.books, river, schedule, readings, first_open)
+  }
+
   // No more is made up than is owed, unless the gate is already open for a correction.
-  spec debt = owed(schedule, readings, river.accounts_from, first_open)
+  spec debt = river.opening_balance + owed(schedule, readings, river.accounts_from, first_open)
   spec latest = schedule.setting_at(first_open.plus(-1))
   claim if succeeds { result.account.owed == debt }
   claim if succeeds and latest.correction <= 0 {
@@ -223,8 +279,8 @@ pub fn propose(
   limits = river.limits
   begun = schedule.hourly(first_open.since(schedule.from))
   previous = begun[begun.size - 1]
-  entries = ledger_entries(schedule, begun, readings, river.accounts_from)
-  account = ledger.account(entries)
+  books = ledger_of(river, schedule, begun, readings)
+  account = ledger.account(books.entries, books.opening_balance)
 
   count = hours_to_plan(limits, releases, first_open, previous, account.owed)
   pending = schedule.rest(first_open, previous.flow)
@@ -250,7 +306,7 @@ pub fn propose(
     cuts_by_hour(releases, filing, demand[begun.size..], plan)
   }
 
-  Proposal { entries, account, unmet, filing }
+  Proposal { books, account, unmet, filing }
 }
 
 // Puts what the planner claims of a cut in terms of hours and requests.
@@ -321,28 +377,39 @@ fn hours_to_plan(
   count
 }
 
-fn ledger_entries(
+fn ledger_of(
+  river: River,
   schedule: Schedule,
   begun: [Setting],
   readings: Map<Hour, Flow>,
-  accounts_from: Hour,
-) -> List<Entry> {
-  proved require schedule.runs_as(begun) and schedule.from <= accounts_from
+) -> Ledger {
+  proved require schedule.runs_as(begun) and schedule.from <= river.accounts_from
   proved require schedule.from.number + begun.size <= hours.last_number
 
-  claim ledger.total_undelivered(result)
-    == owed(schedule, readings, accounts_from, schedule.from.plus(begun.size))
+  spec until = schedule.from.plus(begun.size)
+  claim are_true(result, river, schedule, readings, until)
+  claim result.opening_balance == river.opening_balance
+  claim ledger.total_undelivered(result.entries)
+    == owed(schedule, readings, river.accounts_from, until)
 
+  from = river.accounts_from
   var entries = List<Entry>()
-  for i in min(accounts_from.since(schedule.from), begun.size)..begun.size {
+  for i in min(from.since(schedule.from), begun.size)..begun.size {
+    invariant entries.size == max(i - from.since(schedule.from), 0)
     invariant ledger.total_undelivered(entries)
-      == owed(schedule, readings, accounts_from, schedule.from.plus(i))
+      == owed(schedule, readings, from, schedule.from.plus(i))
+    invariant every earlier: Hour {
+      if 0 <= earlier.since(from) < entries.size {
+        ledger.total_undelivered(entries[..earlier.since(from)])
+          == owed(schedule, readings, from, earlier)
+      }
+    }
 
     hour = schedule.from.plus(i)
     entries.push(Entry { hour, setting: begun[i], released: readings.get(hour) })
   }
 
-  entries
+  Ledger { from, opening_balance: river.opening_balance, entries }
 }
 
 spec fn lists_gaps(

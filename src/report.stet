@@ -2,7 +2,7 @@
 import unicode { Align }
 import ./filing { Filing }
 import ./hours { Hour }
-import ./ledger { Account, Entry }
+import ./ledger { Account, Entry, Ledger }
 import ./proposal { Obstacle, Proposal, Unmet }
 
 // Something that's true of each hour from `from` up to `until`, and the total water involved.
@@ -48,7 +48,13 @@ fn releases_section(entries: [Entry], this_hour: Hour) -> Text {
   findings_section("Releases against orders", findings)
 }
 
-fn account_section(account: Account, filing: Filing) -> Text {
+// The operator copies this hour and figure into the river file, to move the accounts on.
+fn balance_line(books: Ledger, this_hour: Hour) -> Text {
+  units = books.owed_at(this_hour) else return ""
+  "Owed at {this_hour}: {units}\n\n"
+}
+
+fn account_section(opening_balance: Int, account: Account, filing: Filing) -> Text {
   proposed = filing.target.sum(setting => setting.correction)
   amounts: [(Str, Int)] = [
     ("released short", account.short),
@@ -57,9 +63,10 @@ fn account_section(account: Account, filing: Filing) -> Text {
     ("corrections in this plan", -proposed),
     ("left owing", account.owed - proposed),
   ]
-  if amounts.all(((_, units)) => units == 0) { return "" }
+  if opening_balance == 0 and amounts.all(((_, units)) => units == 0) { return "" }
 
   var rows = List<List<Text>>()
+  if opening_balance != 0 { rows.push(["brought forward", "{opening_balance}"]) }
   for (label, units) in amounts { rows.push([label, "{units}"]) }
   section("Units owed downstream", rows, [:left, :right])
 }
@@ -96,8 +103,9 @@ fn changes_section(filing: Filing) -> Text {
 }
 
 pub fn describe(proposal: Proposal, this_hour: Hour) -> Text {
-  releases_section(proposal.entries, this_hour)
-    + account_section(proposal.account, proposal.filing)
+  releases_section(proposal.books.entries, this_hour)
+    + balance_line(proposal.books, this_hour)
+    + account_section(proposal.books.opening_balance, proposal.account, proposal.filing)
     + unmet_section(proposal.unmet)
     + changes_section(proposal.filing)
 }

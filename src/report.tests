@@ -9,9 +9,9 @@ fn report_at_14(releases: [Release], readings: Map<Hour, Flow>) -> Text {
   describe(proposal.propose(sample_river(), releases, idle, readings, at(15)), at(14))
 }
 
-test "a quiet day takes one line" {
+test "a quiet day takes two lines" {
   expect report_at_14([], Map.of([9, 10, 11, 12, 13], hour => (at(hour), Flow(10))))
-    == "The pending orders need no changes.\n"
+    == "Owed at {at(14)}: 0\n\nThe pending orders need no changes.\n"
 }
 
 test "a bad day has every section" {
@@ -22,6 +22,8 @@ test "a bad day has every section" {
       2027-03-01T09:00:00Z  2027-03-01T11:00:00Z     16  short
       2027-03-01T11:00:00Z  2027-03-01T12:00:00Z      3  over
       2027-03-01T12:00:00Z  2027-03-01T14:00:00Z     20  no reading, taken as released
+
+    Owed at 2027-03-01T14:00:00Z: 13
 
     Units owed downstream
       released short              16

@@ -9,6 +9,9 @@ pub const max_units = 10_000_000_000
 pub type Flow = Int where 0 <= it <= max_units
 pub type FlowChange = Int where 1 <= it <= max_units
 
+// Whole units that are owed downstream, which is negative for an overrun.
+pub type Balance = Int where -max_units <= it <= max_units
+
 pub data Limits { minimum_flow: Flow, maximum_flow: Flow, max_hourly_change: FlowChange }
   where minimum_flow <= maximum_flow, "minimum_flow is above maximum_flow"
 
@@ -27,8 +30,9 @@ pub spec fn Limits.allow(self, flows: [Flow]) -> Bool {
 pub data River {
   limits: Limits,
   travel_hours: Map<Text, Size>,
-  // What went wrong before this hour isn't made up for.
+  // Of what went wrong before this hour, only `opening_balance` is made up for.
   accounts_from: Hour,
+  opening_balance: Balance = 0,
 }
 
 pub River is Json

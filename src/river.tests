@@ -4,6 +4,22 @@ test "a river file is read" {
   expect json.decode_strict<River>(samples.river_json) == samples.sample_river()
 }
 
+fn balance_read(figure: Str) -> Int {
+  text = samples.river_json.replace(
+    `"accounts_from"`,
+    "\"opening_balance\": {figure}, \"accounts_from\"",
+  )
+  json.decode_strict<River>(text).opening_balance
+}
+
+test "an opening balance is whole units, up to 10,000,000,000 either way" {
+  balance = each(0, 10_000_000_000, -10_000_000_000)
+  expect balance_read("{balance}") == balance
+  expect balance_read(each("10000000001", "-10000000001", "1.5", "null", `"20"`)) fails json.Error {
+    ..,
+  }
+}
+
 test "limits that make no sense are refused" {
   (good, bad) = each(
     (`"minimum_flow": 10`, `"minimum_flow": 101`),
