@@ -1,4 +1,4 @@
-import ./river { max_units }
+import ./river { Balance, FlowChange, max_units }
 import ./samples { SmallFlow, SmallLimits, at, sample_river }
 
 fn release(from: Int, until: Int, flow: Flow) -> Release {
@@ -209,6 +209,17 @@ test "what can't be made up within a day and one full ramp is left owing" {
 
   // That's 24 + 166 hours, so the gate opens for 95 and closes for 95.
   expect proposed.filing.target.sum(setting => setting.correction) == 95 * 95 * 6
+}
+
+fn left_owing(max_hourly_change: FlowChange, opening_balance: Balance) -> Int {
+  limits = Limits { minimum_flow: 10, maximum_flow: max_units, max_hourly_change }
+  river = River { ..sample_river(), limits, opening_balance }
+  proposed = propose(river, [], empty_schedule(), Map(), at(10))
+  proposed.account.owed - proposed.filing.target.sum(setting => setting.correction)
+}
+
+test "a gate with no maximum makes up the largest opening balance" {
+  expect left_owing(20, max_units) == 0
 }
 
 test "a slow gate that's held far below its plan has time to catch up" {
