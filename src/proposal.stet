@@ -370,8 +370,10 @@ fn hours_to_plan(
   open_hours = requested + catch_up_hours
   most_planned = max(previous.flow, previous.planned()) + limits.max_hourly_change * open_hours
 
-  // A gate that's held back also has to make up what it misses while it opens.
-  most_correction = max(debt, 0) + max(-previous.correction, 0)
+  // With 2n more hours, the gate can open for n of them and so pass n * n times the hourly change.
+  // One that's held back also has to make up what it misses while it opens.
+  extra_hours = 2 * ((max(debt, 0) / limits.max_hourly_change).isqrt() + 1)
+  most_correction = limits.max_hourly_change * extra_hours + max(-previous.correction, 0)
   count = open_hours + planner.closing_hours(limits, most_planned + most_correction)
   if first_open.checked_plus(count) is none { fail Refusal.past_calendar }
   count
