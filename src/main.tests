@@ -146,6 +146,31 @@ test "a mistake in a file is named" {
   })
 }
 
+test "a request may end 366 days after the start of the hour in progress, and no later" {
+  from_midnight(() => {
+    set_time(0, each(10m, 57m))
+    write_file("requests.csv", "{header}mill,{at(12)},2028-03-01T00:00:00Z,20\n")
+    expect run_plan().stdout.contains("2028-02-29T22:00:00Z")
+
+    until = each("2028-03-01T01:00:00Z", "2207-03-01T00:00:00Z", "9027-03-01T00:00:00Z")
+    write_file("requests.csv", "{header}mill,{at(12)},{until},20\n")
+    expect run_file() == stopped(
+      2,
+      "requests.csv: line 2: `until` can be at most 366 days ahead, which is 2028-03-01T00:00:00Z",
+    )
+    expect Peers.version == 0
+  })
+}
+
+test "orders that were filed more than 366 days ahead can be canceled" {
+  from_midnight(() => {
+    Peers.orders[20_000] = FakeOrder { flow: 30 }
+    Peers.orders[20_002] = FakeOrder { flow: 10 }
+    expect run_file().exit_code == 0
+    expect ordered_flows(20_000, 3) == [10, 10, 10]
+  })
+}
+
 test "a service that can't be read stops the run" {
   with_dam(() => {
     wait(1h)
