@@ -91,6 +91,12 @@ claim before proposal.propose(_, _, _, _, first_open) {
   last Scheduler.clock returned clock and first_open.start() <= clock.told + 5m + 1h
 }
 
+// No water is planned for a request that's more than 366 days off.
+claim before proposal.propose(_, releases, _, _, _) {
+  last Scheduler.clock returned clock
+    and every release in releases { release.until.start() <= clock.told + 24h * 366 }
+}
+
 // No balance is made up or taken back before its hour has come.
 claim before proposal.propose(river, _, _, _, _) {
   last Scheduler.clock returned clock
