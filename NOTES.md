@@ -22,9 +22,6 @@ SPEC.md is a brief, so these were decided without the owner.
   writes would leave the rule broken after the first. Someone has to mend it at the scheduler. That
   includes raising the minimum flow above an idle gate's, and until it's mended `plan` reports no
   shortfalls either. The alternative is to allow writes that only bring it nearer the limits.
-- **How far ahead may a request be?** There's no limit. One that's mistyped as the year 9027 takes
-  about 20 seconds and over 3 GB, and is filed if it's approved. The alternative is a limit in the
-  river file.
 
 ## Rules that must always hold
 1. Wherever a filing stops, the river gets its minimum flow in every pending hour, and the gate is
@@ -65,6 +62,8 @@ SPEC.md is a brief, so these were decided without the owner.
 - Corrections end within a day, plus one full ramp, of the last request or of now. What doesn't fit is
   shown as left owing, which is negative for an overrun that no request is there to absorb.
 - For a gate with no maximum, give the largest flow that's allowed.
+- Orders that are filed more than 366 days ahead are canceled like any others, and count toward the
+  hours covered.
 - A requests file with just its header cancels everything. One without the header is refused.
 - A flow, and the total wanted in one hour, is at most 10,000,000,000 units, so that totals can't
   overflow. Time and memory grow with the hours covered.

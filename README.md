@@ -18,7 +18,7 @@ This uses a stand-in for the two services, whose gauge reports a shortfall of 6 
 Flows are whole units of water per hour. Times are RFC 3339, on a whole hour of UTC.
 
 - **RIVER** ([example](demo/river.json)) has the limits, each point's travel time in whole hours, and `accounts_from`, the first hour whose release is checked. It may have an `opening_balance`: the whole units that were owed when that hour began, negative for an overrun, and at most 10,000,000,000 either way. That's 0 if it's left out, and has to be 0 while `accounts_from` is later than the hour in progress.
-- **REQUESTS** ([example](demo/requests.csv)) has a row for each request: `flow` is wanted at `point` from `from` up to `until`. List all that still stand, since one that's left out has its pending orders canceled.
+- **REQUESTS** ([example](demo/requests.csv)) has a row for each request: `flow` is wanted at `point` from `from` up to `until`. List all that still stand, since one that's left out has its pending orders canceled. `until` can be at most 366 days after the start of the hour in progress, by the scheduler's clock.
 
 | Exit code | Meaning |
 |-|-|
@@ -62,7 +62,7 @@ The rule numbers are those of [NOTES.md](NOTES.md). The proofs are about calls t
 **Approval (rule 5).** `plan` writes nothing. `file` writes only after the proposal's whole report has gone to standard output, and the answer then read is "yes", in any case and with any spaces around it. The steps that it writes are that proposal's.
 - Only tested: the report's wording, and that its table lists the orders that end up pending.
 
-**Requests (rule 6).** A request is shifted by exactly its travel time. In every hour, the requested water is ordered on top of the minimum flow, or just what's missing is in the proposal's list of unmet requests, even if it was cut to take back an overrun. No other hour is in that list. Every hour that's more than 5 minutes off is pending. A pending hour is planned all of it that the gate can reach, and no more than it takes to meet a request, to ramp to or from one, or to close the gate after a planned release. No pending hour is ordered less than is planned for it, unless there's an overrun to take back or a correction under way.
+**Requests (rule 6).** A request is shifted by exactly its travel time. The check of its `until` refuses it just if that's over 366 days ahead, and nothing is planned for one that would still be leaving the gate then. In every hour, the requested water is ordered on top of the minimum flow, or just what's missing is in the proposal's list of unmet requests, even if it was cut to take back an overrun. No other hour is in that list. Every hour that's more than 5 minutes off is pending. A pending hour is planned all of it that the gate can reach, and no more than it takes to meet a request, to ramp to or from one, or to close the gate after a planned release. No pending hour is ordered less than is planned for it, unless there's an overrun to take back or a correction under way.
 - Only tested: the reading of files and times, that the report shows the unmet requests with the right reasons, and that no ramp is planned for water that was asked for too late.
 
 **Moving the accounts on (rule 9).** The balance that's worked out for the report is what was owed when the hour in progress began, counted as above. Accounts that begin at that hour with that balance owe the same as the old ones at every later hour, whatever has become of the earlier orders and readings. A balance other than 0 is never planned for before its hour.

@@ -154,7 +154,7 @@ fn connect() -> Services {
   Services { scheduler: scheduler.at(scheduler_url), gauge: gauge.at(gauge_url) }
 }
 
-data Inputs { river_name: Text, river: River, releases: List<Release> }
+data Inputs { river_name: Text, river: River, requests_name: Text, releases: List<Release> }
 
 fn read_text(file: cli.File) -> Text {
   io.read_text(file.path()) catch e { fail Stop.bad_input.because("{e}") }
@@ -170,7 +170,7 @@ fn read_inputs(river_file: cli.File, requests_file: cli.File) -> Inputs {
     fail Stop.bad_input.because("{requests_file.text()}: {e}")
   }
 
-  Inputs { river_name: river_file.text(), river, releases }
+  Inputs { river_name: river_file.text(), river, requests_name: requests_file.text(), releases }
 }
 
 // Refuses what can only be seen to be wrong once the scheduler has told the time.
@@ -179,6 +179,10 @@ fn check_dates(inputs: Inputs, this_hour: Hour) {
     fail Stop.bad_input.because(
       "{inputs.river_name}: opening_balance has to be 0 while accounts_from is after the hour in progress, {this_hour}"
     )
+  }
+
+  requests.check_days_ahead(inputs.releases, this_hour) catch e {
+    fail Stop.bad_input.because("{inputs.requests_name}: {e}")
   }
 }
 

@@ -3,11 +3,15 @@ import csv
 import ./hours { Hour }
 import ./river { Flow, River, max_units }
 
+// A request that ends later than this is taken for a mistyped one.
+const max_days_ahead = 366
+
 // A row of the requests file. `flow` is wanted at `point` in each hour from `from` up to `until`.
 data Request is csv.Csv { point: Text, from: Hour, until: Hour, flow: Flow }
 
-// A request as it's timed at the gate.
-pub data Release { from: Hour, until: Hour, flow: Flow }
+// A request as it's timed at the gate, which is `travel_hours` earlier than on its line of the
+// file.
+pub data Release { from: Hour, until: Hour, flow: Flow, travel_hours: Size = 0, line: Int = 0 }
 
 pub table Mistake | message: Str {
   no_header       | "expected the header point,from,until,flow"
@@ -22,25 +26,34 @@ pub BadRequest is Shown {
   fn text(self) -> Text { "line {@line}: {@mistake.message}" }
 }
 
+pub data TooFarAhead { line: Int, latest: Hour }
+
+pub TooFarAhead is Shown {
+  fn text(self) -> Text {
+    "line {@line}: `until` can be at most {max_days_ahead} days ahead, which is {@latest}"
+  }
+}
+
 pub data TooMuchWater { hour: Hour }
 
 pub TooMuchWater is Shown {
   fn text(self) -> Text { "more than {max_units} units would have to leave at {@hour}" }
 }
 
-fn Request.at_gate(self, river: River) -> Release {
+fn Request.at_gate(self, river: River, line: Int) -> Release {
   // The water arrives just when it was asked for.
   claim if succeeds {
     river.travel_hours.get(@point) is some(travel)
       and result.from.number + travel == @from.number
       and result.until.number + travel == @until.number
       and result.flow == @flow
+      and result.travel_hours == travel
   }
 
   travel = river.travel_hours.get(@point) else fail Mistake.unknown_point
   if @until <= @from { fail Mistake.no_duration }
   from = @from.checked_plus(-travel) else fail Mistake.before_calendar
-  Release { from, until: @until.plus(-travel), flow: @flow }
+  Release { from, until: @until.plus(-travel), flow: @flow, travel_hours: travel, line }
 }
 
 pub fn parse(text: Str, river: River) -> List<Release> {
@@ -51,7 +64,7 @@ pub fn parse(text: Str, river: River) -> List<Release> {
 
   while reader.next() {
     request = reader.decode<Request>(csv.RecordOptions { trim_cells: true })
-    release = request.at_gate(river) catch mistake {
+    release = request.at_gate(river, reader.line) catch mistake {
       fail BadRequest { line: reader.line, mistake }
     }
 
@@ -59,6 +72,19 @@ pub fn parse(text: Str, river: River) -> List<Release> {
   }
 
   releases
+}
+
+// The limit is on the time at the request's point, and not at the gate.
+pub fn check_days_ahead(releases: [Release], this_hour: Hour) {
+  claim succeeds == every release in releases {
+    release.until.number + release.travel_hours <= this_hour.number + 366 * 24
+  }
+
+  for release in releases {
+    if release.until.since(this_hour) + release.travel_hours > max_days_ahead * 24 {
+      fail TooFarAhead { line: release.line, latest: this_hour.plus(max_days_ahead * 24) }
+    }
+  }
 }
 
 pub spec fn requested(releases: [Release], hour: Int) -> Int {

@@ -26,6 +26,18 @@ test "a mistake is reported with its line" {
   }
 }
 
+test "the first request that ends too far ahead is named, whatever its travel time or flow" {
+  (point, flow, latest) = (each("mill", "orchards"), each(0, 1), at(3 + 366 * 24))
+  in_time = "{point},{at(9)},{latest},{flow}\n"
+  expect check_days_ahead(parse_rows(in_time), at(3)) succeeds
+
+  too_far = "{point},{at(9)},{latest.plus(1)},{flow}\n"
+  expect check_days_ahead(parse_rows(in_time + too_far + too_far), at(3)) fails TooFarAhead {
+    line: 3,
+    ..,
+  }
+}
+
 test "water is counted in whole units" {
   flow = each("1.5", "-1", "", "10000000001")
   expect parse_rows("mill,{at(4)},{at(5)},{flow}") fails csv.RecordError { line: 2, .. }
