@@ -248,6 +248,28 @@ test "a schedule that's already unsafe is refused" {
   })
 }
 
+test "a schedule that's already unsafe doesn't hide the shortfalls" {
+  from_midnight(() => {
+    Peers.mishaps[0] = 4
+    set_time(1)
+    raised = river_json.replace(`"minimum_flow": 10`, `"minimum_flow": 12`)
+    write_file("river.json", raised.replace("{at(9)}", "{at(0)}"))
+
+    ended = if each(true, false) { run_plan() } else { run_file() }
+    expect ended.exit_code == 1 and ended.stderr.contains("breaks the limits at {at(2)}")
+    expect Peers.version == 0
+    expect ended.stdout == """
+      Releases against orders
+        from                  until                 units
+        2027-03-01T00:00:00Z  2027-03-01T01:00:00Z      6  short
+
+      Owed at 2027-03-01T01:00:00Z: 6
+
+
+      """
+  })
+}
+
 // ## Filing
 
 test "approved orders are filed, and a second run has nothing to do" {
