@@ -270,6 +270,31 @@ test "a schedule that's already unsafe doesn't hide the shortfalls" {
   })
 }
 
+test "whatever the pending orders are, the same releases and balance are reported" (
+  released: [u8?; 4],
+  balance: i8,
+  pending_flow: u8,
+) {
+  from_midnight(() => {
+    for hour, reading in released {
+      if reading is some(units) { Peers.mishaps[hour] = units }
+    }
+
+    set_time(4)
+    open_accounts(1, balance)
+    (releases, some(rest)) = run_plan().stdout.cut_text("Owed at") else panic("no balance")
+    past = "{releases}Owed at{rest.lines()[0]}\n\n"
+
+    Peers.orders[20] = FakeOrder { flow: pending_flow }
+    ended = run_plan()
+    if 10 <= pending_flow <= 30 {
+      expect ended.exit_code == 0 and ended.stdout.starts_with(past)
+    } else {
+      expect ended.exit_code == 1 and ended.stdout == past
+    }
+  })
+}
+
 // ## Filing
 
 test "approved orders are filed, and a second run has nothing to do" {
