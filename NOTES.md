@@ -20,8 +20,7 @@ SPEC.md is a brief, so these were decided without the owner.
 - **What if the pending schedule already breaks the limits,** after an edit by hand or a change to the
   limits? The command names the first such hour and writes nothing, since a repair that takes several
   writes would leave the rule broken after the first. Someone has to mend it at the scheduler. That
-  includes raising the minimum flow above an idle gate's, and until it's mended `plan` reports no
-  shortfalls either. The alternative is to allow writes that only bring it nearer the limits.
+  includes raising the minimum flow above an idle gate's. The alternative is to allow writes that only bring it nearer the limits.
 
 ## Rules that must always hold
 1. Wherever a filing stops, the river gets its minimum flow in every pending hour, and the gate is

@@ -104,7 +104,7 @@ claim before proposal.propose(river, _, _, _, _) {
 }
 
 // The report's balance is for the hour in progress.
-claim before report.describe(_, hour) {
+claim before report.describe_past(_, hour) {
   last Scheduler.clock returned clock
     and hour.start() <= clock.told
     and clock.told < hour.start() + 1h
@@ -197,8 +197,8 @@ fn show(text: Str) {
 }
 
 table explain(refusal: Refusal) -> Failure {
-  :already_unsafe(hour) => Stop.refused.because("the filed schedule already breaks the limits at {hour}, so mend it at the scheduler first")
-  :past_calendar        => Stop.bad_input.because("the plan would run past the year 9999")
+  :already_unsafe(hour, _) => Stop.refused.because("the filed schedule already breaks the limits at {hour}, so mend it at the scheduler first")
+  :past_calendar           => Stop.bad_input.because("the plan would run past the year 9999")
 }
 
 // What the operator was shown, and what it was based on.
@@ -226,6 +226,7 @@ fn review(services: Services, inputs: Inputs) -> Review {
   proposed = proposal.propose(
     inputs.river, inputs.releases, snapshot.schedule, readings, first_open,
   ) catch e {
+    if e is Refusal(:already_unsafe(_, books)) { show(report.describe_past(books, this_hour)) }
     fail match e {
       Refusal(refusal) => explain(refusal)
       requests.TooMuchWater(excess) => Stop.bad_input.because("{excess}")

@@ -241,10 +241,11 @@ test "a gauge that sends no list isn't taken to have no readings" {
 test "a schedule that's already unsafe is refused" {
   with_dam(() => {
     Peers.orders[20] = FakeOrder { flow: 31 }
-    expect run_plan() == stopped(
+    refused = stopped(
       1,
       "the filed schedule already breaks the limits at {at(20)}, so mend it at the scheduler first",
     )
+    expect run_plan() == CommandResult { ..refused, stdout: "Owed at {at(9)}: 0\n\n" }
   })
 }
 

@@ -20,7 +20,8 @@ pub data Unmet { hour: Hour, units: Int, obstacle: Obstacle }
 
 pub data Proposal { books: Ledger, account: Account, unmet: List<Unmet>, filing: Filing }
 
-pub type Refusal = already_unsafe(Hour) | past_calendar
+// The books don't depend on the pending orders, so they're good even if those are unsafe.
+pub type Refusal = already_unsafe(Hour, Ledger) | past_calendar
 
 // Returns the first hour of the schedule that `propose` has to be given.
 pub fn first_hour_needed(river: River, releases: [Release], this_hour: Hour) -> Hour {
@@ -184,7 +185,7 @@ pub fn propose(
   claim if succeeds { result.filing.limits == river.limits }
 
   // A schedule is only refused for a pending hour that really breaks the limits.
-  claim if fails Refusal.already_unsafe(hour) {
+  claim if fails Refusal.already_unsafe(hour, _) {
     hour >= first_open and not schedule.is_safe_at(river.limits, hour)
   }
 
@@ -193,8 +194,13 @@ pub fn propose(
     result.filing.pending.from == first_open and result.filing.pending.is_rest_of(schedule)
   }
 
+  // The books are true, even if the schedule is refused.
   claim if succeeds {
     are_true(result.books, river, schedule, readings, first_open)
+  }
+
+  claim if fails Refusal.already_unsafe(_, books) {
+    are_true(books, river, schedule, readings, first_open)
   }
 
   // No more is made up than is owed, unless the gate is already open for a correction.
@@ -287,7 +293,7 @@ pub fn propose(
   filed = pending.hourly(max(count, pending.last_change().since(first_open) + 1))
   if first_breach(limits, previous.flow, filed) is some(i) {
     proof same_flow_as_whole(pending, schedule, first_open.plus(i))
-    fail Refusal.already_unsafe(first_open.plus(i))
+    fail Refusal.already_unsafe(first_open.plus(i), books)
   }
 
   demand = requests.demand(releases, limits.minimum_flow, schedule.from, begun.size + count)

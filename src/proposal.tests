@@ -72,7 +72,7 @@ test "orders may come in any order, and a request that's repeated counts twice" 
 test "a begun order below a new minimum flow is refused if it would carry on" {
   var schedule = empty_schedule()
   schedule.orders[at(5)] = Setting { flow: 9 }
-  expect file(edit schedule, [], 9) fails Refusal.already_unsafe(hour) and hour == at(10)
+  expect file(edit schedule, [], 9) fails Refusal.already_unsafe(hour, _) and hour == at(10)
 }
 
 test "a shortfall that's too large for one plan doesn't grow the plan at each run" {
@@ -88,7 +88,7 @@ test "a pending schedule that breaks the limits is refused, but a past one isn't
   var schedule = empty_schedule()
   schedule.orders[at(12)] = Setting { flow: each(9, 31) }
   schedule.orders[at(13)] = Setting { flow: 20 }
-  expect file(edit schedule, [], 9) fails Refusal.already_unsafe(_)
+  expect file(edit schedule, [], 9) fails Refusal.already_unsafe(_, _)
   expect file(edit schedule, [], 12).unmet.is_empty()
 }
 

@@ -102,9 +102,13 @@ fn changes_section(filing: Filing) -> Text {
   section("Proposed orders (* is a change)", rows, [:left, :right, :right, :right])
 }
 
+// The part of the report that can be given even if nothing can be proposed.
+pub fn describe_past(books: Ledger, this_hour: Hour) -> Text {
+  releases_section(books.entries, this_hour) + balance_line(books, this_hour)
+}
+
 pub fn describe(proposal: Proposal, this_hour: Hour) -> Text {
-  releases_section(proposal.books.entries, this_hour)
-    + balance_line(proposal.books, this_hour)
+  describe_past(proposal.books, this_hour)
     + account_section(proposal.books.opening_balance, proposal.account, proposal.filing)
     + unmet_section(proposal.unmet)
     + changes_section(proposal.filing)
