@@ -1,26 +1,14 @@
 # Notes
 
 ## Open questions
-SPEC.md is a brief, so these were decided without the owner.
+These were decided without the owner.
 
-- **What do the real services look like?** No API is given, so README.md defines one. It needs the
-  scheduler to store a `correction` with each order, and to refuse a write to a schedule that has
-  changed since it was read. It should also refuse an hour that has begun, since nothing else can stop
-  a write that's held up for minutes after the command has checked the clock.
-- **Should a release that ran long be taken out of later requests?** It is. There's one account for
-  the whole river, so the soonest requests go short, whoever got the extra water. They're listed as unmet.
 - **What if the gate was held back for longer than it turns out to need?** That happens if a reading is
   put right, or a request is raised or added too near its hour for the gate to reopen. The requests then
   get all that the gate can reach, and what's left of the plan's water follows at once, even if they're
   over, so that the overrun is taken back to the unit and no more. The alternative is to drop that water.
 - **What if more than 10,000,000,000 units are owed?** The report gives the true figure, but the river
   file refuses it, so the accounts can't move on until the debt is smaller.
-- **Does a shortfall ever expire?** No. It's made up as soon as the limits allow, even if its request
-  is over, unless the operator writes it off by moving `accounts_from`.
-- **What if the pending schedule already breaks the limits,** after an edit by hand or a change to the
-  limits? The command names the first such hour and writes nothing, since a repair that takes several
-  writes would leave the rule broken after the first. Someone has to mend it at the scheduler. That
-  includes raising the minimum flow above an idle gate's. The alternative is to allow writes that only bring it nearer the limits.
 
 ## Rules that must always hold
 1. Wherever a filing stops, the river gets its minimum flow in every pending hour, and the gate is
@@ -39,6 +27,15 @@ SPEC.md is a brief, so these were decided without the owner.
    nothing is lost.
 
 ## Other rules
+- The services are as README.md defines them. The scheduler must refuse an hour that has begun, since
+  nothing else can stop a write that's held up for minutes after the command has checked the clock.
+- There's one account for the river, so the soonest requests go short for an overrun, whoever got the
+  extra water. They're listed as unmet.
+- A shortfall doesn't expire. It's made up as soon as the limits allow, even if its request is over,
+  unless the operator writes it off.
+- The command doesn't repair a schedule that already breaks the limits, after an edit by hand or a change
+  to the limits. It names the first such hour, and someone has to mend it at the scheduler.
+- An interrupted filing may leave an overrun held back twice, until the next run puts it right.
 - The command owns the pending schedule, so it proposes to replace orders that were placed by hand.
   One that has begun counts as planned water, apart from its `correction`.
 - An hour that begins within 5 minutes, by the scheduler's clock, is treated as begun. An approval
