@@ -1,6 +1,7 @@
 #!/usr/bin/env python3
-# Runs the built program, $PROGRAM, over a real socket: first on the demo, and then on a year of requests.
+# Runs the built program, $PROGRAM, over a real socket: on the demo, a year of requests, and the largest inputs.
 import datetime
+import json
 import os
 import pathlib
 import random
@@ -58,3 +59,14 @@ expected[10] += 6
 file("year.csv")
 assert hourly_flows(8900) == expected
 assert "need no changes" in file("year.csv")
+
+# The slowest gate with no maximum settles the largest balance, beside the longest request.
+dam.orders.clear()
+pathlib.Path("longest.csv").write_text(f"point,from,until,flow\nmill,{at(12)},{at(9 + 366 * 24)},{10**10 - 10}\n")
+for balance in [10**10, -(10**7)]:
+    limits = {"minimum_flow": 10, "maximum_flow": 10**10, "max_hourly_change": 1}
+    river = {"limits": limits, "travel_hours": {"mill": 2}, "accounts_from": at(9), "opening_balance": balance}
+    pathlib.Path("largest.json").write_text(json.dumps(river))
+    command = [os.environ["PROGRAM"], "plan", "largest.json", "longest.csv"]
+    report = subprocess.run(command, stdout=subprocess.PIPE, text=True, check=True, timeout=120).stdout
+    assert f"brought forward {balance} " in " ".join(report.split()) and "left owing 0 " in " ".join(report.split())
