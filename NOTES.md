@@ -3,10 +3,11 @@
 ## Open questions
 These were decided without the owner.
 
-- **What if the gate was held back for longer than it turns out to need?** That happens if a reading is
-  put right, or a request is raised or added too near its hour for the gate to reopen. The requests then
-  get all that the gate can reach, and what's left of the plan's water follows at once, even if they're
-  over, so that the overrun is taken back to the unit and no more. The alternative is to drop that water.
+- **What if the gate has been held back for too long?** That happens if a reading is put right, or a
+  request is raised or added too near its hour for the gate to reopen. Then the overrun can't be taken
+  back to the unit without passing more than the ramps need. The total is kept exact: the requests get
+  all that the gate can reach, and the rest follows at once, like a shortfall, even if they're over.
+  The alternative is to drop that water, and so take back more than ran over.
 - **What if more than 10,000,000,000 units are owed?** The report gives the true figure, but the river
   file refuses it, so the accounts can't move on until the debt is smaller.
 
@@ -46,7 +47,8 @@ These were decided without the owner.
 - The hourly change is measured between orders, and not from what the gauge read.
 - An overrun is taken from the earliest requested hours first, and their ramps shrink with them: no
   other hour passes more than it takes to ramp to and from what the requests really get. Where the total
-  doesn't come out even, an hour may pass one unit more, on the opening ramp first.
+  doesn't come out even, an hour may pass one unit more, on the opening ramp first. The first open
+  question has the one exception.
 - What a cut ramp would have passed counts as taken back only while its request is still listed.
 - Water that passes while the gate ramps for a request is planned, and isn't taken back later.
 - Requested water that was never ordered, because it was too late, too soon or too much, is reported
