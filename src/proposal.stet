@@ -371,7 +371,11 @@ fn hours_to_plan(
   }
 
   var requested = 0
-  for release in releases { requested = max(requested, release.until.since(first_open)) }
+  for i, release in releases {
+    invariant every earlier in releases[..i] { earlier.until.since(first_open) <= requested }
+
+    requested = max(requested, release.until.since(first_open))
+  }
 
   open_hours = requested + catch_up_hours
   most_planned = max(previous.flow, previous.planned()) + limits.max_hourly_change * open_hours
