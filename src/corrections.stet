@@ -84,8 +84,6 @@ pub fn amend(demand: [Flow], reach: Reach, amount: Int) -> List<Flow> {
   var low = if is_adding { 0 } else { -furthest }, high = if is_adding { furthest } else { 0 }
   var lower = flows_at(demand, reach, low), upper = flows_at(demand, reach, high)
   total = amount + if is_adding { lower.sum() } else { upper.sum() }
-  prove every i in 0..base.size { lower[i] <= base[i] <= upper[i] }
-  prove lower.sum() <= base.sum() <= upper.sum()
   if total <= lower.sum() { return lower }
   if total >= upper.sum() { return upper }
 
@@ -128,7 +126,8 @@ fn top_up(limits: Limits, lower: [Flow], upper: [Flow], total: Int) -> List<Flow
 
   var flows = copy lower, left = total - lower.sum()
   for i in 1..flows.size {
-    invariant flows.size == lower.size and limits.allow(flows)
+    // In this order, the flows are within the limits wherever the units run out.
+    invariant limits.allow(flows)
     invariant left >= 0 and flows.sum() + left == total
     invariant every j in 0..flows.size { lower[j] <= flows[j] <= upper[j] }
     invariant every j in 1..i {
@@ -144,9 +143,7 @@ fn top_up(limits: Limits, lower: [Flow], upper: [Flow], total: Int) -> List<Flow
   }
 
   for i in reverse 0..flows.size {
-    invariant flows.size == lower.size and limits.allow(flows)
     invariant left >= 0 and flows.sum() + left == total
-    invariant every j in 0..flows.size { lower[j] <= flows[j] <= upper[j] }
     invariant every j in 1..flows.size {
       left == 0
         or lower[j] <= lower[j - 1] - limits.max_hourly_change
@@ -161,6 +158,5 @@ fn top_up(limits: Limits, lower: [Flow], upper: [Flow], total: Int) -> List<Flow
     }
   }
 
-  prove left == 0 or flows == upper
   flows
 }

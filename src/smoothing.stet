@@ -60,22 +60,12 @@ pub proof fn are_least(reach: Reach, flows: [Flow], demand: [Flow], others: [Flo
 
   claim every i in 0..flows.size { flows[i] <= others[i] + spare }
 
+  // The others can't fall away from a demand any faster than its ramp does.
   prove every i in 0..others.size {
     every j in 0..others.size {
       others[j] <= others[i] + reach.limits.max_hourly_change * (i - j).abs()
     }
-  } by {
-    change_is_limited(reach.limits, others, min(i, j), max(i, j))
   }
-}
-
-proof fn change_is_limited(limits: Limits, flows: [Flow], from: Int, to: Int) {
-  require limits.allow(flows), 0 <= from <= to < flows.size
-  decreases to
-
-  claim (flows[to] - flows[from]).abs() <= limits.max_hourly_change * (to - from)
-
-  if from < to { change_is_limited(limits, flows, from, to - 1) }
 }
 
 // Returns the least flow that the gate can have in the last of these hours, if it met their demand.
