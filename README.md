@@ -65,8 +65,8 @@ The rule numbers are those of [NOTES.md](NOTES.md). The proofs are about calls t
 **Requests (rule 6).** A request is shifted by exactly its travel time. The check of its `until` refuses it just if that's over 366 days ahead, and nothing is planned for one that would still be leaving the gate then. In every hour, the requested water is ordered on top of the minimum flow, or just what's missing is in the proposal's list of unmet requests, even if it was cut to take back an overrun. No other hour is in that list. Every hour that's more than 5 minutes off is pending. A pending hour is planned all of it that the gate can reach, and no more than it takes to meet a request, to ramp to or from one, or to close the gate after a planned release. No pending hour is ordered less than is planned for it, unless there's an overrun to take back or a correction under way.
 - Only tested: the reading of files and times, that the report shows the unmet requests with the right reasons, and that no ramp is planned for water that was asked for too late.
 
+**Cut requests (rules 7 and 8).** Take a plan that gives any request less than the gate could still open to, or that takes back an overrun when the gate isn't yet held back. In each of its hours, the gate is as far closed as it can get, or passes at most one unit more than it takes to serve, or ramp to or from, an hour in which a request really gets water.
+- Only tested: that the earliest requested hours go short first, and that a filed plan stands until its inputs change, unless it left a shortfall owing.
+
 **Moving the accounts on (rule 9).** The balance that's worked out for the report, even if the schedule is refused as unsafe, is what was owed when the hour in progress began, counted as above. Accounts that begin at that hour with that balance owe the same as the old ones at every later hour, whatever has become of the earlier orders and readings. A balance other than 0 is never planned for before its hour.
 - Only tested: that the report prints that hour and figure, and that the orders then come out the same.
-
-**Cut requests (rules 7 and 8).** Take a plan that gives any request less than the gate could pass, or that takes back an overrun when the gate isn't yet held back. In each of its hours, the gate is as far closed as it can get, or passes at most one unit more than it takes to serve, or ramp to or from, an hour in which a request really gets water.
-- Only tested: that the earliest requested hours go short first, and that a filed plan stands until its inputs change, unless it left a shortfall owing.
