@@ -298,6 +298,13 @@ pub fn propose(
 
   demand = requests.demand(releases, limits.minimum_flow, schedule.from, begun.size + count)
   was_needed = smoothing.least_after(limits, demand[..begun.size])
+
+  // This makes the proof of the limit on planned water quicker.
+  prove was_needed == 0 or every hour: Hour {
+    ahead = hour.since(first_open) + 1
+    ahead <= 0 or is_needed(limits, releases, hour, was_needed - limits.max_hourly_change * ahead)
+  }
+
   var wanted = planner.settings(limits, demand[begun.size..], previous, was_needed, account.owed)
   unmet = unmet_demand(limits, schedule.from, demand, begun, wanted)
 
