@@ -3,13 +3,12 @@
 ## Open questions
 These were decided without the owner.
 
-- **What if the gate has been held back for too long?** That happens if a reading is put right, or a
-  request is raised or added too near its hour for the gate to reopen. Then the overrun can't be taken
-  back to the unit without passing more than the ramps need. The total is kept exact: the requests get
-  all that the gate can reach, and the rest follows at once, like a shortfall, even if they're over.
-  The alternative is to drop that water, and so take back more than ran over.
-- **What if more than 10,000,000,000 units are owed?** The report gives the true figure, but the river
-  file refuses it, so the accounts can't move on until the debt is smaller.
+- **May rounding cost a request a unit when there's more water?** By the rule for sharing, requests of
+  one priority for 1, 1, 3 and 3 get 1, 1, 0 and 0 of 2 units, but 1, 0, 1 and 1 of 3. So where a junior
+  request absorbs a unit of an overrun, the second gets one less than if that weren't in the file. The
+  rule for sharing is kept, and rule 10 allows for it.
+- **Should `deliveries` fail if the gauge is down, but no hour of the accounts is over?** `plan` doesn't
+  call the gauge then. `deliveries` asks it for an empty period, so that it always fails without it.
 
 ## Rules that must always hold
 1. Wherever a filing stops, the river gets its minimum flow in every pending hour, and the gate is
@@ -21,17 +20,22 @@ These were decided without the owner.
 5. Nothing is filed unless the operator has seen it and approved it.
 6. Water leaves in time to arrive when it was asked for, or the operator is told that it won't.
 7. No plan opens the gate just to ramp to or from a coming request that it cuts to nothing.
-8. A plan that's been filed stands, hour after hour, until its inputs change, unless it left a
-   shortfall owing.
+8. A plan that's been filed stands, odd units included, hour after hour, until its inputs change, unless
+   it left a shortfall owing.
 9. Copying the "Owed at" hour and figure into the river file makes no difference to the orders, then or
    later, so long as no reading for an earlier hour arrives or changes. Nothing is made up twice, and
    nothing is lost.
+10. In any one plan, no request gets less than it would if all those junior to it were left out of the
+    sharing. Nor does any priority, in any hour, if they're left out of the file.
+11. Every requested unit is in exactly one of the five columns of `deliveries`, and no unit of water is
+    credited to two requests.
+12. Where all priorities are equal, they make no difference to the orders.
 
 ## Other rules
 - The services are as README.md defines them. The scheduler must refuse an hour that has begun, since
   nothing else can stop a write that's held up for minutes after the command has checked the clock.
-- There's one account for the river, so the soonest requests go short for an overrun, whoever got the
-  extra water. They're listed as unmet.
+- There's one account for the river, so the most junior requests go short for an overrun, whoever got
+  the extra water. They're listed as unmet.
 - A shortfall doesn't expire. It's made up as soon as the limits allow, even if its request is over,
   unless the operator writes it off.
 - The command doesn't repair a schedule that already breaks the limits, after an edit by hand or a change
@@ -45,10 +49,19 @@ These were decided without the owner.
 - A reply stops the run if it lacks a field, has two orders or two readings for one hour, or has an
   order from before the hour that was asked for.
 - The hourly change is measured between orders, and not from what the gauge read.
-- An overrun is taken from the earliest requested hours first, and their ramps shrink with them: no
-  other hour passes more than it takes to ramp to and from what the requests really get. Where the total
-  doesn't come out even, an hour may pass one unit more, on the opening ramp first. The first open
-  question has the one exception.
+- An overrun is taken from the most junior priority first, however far ahead its requests are, and from
+  the next only when leaving them out altogether isn't enough. Within a priority, the earliest hours go
+  short first.
+- A cut request's ramps shrink with it: no other hour passes more than it takes to ramp to and from what
+  the requests really get. Where the total doesn't come out even, an hour may pass one unit more, on the
+  opening ramp first. Odd units that are filed on a closing ramp stay there once the gate is on it, and
+  don't go to junior requests.
+- The one exception is a gate that's been held back for too long, as when a reading is put right, or a
+  request is raised or added too near its hour. The total stays exact: the requests get all that the
+  gate can reach, and the rest follows at once, like a shortfall, even if they're over.
+- A debt of more than 10,000,000,000 units is reported truly, but can't be brought forward, so the
+  accounts can't move on until it's smaller.
+- A `priority` heading with spaces around it is refused, like one with capital letters.
 - What a cut ramp would have passed counts as taken back only while its request is still listed.
 - Water that passes while the gate ramps for a request is planned, and isn't taken back later.
 - Requested water that was never ordered, because it was too late, too soon or too much, is reported
