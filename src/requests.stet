@@ -6,15 +6,28 @@ import ./river { Flow, River, max_units }
 // A request that ends later than this is taken for a mistyped one.
 const max_days_ahead = 366
 
+// 1 is the most senior.
+pub const most_junior = 99
+pub type Priority = Int where 1 <= it <= most_junior
+
 // A row of the requests file. `flow` is wanted at `point` in each hour from `from` up to `until`.
-data Request is csv.Csv { point: Text, from: Hour, until: Hour, flow: Flow }
+data Request is csv.Csv { point: Text, from: Hour, until: Hour, flow: Flow, priority: Priority? }
 
 // A request as it's timed at the gate, which is `travel_hours` earlier than on its line of the
 // file.
-pub data Release { from: Hour, until: Hour, flow: Flow, travel_hours: Size = 0, line: Int = 0 }
+pub data Release {
+  from: Hour,
+  until: Hour,
+  flow: Flow,
+  priority: Priority = most_junior,
+  point: Text = "",
+  travel_hours: Size = 0,
+  line: Int = 0,
+}
 
 pub table Mistake | message: Str {
   no_header       | "expected the header point,from,until,flow"
+  bad_heading     | "the heading `priority` has to be in lower case, with no spaces"
   unknown_point   | "the river file has no such point"
   no_duration     | "`until` has to be after `from`"
   before_calendar | "the water would have to leave before 1970"
@@ -50,20 +63,38 @@ fn Request.at_gate(self, river: River, line: Int) -> Release {
       and result.travel_hours == travel
   }
 
+  claim if succeeds {
+    result.priority == (@priority else 99) and result.point == @point
+  }
+
   travel = river.travel_hours.get(@point) else fail Mistake.unknown_point
   if @until <= @from { fail Mistake.no_duration }
   from = @from.checked_plus(-travel) else fail Mistake.before_calendar
-  Release { from, until: @until.plus(-travel), flow: @flow, travel_hours: travel, line }
+  Release {
+    from,
+    until: @until.plus(-travel),
+    flow: @flow,
+    priority: @priority else most_junior,
+    point: @point,
+    travel_hours: travel,
+    line,
+  }
 }
 
 pub fn parse(text: Str, river: River) -> List<Release> {
   var releases = List<Release>(), reader = csv.named_reader(text, ',')
-  if not csv.column_names<Request>().all(name => reader.names.has(name)) {
+  if not csv.column_names<Request>().all(name => name == "priority" or reader.names.has(name)) {
     fail BadRequest { line: 1, mistake: :no_header }
   }
 
+  // Other columns are ignored, and ignoring this one would make every request the most junior.
+  if reader.names.any(name => name != "priority" and name.trim().equals_no_case_ascii("priority")) {
+    fail BadRequest { line: reader.line, mistake: :bad_heading }
+  }
+
   while reader.next() {
-    request = reader.decode<Request>(csv.RecordOptions { trim_cells: true })
+    request =
+      reader.decode<Request>(csv.RecordOptions { trim_cells: true, allow_missing: ["priority"] })
     release = request.at_gate(river, reader.line) catch mistake {
       fail BadRequest { line: reader.line, mistake }
     }

@@ -53,3 +53,31 @@ test "a total that's out of range is refused" {
   releases = parse_rows("mill,{at(4)},{at(5)},{max_units}")
   expect demand(releases, 1, at(0), 9) fails TooMuchWater { .. }
 }
+
+fn priority_read(cell: Str, heading: Str = "priority") -> Int {
+  text = "point,from,until,flow,{heading}\nmill,{at(4)},{at(5)},1,{cell}\n"
+  parse(text, sample_river())[0].priority
+}
+
+test "a priority is a whole number from 1 to 99" {
+  expect priority_read("1") == 1 and priority_read(" 7 ") == 7 and priority_read("99") == 99
+  expect priority_read("2.0") == 2  // A flow may be written this way too.
+  expect priority_read(each("0", "100", "-1", "1.5", "1e1", "high")) fails csv.RecordError {
+    line: 2,
+    ..,
+  }
+}
+
+test "a request with no priority is the most junior" {
+  expect priority_read(each("", " ")) == 99
+  expect priority_read("1", heading: "note") == 99
+}
+
+test "a priority heading that's misspelled by case or spaces isn't ignored" {
+  heading = each("Priority", "PRIORITY", " priority", "Priority ")
+  expect priority_read("1", heading) fails BadRequest { line: 1, mistake: :bad_heading }
+  expect parse("point,from,until,flow,priority,{heading}\n", sample_river()) fails BadRequest {
+    line: 1,
+    mistake: :bad_heading,
+  }
+}
