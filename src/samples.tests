@@ -1,5 +1,6 @@
 // Values that the tests of several modules share.
 import ./hours { Hour }
+import ./requests { Priority }
 import ./river { Limits, River }
 
 // Counts from midnight on 2027-03-01. A scenario's clock begins at 09:00 on that day.
@@ -30,6 +31,13 @@ pub const river_json = `
 pub type SmallFlow = Int where 0 <= it <= 24
 type SmallMinimum = Int where 0 <= it <= 4
 type SmallChange = Int where 1 <= it <= 7
+
+pub table SmallPriority | priority: Priority {
+  first                 | 1
+  second                | 2
+  middling              | 50
+  last                  | 99
+}
 
 pub data SmallLimits { minimum: SmallMinimum, headroom: SmallFlow, change: SmallChange }
 
