@@ -27,12 +27,12 @@ claim before is_approved() { last report.describe returned text and show(text) r
 
 // The steps that are taken lead to the orders in that report, and no report follows the question.
 claim before Filing.next_order(filing) {
-  last report.describe(shown, _) returned _
+  last report.describe(shown, _, _) returned _
     and filing.hours == shown.filing.hours
     and filing.target == shown.filing.target
 }
 
-claim before report.describe(_, _) { is_approved never called }
+claim before report.describe(_, _, _) { is_approved never called }
 
 // What's written is the step that a Filing has just taken, which keeps the schedule safe.
 claim before Scheduler.write(_, order, _) { last Filing.next_order returned step and step == order }
@@ -43,7 +43,7 @@ claim before Filing.next_order(filing) {
   if Filing.next_order called {
     last Filing.next_order(stepped) returned _ and identical(filing, stepped)
   } else {
-    last report.describe(shown, _) returned _ and identical(filing, shown.filing)
+    last report.describe(shown, _, _) returned _ and identical(filing, shown.filing)
   }
 }
 
@@ -110,8 +110,10 @@ claim before report.describe_past(_, hour) {
     and clock.told < hour.start() + 1h
 }
 
-claim before report.describe(shown, _) {
-  last proposal.propose returned proposed and identical(shown, proposed)
+claim before report.describe(shown, named, _) {
+  last proposal.propose(_, releases, _, _, _) returned proposed
+    and identical(shown, proposed)
+    and named == releases
 }
 
 // A second look at the schedule would give a version that the proposal wasn't made for.
@@ -233,7 +235,7 @@ fn review(services: Services, inputs: Inputs) -> Review {
     }
   }
 
-  show(report.describe(proposed, this_hour))
+  show(report.describe(proposed, inputs.releases, this_hour))
   Review { filing: proposed.filing, version: snapshot.version, clock, first_open }
 }
 

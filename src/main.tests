@@ -79,6 +79,14 @@ fn units_listed(report: Str, label: Str) -> Int {
   rows.sum(row => row.words().filter_map(word => word.to_int()).last() else panic("no number"))
 }
 
+// The report lists the same units by hour and by request.
+fn units_cut(report: Str) -> Int {
+  (by_hour, some(by_request)) = report.cut_text("Who goes short") else panic("nobody goes short")
+  units = units_listed(by_hour, "cut to take back")
+  expect units_listed(by_request, "cut to take back") == units
+  units
+}
+
 fn needs_no_changes() -> Bool {
   run_plan().stdout.ends_with("The pending orders need no changes.\n")
 }
@@ -443,7 +451,7 @@ test "the ramps of a request that's cut shrink with it" {
     ask_for(90, 22, 24)
     shown = run_file().stdout
     expect ordered_flows(0, 48) == List.filled(19, 10) + [26, 46, 66, 46, 26] + List.filled(24, 10)
-    expect units_listed(shown, "cut to take back") == 88
+    expect units_cut(shown) == 88
     expect units_listed(shown, "corrections in this plan") == 340
     expect units_listed(shown, "left owing") == 0
 
@@ -460,7 +468,7 @@ test "an overrun is taken back to the unit, whether or not the ramps come out ev
     Peers.mishaps[0] = released
     set_time(1)
     ask_for(40, 12, 14)
-    expect units_listed(run_file().stdout, "cut to take back") == cut
+    expect units_cut(run_file().stdout) == cut
     expect ordered_flows(9, 5) == flows
 
     for hour in 2..15 {
@@ -578,7 +586,7 @@ test "an overrun that's brought forward is taken back" {
     ask_for(20, 12, 14)
     shown = run_file().stdout
     expect shown.starts_with("Owed at {at(0)}: -20\n")
-    expect units_listed(shown, "cut to take back") == 20
+    expect units_cut(shown) == 20
     expect ordered_flows(9, 4) == [10, 10, 30, 10]
   })
 }
@@ -608,6 +616,85 @@ test "accounts that haven't begun have no figure, and can't have a balance" {
       "river.json: opening_balance has to be 0 while accounts_from is after the hour in progress, {at(0)}",
     )
     expect Peers.version == 0
+  })
+}
+
+// ## Priorities
+
+// Each request has its point, from, until, flow and priority.
+fn ask_ranked(wanted: [(Str, Int, Int, Int, Str)]) {
+  rows = wanted.map(
+    ((point, from, until, flow, priority)) => "{point},{at(from)},{at(until)},{flow},{priority}\n"
+  )
+  write_file("requests.csv", "point,from,until,flow,priority\n{rows.join("")}")
+}
+
+// Returns the rows of "Who goes short", with one space between words.
+fn who_goes_short(report: Str) -> List<Text> {
+  rest = report.cut_text("Who goes short, by time at the point\n").1 else return []
+  rest.cut_text("\n\n").0.lines()[1..].map(row => row.words().list().join(" "))
+}
+
+test "the junior request goes short of what's above the maximum, and the orders are the same" {
+  section = """
+    Who goes short, by time at the point
+      line  point  from                  until                 units
+         2  mill   2027-03-01T10:00:00Z  2027-03-01T14:00:00Z    120  above the maximum flow
+    """
+  from_midnight(() => {
+    ask_ranked([("mill", 10, 14, 60, "2"), ("orchards", 13, 17, 60, "1")])
+    for shown in [run_plan().stdout, run_file().stdout] {
+      expect shown.contains("120  above the maximum flow\n\n{section}\n\nProposed orders")
+    }
+
+    expect ordered_flows(3, 14) == [10, 20, 40, 60, 80, 100, 100, 100, 100, 80, 60, 40, 20, 10]
+  })
+}
+
+test "requests of one priority go short in proportion" {
+  from_midnight(() => {
+    ask_ranked([("town", 9, 11, 30, "1"), ("mill", 10, 12, 25, ""), ("orchards", 13, 15, 45, "99")])
+    expect who_goes_short(run_plan().stdout) == [
+      "3 mill {at(10)} {at(12)} 6 above the maximum flow",
+      "4 orchards {at(13)} {at(15)} 14 above the maximum flow",
+    ]
+  })
+}
+
+test "who goes short is listed by line and then by time, with a new row after a gap" {
+  from_midnight(() => {
+    ask_ranked([
+      ("mill", 12, 17, 50, "2"),
+      ("town", 11, 12, 50, "1"),
+      ("town", 13, 15, 45, "1"),
+      ("town", 1, 2, 7, "1"),
+    ])
+    expect who_goes_short(run_plan().stdout) == [
+      "2 mill {at(12)} {at(13)} 10 above the maximum flow",
+      "2 mill {at(14)} {at(16)} 10 above the maximum flow",
+      "5 town {at(1)} {at(2)} 7 too late to order",
+    ]
+  })
+}
+
+test "the largest flows go short to the unit" {
+  from_midnight(() => {
+    write_file(
+      "river.json",
+      `
+        {
+          "limits": {"minimum_flow": 0, "maximum_flow": 9000000001, "max_hourly_change": 10000000000},
+          "travel_hours": {"mill": 2},
+          "accounts_from": "2027-03-01T00:00:00Z"
+        }
+        `,
+    )
+    span = "mill,{at(10)},{at(11)}"
+    write_file("requests.csv", "{header}{span},6000000000\n{span},4000000000\n")
+    expect who_goes_short(run_plan().stdout) == [
+      "2 mill {at(10)} {at(11)} 599999999 above the maximum flow",
+      "3 mill {at(10)} {at(11)} 400000000 above the maximum flow",
+    ]
   })
 }
 

@@ -4,9 +4,14 @@ import ./filing { Filing }
 import ./hours { Hour }
 import ./ledger { Account, Entry, Ledger }
 import ./proposal { Obstacle, Proposal, Unmet }
+import ./requests { Release }
+import ./roster { Roster }
+import ./sharing
 
 // Something that's true of each hour from `from` up to `until`, and the total water involved.
 data Finding { from: Hour, until: Hour, units: Int, label: Text }
+
+fn Finding.cells(self) -> List<Text> { ["{@from}", "{@until}", "{@units}", @label] }
 
 // Consecutive hours with the same label make one finding.
 fn note(edit findings: List<Finding>, hour: Hour, units: Int, label: Str) {
@@ -27,10 +32,7 @@ fn section(title: Str, rows: [List<Text>], alignments: [Align]) -> Text {
 fn findings_section(title: Str, findings: [Finding]) -> Text {
   if findings.is_empty() { return "" }
   var rows: List<List<Text>> = [["from", "until", "units"]]
-  for found in findings {
-    rows.push(["{found.from}", "{found.until}", "{found.units}", found.label])
-  }
-
+  for found in findings { rows.push(found.cells()) }
   section(title, rows, [:left, :left, :right])
 }
 
@@ -87,6 +89,31 @@ fn unmet_section(unmet: [Unmet]) -> Text {
   findings_section("Requested but not ordered, by time at the gate", findings)
 }
 
+// Splits each hour's unmet water among the requests that it was for.
+fn shortages_section(unmet: [Unmet], releases: [Release]) -> Text {
+  if unmet.is_empty() { return "" }
+
+  var findings = List.filled(releases.size, List<Finding>()), roster = Roster.new(releases)
+  for gap in unmet {
+    roster.move_to(gap.hour)
+    asks = roster.asks()
+    shares = sharing.share(asks.sum(ask => ask.units) - gap.units, asks)
+    for k, i in roster.leaving {
+      (arrival, units) = (gap.hour.plus(releases[i].travel_hours), releases[i].flow - shares[k])
+      if units > 0 {
+        note(edit findings[i], arrival, units, explain(gap.obstacle))
+      }
+    }
+  }
+
+  var rows: List<List<Text>> = [["line", "point", "from", "until", "units"]]
+  for i, release in releases {
+    for found in findings[i] { rows.push(["{release.line}", release.point] + found.cells()) }
+  }
+
+  section("Who goes short, by time at the point", rows, [:right, :left, :left, :left, :right])
+}
+
 fn changes_section(filing: Filing) -> Text {
   if filing.is_finished() { return "The pending orders need no changes.\n" }
 
@@ -107,9 +134,10 @@ pub fn describe_past(books: Ledger, this_hour: Hour) -> Text {
   releases_section(books.entries, this_hour) + balance_line(books, this_hour)
 }
 
-pub fn describe(proposal: Proposal, this_hour: Hour) -> Text {
+pub fn describe(proposal: Proposal, releases: [Release], this_hour: Hour) -> Text {
   describe_past(proposal.books, this_hour)
     + account_section(proposal.books.opening_balance, proposal.account, proposal.filing)
     + unmet_section(proposal.unmet)
+    + shortages_section(proposal.unmet, releases)
     + changes_section(proposal.filing)
 }

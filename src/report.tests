@@ -6,7 +6,7 @@ import ./schedule { Schedule, Setting }
 
 fn report_at_14(releases: [Release], readings: Map<Hour, Flow>) -> Text {
   idle = Schedule { from: at(9), opening_flow: 10, orders: Map() }
-  describe(proposal.propose(sample_river(), releases, idle, readings, at(15)), at(14))
+  describe(proposal.propose(sample_river(), releases, idle, readings, at(15)), releases, at(14))
 }
 
 test "a quiet day takes two lines" {
@@ -16,7 +16,8 @@ test "a quiet day takes two lines" {
 
 test "a bad day has every section" {
   readings: Map<Hour, Flow> = Map.of_pairs([(at(9), 4), (at(10), 0), (at(11), 13)])
-  expect report_at_14([Release { from: at(13), until: at(16), flow: 25 }], readings) == """
+  late = Release { from: at(13), until: at(16), flow: 25, point: "mill", travel_hours: 2, line: 2 }
+  expect report_at_14([late], readings) == """
     Releases against orders
       from                  until                 units
       2027-03-01T09:00:00Z  2027-03-01T11:00:00Z     16  short
@@ -36,6 +37,11 @@ test "a bad day has every section" {
       from                  until                 units
       2027-03-01T13:00:00Z  2027-03-01T15:00:00Z     50  too late to order
       2027-03-01T15:00:00Z  2027-03-01T16:00:00Z      5  the gate can't open that fast
+
+    Who goes short, by time at the point
+      line  point  from                  until                 units
+         2  mill   2027-03-01T15:00:00Z  2027-03-01T17:00:00Z     50  too late to order
+         2  mill   2027-03-01T17:00:00Z  2027-03-01T18:00:00Z      5  the gate can't open that fast
 
     Proposed orders (* is a change)
       from                  filed  proposed  correction
@@ -75,7 +81,7 @@ test "the orders that are shown are the ones that end up pending" (
     releases = wanted.map(small => small.release())
     readings = Map.of_pairs([(at(9), Flow(released))])
     var proposed = proposal.propose(sample_river(), releases, schedule, readings, at(15))
-    shown = orders_shown(describe(proposed, at(14))) else copy schedule.orders
+    shown = orders_shown(describe(proposed, releases, at(14))) else copy schedule.orders
     while proposed.filing.next_order() is some(order) {
       schedule.orders[order.hour] = order.setting
     }
@@ -132,7 +138,7 @@ test "moving the accounts on makes no difference to the orders, then or later" (
     if shift.wanted is some(rows) { releases = rows.filter_map(row => row?.release()) }
     if shift.moves_accounts {
       before = propose_at(now, first_open, moved, releases, schedule, readings)
-      moved = moved_on(describe(before, at(now)))
+      moved = moved_on(describe(before, releases, at(now)))
     }
 
     var steps = propose_at(now, first_open, moved, releases, schedule, readings).filing

@@ -14,7 +14,7 @@ pub const sample_limits = Limits { minimum_flow: 10, maximum_flow: 100, max_hour
 pub fn sample_river() -> River {
   River {
     limits: sample_limits,
-    travel_hours: Map.of_pairs([("mill", 2), ("orchards", 5)]),
+    travel_hours: Map.of_pairs([("town", 1), ("mill", 2), ("orchards", 5)]),
     accounts_from: at(9),
   }
 }
@@ -22,7 +22,7 @@ pub fn sample_river() -> River {
 pub const river_json = `
   {
     "limits": {"minimum_flow": 10, "maximum_flow": 100, "max_hourly_change": 20},
-    "travel_hours": {"mill": 2, "orchards": 5},
+    "travel_hours": {"town": 1, "mill": 2, "orchards": 5},
     "accounts_from": "2027-03-01T09:00:00Z"
   }
   `
