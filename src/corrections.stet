@@ -5,19 +5,24 @@ import ./smoothing { Reach }
 
 // To add water, picture a line that starts at `level` and falls as fast as the gate may close, and
 // raise each hour's demand to that line. A negative level takes water out by the mirror image, a
-// line that rises. It's the demand that's cut, and not the flows, so its ramps shrink with it.
-fn amended_demand(demand: [Flow], limits: Limits, level: Int) -> List<Flow> {
+// line that rises. It's the demand that's cut, and not the flows, so its ramps shrink with it. The
+// `senior` part of it is never cut.
+fn amended_demand(demand: [Flow], senior: [Flow], limits: Limits, level: Int) -> List<Flow> {
   List.filled_by(demand.size, hour => {
     line = (level.abs() - limits.max_hourly_change * hour).clamp(0, max_units)
-    if level >= 0 { max(demand[hour], line) } else { min(demand[hour], max_units - line) }
+    if level >= 0 {
+      max(demand[hour], line)
+    } else {
+      min(demand[hour], max(senior[hour], max_units - line))
+    }
   })
 }
 
 // A higher level never has less in any hour, and level 0 is just the smoothed demand.
-fn flows_at(demand: [Flow], reach: Reach, level: Int) -> List<Flow> {
-  proved require demand.size == reach.count
+fn flows_at(demand: [Flow], senior: [Flow], reach: Reach, level: Int) -> List<Flow> {
+  proved require demand.size == senior.size == reach.count
 
-  spec amended = amended_demand(demand, reach.limits, level)
+  spec amended = amended_demand(demand, senior, reach.limits, level)
   claim reach.limits.allow(result) and reach.contains(result)
   claim reach.covers(result, amended) and reach.wastes_none(result, amended)
   claim if level == 0 { result == smoothing.smooth(demand, reach) }
@@ -27,7 +32,7 @@ fn flows_at(demand: [Flow], reach: Reach, level: Int) -> List<Flow> {
     }
   }
 
-  smoothing.smooth(amended_demand(demand, reach.limits, level), reach)
+  smoothing.smooth(amended_demand(demand, senior, reach.limits, level), reach)
 }
 
 // Whether the gate is only open for demand that's met, or to ramp to or from it, give or take a
@@ -56,9 +61,10 @@ proof fn cut_serves_demand(
   claim serve_demand(flows, demand, reach)
 }
 
-// Smooths the demand and adds `amount`, which takes water out if it's negative.
-pub fn amend(demand: [Flow], reach: Reach, amount: Int) -> List<Flow> {
-  proved require demand.size == reach.count
+// Smooths the demand and adds `amount`, which takes water out if it's negative. None is taken from
+// the `senior` part of the demand.
+pub fn amend(demand: [Flow], senior: [Flow], reach: Reach, amount: Int) -> List<Flow> {
+  proved require demand.size == senior.size == reach.count
 
   spec base = smoothing.smooth(demand, reach)
   claim reach.limits.allow(result)
@@ -82,18 +88,19 @@ pub fn amend(demand: [Flow], reach: Reach, amount: Int) -> List<Flow> {
   furthest = max_units + reach.limits.max_hourly_change * demand.size
   is_adding = amount >= 0
   var low = if is_adding { 0 } else { -furthest }, high = if is_adding { furthest } else { 0 }
-  var lower = flows_at(demand, reach, low), upper = flows_at(demand, reach, high)
+  var lower = flows_at(demand, senior, reach, low), upper = flows_at(demand, senior, reach, high)
   total = amount + if is_adding { lower.sum() } else { upper.sum() }
   if total <= lower.sum() { return lower }
   if total >= upper.sum() { return upper }
 
   while high - low > 1 {
     invariant low < high and if is_adding { low >= 0 } else { high <= 0 }
-    invariant lower == flows_at(demand, reach, low) and upper == flows_at(demand, reach, high)
+    invariant lower == flows_at(demand, senior, reach, low)
+      and upper == flows_at(demand, senior, reach, high)
     invariant lower.sum() <= total < upper.sum()
 
     middle = low + (high - low) / 2
-    flows = flows_at(demand, reach, middle)
+    flows = flows_at(demand, senior, reach, middle)
     if flows.sum() <= total {
       (low, lower) = (middle, flows)
     } else {
@@ -101,12 +108,30 @@ pub fn amend(demand: [Flow], reach: Reach, amount: Int) -> List<Flow> {
     }
   }
 
-  proof smoothing.are_least(reach, lower, amended_demand(demand, reach.limits, low), upper, 0)
-  proof smoothing.are_least(reach, upper, amended_demand(demand, reach.limits, high), lower, 1)
+  proof smoothing.are_least(
+    reach,
+    lower,
+    amended_demand(demand, senior, reach.limits, low),
+    upper,
+    0,
+  )
+  proof smoothing.are_least(
+    reach,
+    upper,
+    amended_demand(demand, senior, reach.limits, high),
+    lower,
+    1,
+  )
   proof if is_adding { smoothing.are_least(reach, base, demand, lower, 0) }
   flows = top_up(reach.limits, lower, upper, total)
   proof if not is_adding {
-    cut_serves_demand(reach, demand, amended_demand(demand, reach.limits, high), upper, flows)
+    cut_serves_demand(
+      reach,
+      demand,
+      amended_demand(demand, senior, reach.limits, high),
+      upper,
+      flows,
+    )
   }
 
   flows

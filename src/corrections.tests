@@ -1,7 +1,14 @@
 import ./samples { SmallFlow, SmallLimits, sample_limits }
 
+fn no_seniors(demand: [Flow]) -> List<Flow> { List.filled(demand.size, 0) }
+
 fn amend_from_idle(base: [Flow], amount: Int) -> List<Flow> {
-  amend(base, Reach { limits: sample_limits, low: 10, high: 10, count: base.size }, amount)
+  amend(
+    base,
+    no_seniors(base),
+    Reach { limits: sample_limits, low: 10, high: 10, count: base.size },
+    amount,
+  )
 }
 
 test amend_from_idle {
@@ -30,5 +37,6 @@ test "the whole amount is moved, or all that there's room for" (
   base = smoothing.smooth(demand.map(flow => Flow(flow)), reach)
   least = List.filled_by(demand.size, i => reach.lowest(i)).sum()
   most = List.filled_by(demand.size, i => reach.highest(i)).sum()
-  expect amend(base, reach, amount).sum() == (base.sum() + amount).clamp(least, most)
+  expect amend(base, no_seniors(base), reach, amount).sum()
+    == (base.sum() + amount).clamp(least, most)
 }

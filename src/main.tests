@@ -698,6 +698,56 @@ test "the largest flows go short to the unit" {
   })
 }
 
+fn stands_until(end: Int) -> Bool {
+  for hour in 1..end {
+    set_time(hour)
+    if not needs_no_changes() { return false }
+  }
+
+  true
+}
+
+// The day's flows, if they're 30 in these hours and otherwise 10.
+fn open_only_at(open_hours: [Int]) -> List<Int> {
+  List.filled_by(24, hour => if open_hours.has(hour) { 30 } else { 10 })
+}
+
+test "an overrun is taken from the junior request, though the senior one comes first" {
+  from_midnight(() => {
+    open_accounts(0, -60)
+    ask_ranked([("town", 7, 11, 20, "1"), ("orchards", 20, 24, 20, "2")])
+    expect who_goes_short(run_file().stdout)
+      == ["3 orchards {at(20)} {at(23)} 60 cut to take back an overrun"]
+    expect ordered_flows(0, 24) == open_only_at([6, 7, 8, 9, 18])
+    expect stands_until(25)
+  })
+}
+
+test "a senior request only goes short of what leaving out the junior doesn't cover" {
+  from_midnight(() => {
+    open_accounts(0, -100)
+    ask_ranked([("town", 7, 11, 20, "1"), ("orchards", 20, 24, 20, "2")])
+    expect who_goes_short(run_file().stdout) == [
+      "2 town {at(7)} {at(8)} 20 cut to take back an overrun",
+      "3 orchards {at(20)} {at(24)} 80 cut to take back an overrun",
+    ]
+    expect ordered_flows(0, 24) == open_only_at([7, 8, 9])
+    expect stands_until(25)
+  })
+}
+
+test "a junior request that's left out still gets what passes on a senior's ramp" {
+  from_midnight(() => {
+    open_accounts(0, -30)
+    ask_ranked([("town", 11, 12, 40, "1"), ("mill", 11, 12, 20, "2")])
+    expect who_goes_short(run_file().stdout) == [
+      "2 town {at(11)} {at(12)} 10 cut to take back an overrun",
+      "3 mill {at(11)} {at(12)} 10 cut to take back an overrun",
+    ]
+    expect ordered_flows(0, 24) == List.filled(9, 10) + [20, 40, 20] + List.filled(12, 10)
+  })
+}
+
 // ## Failures. The fake dam checks the rules at every write.
 
 test "a write to a busy scheduler is tried again, but not once its order has begun" {

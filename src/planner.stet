@@ -1,5 +1,6 @@
 // Chooses the setting for each pending hour: the smoothed demand, and corrections on top of it.
 import ./corrections
+import ./ranking { Ranking }
 import ./river { Flow, Limits, max_units }
 import ./schedule { Setting, is_safe, total_correction }
 import ./smoothing { Reach }
@@ -16,6 +17,7 @@ pub fn closing_hours(limits: Limits, flow: Int) -> Size {
 pub fn settings(
   limits: Limits,
   demand: [Flow],
+  ranking: Ranking,
   previous: Setting,
   was_needed: Flow,
   owed: Int,
@@ -81,11 +83,18 @@ pub fn settings(
   }
 
   planned = smoothing.smooth(demand, plan_reach)
-  uncut = smoothing.smooth(demand, reach)
+  spec uncut = smoothing.smooth(demand, reach)
   proof if previous.correction >= 0 { smoothing.are_least(plan_reach, planned, demand, uncut, 0) }
   prove if previous.correction >= 0 { planned.sum() <= uncut.sum() }
 
-  flows = corrections.amend(demand, reach, planned.sum() + owed - uncut.sum())
+  total = planned.sum() + owed
+  tier = ranking.tier_to_cut(reach, total)
+  flows = corrections.amend(
+    tier.demand,
+    tier.senior,
+    reach,
+    total - smoothing.smooth(tier.demand, reach).sum(),
+  )
   corrected = with_corrections(flows, planned)
   prove if previous.correction <= 0 and flows.sum() > planned.sum() + owed {
     every i in 0..flows.size { flows[i] <= planned[i] }

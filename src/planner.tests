@@ -1,10 +1,29 @@
 import ./ledger
-import ./samples { SmallFlow, SmallLimits, at, sample_limits }
+import ./requests { Release }
+import ./samples { SmallFlow, SmallLimits, SmallPriority, at, sample_limits }
+
+// Plans for requests that all have the same priority.
+fn unranked_settings(
+  limits: Limits,
+  demand: [Flow],
+  previous: Setting,
+  was_needed: Flow,
+  owed: Int,
+) -> List<Setting> {
+  from = at(0)
+  releases = List.filled_by(demand.size, i => Release {
+    from: from.plus(i),
+    until: from.plus(i + 1),
+    flow: demand[i] - limits.minimum_flow,
+  })
+
+  settings(limits, demand, Ranking { releases, from }, previous, was_needed, owed)
+}
 
 // Returns the flow and the correction in the first four hours.
 fn outline(wanted: [Flow], previous: Setting, owed: Int) -> List<(Int, Int)> {
   demand = wanted + List.filled(8, Flow(10))
-  settings(sample_limits, demand, previous, was_needed: 10, owed)[..4]
+  unranked_settings(sample_limits, demand, previous, was_needed: 10, owed)[..4]
     .map(each_hour => (Int(each_hour.flow), Int(each_hour.correction)))
 }
 
@@ -75,9 +94,48 @@ test "an overrun is taken from the earliest requested hours, and from their ramp
   }
 
   model = least_flows(limits, previous.flow, kept)
-  plan = settings(limits, demand, previous, was_needed: previous.flow, owed: -Int(overrun))
+  plan = unranked_settings(limits, demand, previous, was_needed: previous.flow, owed: -Int(overrun))
   expect plan.sum(setting => setting.flow) == max(total, model.sum())
   for i, setting in plan { expect model[i] <= setting.flow <= model[i] + 1 }
+}
+
+test "an overrun is taken from the most junior priority first, and then from its earliest hours" (
+  small: SmallLimits,
+  opening: SmallFlow,
+  wanted: [[(SmallPriority, SmallFlow)?; 2]; 6],
+  overrun: u8,
+) {
+  limits = small.limits()
+  previous = Setting { flow: small.minimum + min(opening, small.headroom) }
+  var releases = List<Release>(), demand = List.filled(31, limits.minimum_flow)
+  for hour, asks in wanted {
+    for (rank, flow) in asks.filter_map(ask => ask) {
+      releases.push(Release { from: at(hour), until: at(hour + 1), flow, priority: rank.priority })
+      demand[hour] += flow
+    }
+  }
+
+  // The model takes one unit at a time from the first request in that order that has any left.
+  var kept = copy demand
+  total = least_within_reach(limits, previous.flow, kept).sum() - overrun
+  for release in releases.sorted_by(asked => (-asked.priority, asked.from.number)) {
+    for _ in 0..release.flow {
+      if least_within_reach(limits, previous.flow, kept).sum() <= total { break }
+      kept[release.from.since(at(0))] -= 1
+    }
+  }
+
+  model = least_within_reach(limits, previous.flow, kept)
+  ranking = Ranking { releases, from: at(0) }
+  plan = settings(limits, demand, ranking, previous, was_needed: previous.flow, owed: -Int(overrun))
+  expect plan.sum(setting => setting.flow) == max(total, model.sum())
+  for i, setting in plan { expect model[i] <= setting.flow <= model[i] + 1 }
+}
+
+fn least_within_reach(limits: Limits, previous: Int, demand: [Flow]) -> List<Int> {
+  least_flows(limits, previous, List.filled_by(demand.size, i => {
+    min(demand[i], min(previous + limits.max_hourly_change * (i + 1), limits.maximum_flow))
+  }))
 }
 
 data Mishap { wanted: SmallFlow, is_missed: Bool }
@@ -90,11 +148,17 @@ test "planning again every hour delivers the first plan's water exactly, whateve
   quiet = List.filled(mishaps.size * 5 + 80, limits.minimum_flow)
   demand = mishaps.map(mishap => Flow(limits.minimum_flow + mishap.wanted)) + quiet
   var setting = Setting { flow: limits.minimum_flow }, entries = List<ledger.Entry>()
-  first_plan = settings(limits, demand, setting, was_needed: setting.flow, owed: 0)
+  first_plan = unranked_settings(limits, demand, setting, was_needed: setting.flow, owed: 0)
 
   for hour in 0..demand.size - 25 {
     was_needed = smoothing.least_after(limits, demand[..hour])
-    setting = settings(limits, demand[hour..], setting, was_needed, ledger.account(entries).owed)[0]
+    setting = unranked_settings(
+      limits,
+      demand[hour..],
+      setting,
+      was_needed,
+      ledger.account(entries).owed,
+    )[0]
     is_missed = hour < mishaps.size and mishaps[hour].is_missed
     entries.push(ledger.Entry {
       hour: at(hour),

@@ -5,6 +5,7 @@ import ./filing { Filing }
 import ./hours { Hour }
 import ./ledger { Account, Entry, Ledger }
 import ./planner
+import ./ranking { Ranking }
 import ./requests { Release }
 import ./river { Flow, Limits, River }
 import ./schedule { Schedule, Setting, first_breach, same_flow_as_whole, total_correction }
@@ -305,7 +306,9 @@ pub fn propose(
     ahead <= 0 or is_needed(limits, releases, hour, was_needed - limits.max_hourly_change * ahead)
   }
 
-  var wanted = planner.settings(limits, demand[begun.size..], previous, was_needed, account.owed)
+  ranking = Ranking { releases, from: first_open }
+  var wanted =
+    planner.settings(limits, demand[begun.size..], ranking, previous, was_needed, account.owed)
   unmet = unmet_demand(limits, schedule.from, demand, begun, wanted)
 
   spec plan = wanted

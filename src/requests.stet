@@ -10,6 +10,9 @@ const max_days_ahead = 366
 pub const most_junior = 99
 pub type Priority = Int where 1 <= it <= most_junior
 
+// Stands for a priority and all those senior to it. At 0 there are none.
+pub type Cutoff = Int where 0 <= it <= most_junior
+
 // A row of the requests file. `flow` is wanted at `point` in each hour from `from` up to `until`.
 data Request is csv.Csv { point: Text, from: Hour, until: Hour, flow: Flow, priority: Priority? }
 
@@ -119,23 +122,38 @@ pub fn check_days_ahead(releases: [Release], this_hour: Hour) {
 }
 
 pub spec fn requested(releases: [Release], hour: Int) -> Int {
-  releases.sum(release => if release.from.number <= hour < release.until.number {
-    release.flow
-  } else {
-    0
-  })
+  requested_down_to(releases, hour, most_junior)
+}
+
+pub spec fn requested_down_to(releases: [Release], hour: Int, cutoff: Int) -> Int {
+  releases.sum(
+    release => if release.priority <= cutoff
+        and release.from.number <= hour < release.until.number {
+      release.flow
+    } else {
+      0
+    }
+  )
 }
 
 // Returns the flow that's wanted at the gate in each of `count` hours, beginning at `from`.
-pub fn demand(releases: [Release], minimum_flow: Flow, from: Hour, count: Size) -> List<Flow> {
+pub fn demand(
+  releases: [Release],
+  minimum_flow: Flow,
+  from: Hour,
+  count: Size,
+  cutoff: Cutoff = most_junior,
+) -> List<Flow> {
   claim if succeeds {
     result.size == count and every i in 0..count {
-      result[i] == minimum_flow + requested(releases, from.number + i)
+      result[i] == minimum_flow + requested_down_to(releases, from.number + i, cutoff)
     }
   }
 
   var flows = List.filled(count, minimum_flow)
-  for release in releases { release.add_to(edit flows, from) }
+  for release in releases {
+    if release.priority <= cutoff { release.add_to(edit flows, from) }
+  }
 
   flows
 }
