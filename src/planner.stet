@@ -12,8 +12,8 @@ pub fn closing_hours(limits: Limits, flow: Int) -> Size {
 }
 
 // `previous` is the setting in the hour before the first of `demand`, and `was_needed` is the flow
-// that the requests up to then needed in that hour. The pending orders play no part, so corrections
-// that were filed earlier are replaced and never added to.
+// that the requests up to then needed in that hour. The pending orders play no part in the total,
+// so corrections that were filed earlier are replaced and never added to.
 pub fn settings(
   limits: Limits,
   demand: [Flow],

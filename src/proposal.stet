@@ -306,7 +306,7 @@ pub fn propose(
     ahead <= 0 or is_needed(limits, releases, hour, was_needed - limits.max_hourly_change * ahead)
   }
 
-  ranking = Ranking { releases, from: first_open }
+  ranking = Ranking.new(limits, releases, first_open, begun, filed)
   var wanted =
     planner.settings(limits, demand[begun.size..], ranking, previous, was_needed, account.owed)
   unmet = unmet_demand(limits, schedule.from, demand, begun, wanted)

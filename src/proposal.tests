@@ -1,5 +1,5 @@
 import ./river { Balance, FlowChange, max_units }
-import ./samples { SmallFlow, SmallLimits, at, sample_river }
+import ./samples { SmallFlow, SmallLimits, SmallPriority, at, sample_river }
 
 fn release(from: Int, until: Int, flow: Flow) -> Release {
   Release { from: at(from), until: at(until), flow }
@@ -127,9 +127,11 @@ test "however filings are cut off, the water that's released comes to the plan's
   expect List.filled_by(80, i => readings.get(at(i)) else settings[i].flow).sum() == planned
 }
 
-data SmallRelease { start: SmallFlow, length: SmallFlow, flow: SmallFlow }
+data SmallRelease { start: SmallFlow, length: SmallFlow, flow: SmallFlow, rank: SmallPriority }
 
-fn SmallRelease.release(self) -> Release { release(@start, @start + 1 + @length / 4, @flow) }
+fn SmallRelease.release(self) -> Release {
+  Release { ..release(@start, @start + 1 + @length / 4, @flow), priority: @rank.priority }
+}
 
 test "whatever came before, a plan that's filed stands until there's news" (
   small: SmallLimits,
@@ -156,7 +158,7 @@ test "whatever came before, a plan that's filed stands until there's news" (
 
 test "a plan that cuts requests stands in every later hour" (
   small: SmallLimits,
-  wanted: [SmallRelease; 2],
+  wanted: [SmallRelease; 3],
   overrun: u8,
 ) {
   river = River { ..sample_river(), limits: small.limits(), accounts_from: at(0) }
@@ -166,6 +168,88 @@ test "a plan that cuts requests stands in every later hour" (
   write(edit schedule, propose(river, releases, schedule, readings, at(2)).filing)
   for first_open in 2..60 {
     expect propose(river, releases, schedule, readings, at(first_open)).filing.is_finished()
+  }
+}
+
+// What this priority and its seniors get in each of the next 40 hours.
+fn water_down_to(
+  cutoff: Int,
+  releases: [Release],
+  take schedule: Schedule,
+  proposed: Proposal,
+) -> List<Int> {
+  write(edit schedule, proposed.filing)
+  first = proposed.filing.pending.from.since(at(0))
+  settings = schedule.hourly(first + 40)[first..]
+  List.filled_by(40, i => {
+    hour = proposed.filing.pending.from.plus(i)
+    leaving = releases.filter(
+      asked => asked.priority <= cutoff and asked.from <= hour and hour < asked.until
+    )
+    water = settings[i].flow - max(settings[i].correction, 0) - proposed.filing.limits.minimum_flow
+    min(water, leaving.sum(asked => asked.flow))
+  })
+}
+
+fn juniors_cost_nothing(
+  river: River,
+  releases: [Release],
+  schedule: Schedule,
+  first_open: Hour,
+) -> Bool {
+  with_juniors = propose(river, releases, schedule, Map(), first_open)
+  for cutoff in releases.map(asked => asked.priority) {
+    seniors = releases.filter(asked => asked.priority <= cutoff)
+    alone = water_down_to(
+      cutoff,
+      releases,
+      schedule,
+      propose(river, seniors, schedule, Map(), first_open),
+    )
+    for i, units in water_down_to(cutoff, releases, schedule, with_juniors) {
+      if units < alone[i] { return false }
+    }
+  }
+
+  true
+}
+
+test "no priority gets less than it would without its juniors, even if one is added later" (
+  small: SmallLimits,
+  wanted: [SmallRelease; 4],
+  balance: i8,
+  hours_later: SmallFlow,
+) {
+  river = River {
+    ..sample_river(),
+    limits: small.limits(),
+    accounts_from: at(0),
+    opening_balance: balance,
+  }
+
+  var schedule = Schedule { ..empty_schedule(), opening_flow: small.minimum }
+  releases = wanted.map(row => row.release())
+  expect juniors_cost_nothing(river, releases, schedule, at(1))
+
+  write(edit schedule, propose(river, releases[..3], schedule, Map(), at(1)).filing)
+  expect juniors_cost_nothing(river, releases, schedule, at(1 + hours_later))
+}
+
+test "odd units stay on a senior's closing ramp, and a junior that's added then takes none" {
+  releases = [
+    Release { ..release(10, 11, 70), priority: 1 },
+    Release { ..release(13, 14, 5), priority: 2 },
+    Release { ..release(20, 21, each(1, 20)), priority: 2 },
+  ]
+  with_another = releases[..] + [release(30, 31, 2)]
+  for overrun in 30..=100 {
+    river = River { ..sample_river(), accounts_from: at(0), opening_balance: -overrun }
+    var schedule = empty_schedule()
+    write(edit schedule, propose(river, releases, schedule, Map(), at(1)).filing)
+    for first_open in 9..16 {
+      expect propose(river, releases, schedule, Map(), at(first_open)).filing.is_finished()
+      expect juniors_cost_nothing(river, with_another, schedule, at(first_open))
+    }
   }
 }
 
