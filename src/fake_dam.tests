@@ -12,6 +12,8 @@ pub shared type FakeDam {
   pub version: Int = 0,
   // What left in the hours that didn't run as ordered.
   pub mishaps: Map<Int, Int> = Map(),
+  // The gauge has no reading for these hours.
+  pub unread: List<Int> = [],
   pub owed_at_first: Int = 0,
   // The gauge has dropped its readings from before this hour.
   pub oldest_reading: Int = 0,
@@ -51,6 +53,7 @@ fn FakeDam.list_orders(self, from: Int) -> FakeResponse {
 fn FakeDam.list_releases(self, from: Int, until: Int) -> FakeResponse {
   var listed = List<Text>()
   for hour in max(from, @oldest_reading)..until {
+    if @unread.has(hour) { continue }
     released = @mishaps.get(hour) else flow_at(@orders, hour)
     listed.push(json.object().put("hour", "{at(hour)}").put("released", released).finish())
   }

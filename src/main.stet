@@ -1,5 +1,6 @@
 // reservoir plan RIVER REQUESTS
 // reservoir file RIVER REQUESTS
+// reservoir deliveries RIVER REQUESTS
 //
 // SCHEDULER_URL and GAUGE_URL say where the two services are, and SCHEDULER_TOKEN is the
 // scheduler's token.
@@ -10,14 +11,15 @@ import json
 import settings
 import system
 import web
+import ./deliveries
 import ./filing { Filing }
 import ./gauge { Gauge }
 import ./hours { Hour }
 import ./proposal { Refusal }
 import ./report
 import ./requests { Release }
-import ./river { River }
-import ./scheduler { GateClock, Scheduler }
+import ./river { Flow, River }
+import ./scheduler { GateClock, Scheduler, Snapshot }
 
 // Nothing is filed without the operator's approval.
 claim before Scheduler.write(_, _, _) { last is_approved returned true }
@@ -125,6 +127,7 @@ claim never uses web.Http except [
   Scheduler.snapshot,
   Scheduler.write,
   Gauge.readings,
+  Gauge.check,
 ]
 
 // An hour that begins sooner than this is left alone, to give the operator time to read the plan.
@@ -134,6 +137,7 @@ const planning_lead: Duration = 5m
 type Command =
   | plan(river: cli.File, requests: cli.File)  // report and propose, but change nothing
   | file(river: cli.File, requests: cli.File)  // the same, and then file the orders if you approve
+  | deliveries(river: cli.File, requests: cli.File)  // print each request's deliveries as CSV
 
 Command is cli.Cli
 
@@ -203,17 +207,15 @@ table explain(refusal: Refusal) -> Failure {
   :past_calendar           => Stop.bad_input.because("the plan would run past the year 9999")
 }
 
-// What the operator was shown, and what it was based on.
-data Review { filing: Filing, version: Int, clock: GateClock, first_open: Hour }
+data Survey { clock: GateClock, this_hour: Hour, snapshot: Snapshot, readings: Map<Hour, Flow> }
 
-// Asks the services how things stand, and shows the operator what should change.
-fn review(services: Services, inputs: Inputs) -> Review {
+// Asks the services how things stand.
+fn survey(services: Services, inputs: Inputs) -> Survey {
   clock = services.scheduler.clock() catch e {
     fail Stop.unavailable.because("can't read the scheduler: {e.operator_message()}")
   }
 
   this_hour = hour_containing(clock.told)
-  first_open = hour_containing(clock.told + planning_lead + 1h)
   check_dates(inputs, this_hour)
 
   from = proposal.first_hour_needed(inputs.river, inputs.releases, this_hour)
@@ -225,6 +227,35 @@ fn review(services: Services, inputs: Inputs) -> Review {
     fail Stop.unavailable.because("can't read the gauge: {e.operator_message()}")
   }
 
+  Survey { clock, this_hour, snapshot, readings }
+}
+
+fn state_deliveries(services: Services, inputs: Inputs) {
+  Survey { this_hour, snapshot, readings, .. } = survey(services, inputs)
+
+  // No statement is made while the gauge is down, even if none of its readings were needed.
+  if inputs.river.accounts_from >= this_hour {
+    services.gauge.check(this_hour) catch e {
+      fail Stop.unavailable.because("can't read the gauge: {e.operator_message()}")
+    }
+  }
+
+  totals = deliveries.tally(
+    inputs.river.limits.minimum_flow, inputs.releases, snapshot.schedule, readings, this_hour,
+  ) catch excess {
+    fail Stop.bad_input.because("{excess}")
+  }
+
+  show(deliveries.to_csv(inputs.releases, totals))
+}
+
+// What the operator was shown, and what it was based on.
+data Review { filing: Filing, version: Int, clock: GateClock, first_open: Hour }
+
+// Shows the operator how things stand, and what should change.
+fn review(services: Services, inputs: Inputs) -> Review {
+  Survey { clock, this_hour, snapshot, readings } = survey(services, inputs)
+  first_open = hour_containing(clock.told + planning_lead + 1h)
   proposed = proposal.propose(
     inputs.river, inputs.releases, snapshot.schedule, readings, first_open,
   ) catch e {
@@ -304,13 +335,15 @@ fn interruption(written: Int, reason: Str) -> Failure {
 }
 
 fn run(command: Command) {
-  claim if command is :plan(_, _) { Scheduler.write never called }
+  claim if command is not :file(_, _) { Scheduler.write never called and is_approved never called }
 
   services = connect() catch e { fail Stop.bad_input.because("{e}") }
   match command {
     :plan(river_file, requests_file) => _ = review(services, read_inputs(river_file, requests_file))
     :file(river_file, requests_file) =>
       file_orders(services.scheduler, review(services, read_inputs(river_file, requests_file)))
+    :deliveries(river_file, requests_file) =>
+      state_deliveries(services, read_inputs(river_file, requests_file))
   }
 }
 

@@ -748,6 +748,120 @@ test "a junior request that's left out still gets what passes on a senior's ramp
   })
 }
 
+// ## Deliveries
+
+fn run_deliveries() -> CommandResult {
+  version = Peers.version
+  ended = run_command("deliveries river.json requests.csv", input: "yes\n")
+  expect Peers.version == version
+  ended
+}
+
+fn statement(rows: [Str]) -> CommandResult {
+  columns = "line,point,priority,requested,released,missed,unread,to_come,not_ordered"
+  lines = rows.map(row => "{row}\n")
+  CommandResult { stdout: "{columns}\n{lines.join("")}" }
+}
+
+test "deliveries shares out the orders that are filed, and not a proposal" {
+  from_midnight(() => {
+    ask_ranked([("mill", 10, 14, 60, "2"), ("orchards", 13, 17, 60, "1")])
+    expect run_deliveries()
+      == statement(["2,mill,2,240,0,0,0,0,240", "3,orchards,1,240,0,0,0,0,240"])
+    expect run_file().exit_code == 0
+    expect run_deliveries()
+      == statement(["2,mill,2,240,0,0,0,120,120", "3,orchards,1,240,0,0,0,240,0"])
+  })
+}
+
+fn file_for_town_and_mill() {
+  ask_ranked([("town", 3, 11, 12, "1"), ("mill", 4, 12, 8, "2")])
+  expect run_file().exit_code == 0
+}
+
+// It's then 05:10.
+fn have_an_uneven_night() {
+  file_for_town_and_mill()
+  Peers.mishaps[2] = 35
+  Peers.mishaps[3] = 15
+  Peers.unread.push(4)
+  set_time(5)
+}
+
+test "each request's water is released, missed, unread or to come" {
+  from_midnight(() => {
+    have_an_uneven_night()
+    set_time(5, each(10m, 57m))
+    expect run_deliveries() == statement(["2,town,1,96,17,7,12,60,0", "3,mill,2,64,8,8,8,40,0"])
+    open_accounts(5, 10)
+    expect run_deliveries() == statement(["2,town,1,96,0,0,36,60,0", "3,mill,2,64,0,0,24,40,0"])
+  })
+}
+
+test "water stays missed after it's made up, and a correction is credited to nobody" {
+  from_midnight(() => {
+    have_an_uneven_night()
+    expect run_file().exit_code == 0
+    expect Peers.orders.get(6) == FakeOrder { flow: 40, correction: 10 }
+    Peers.mishaps[6] = each(30, 40)
+    set_time(7)
+    expect run_deliveries() == statement(["2,town,1,96,41,7,12,36,0", "3,mill,2,64,24,8,8,24,0"])
+  })
+}
+
+test "a schedule that breaks the limits doesn't stop deliveries" {
+  from_midnight(() => {
+    file_for_town_and_mill()
+    raised = river_json.replace(`"minimum_flow": 10`, `"minimum_flow": 12`)
+    write_file("river.json", raised.replace("{at(9)}", "{at(0)}"))
+    expect run_plan().exit_code == 1
+    expect run_deliveries() == statement(["2,town,1,96,0,0,0,96,0", "3,mill,2,64,0,0,0,48,16"])
+  })
+}
+
+test "with no requests, deliveries prints just its header" {
+  from_midnight(() => { expect run_deliveries() == statement([]) })
+}
+
+test "deliveries prints nothing if a service is down, even before any hour is over" {
+  from_midnight(() => {
+    set_time(each(0, 5))
+    name = each("scheduler", "gauge")
+    set_peer(name, :down)
+    ended = run_deliveries()
+    expect ended.exit_code == 3 and ended.stdout == ""
+    expect ended.stderr.contains("reservoir: can't read the {name}: ")
+  })
+}
+
+// Returns the message with which all three commands refuse the files.
+fn refusal_by_all() -> Text {
+  ended = run_plan()
+  expect ended.exit_code == 2 and ended.stdout == ""
+  expect run_file() == ended and run_deliveries() == ended
+  ended.stderr
+}
+
+test "every command refuses a bad priority or heading, and names its line" {
+  from_midnight(() => {
+    ask_ranked([("mill", 10, 14, 60, each("0", "100", "1.5", "high"))])
+    expect refusal_by_all().contains("line 2")
+    write_file("requests.csv", "point,from,until,flow,Priority\n")
+    expect refusal_by_all().contains("line 1")
+  })
+}
+
+test "deliveries refuses the dates and totals that plan does" {
+  from_midnight(() => {
+    ask_for(10_000_000_000, 12, 13)
+    expect refusal_by_all().contains("more than 10000000000 units")
+    ask_for(1, 12, 366 * 24 + 1)
+    expect refusal_by_all().contains("366 days")
+    open_accounts(1, 5)
+    expect refusal_by_all().contains("opening_balance has to be 0")
+  })
+}
+
 // ## Failures. The fake dam checks the rules at every write.
 
 test "a write to a busy scheduler is tried again, but not once its order has begun" {
