@@ -21,16 +21,20 @@ fn amended_demand(demand: [Flow], senior: [Flow], limits: Limits, level: Int) ->
 // A higher level never has less in any hour, and level 0 is just the smoothed demand.
 fn flows_at(demand: [Flow], senior: [Flow], reach: Reach, level: Int) -> List<Flow> {
   proved require demand.size == senior.size == reach.count
+  proved require every i in 0..demand.size { senior[i] <= demand[i] }
 
   spec amended = amended_demand(demand, senior, reach.limits, level)
   claim reach.limits.allow(result) and reach.contains(result)
   claim reach.covers(result, amended) and reach.wastes_none(result, amended)
   claim if level == 0 { result == smoothing.smooth(demand, reach) }
-  claim if level.abs() >= max_units + reach.limits.max_hourly_change * demand.size {
-    every i in 0..result.size {
-      result[i] == if level > 0 { reach.highest(i) } else { reach.lowest(i) }
-    }
+
+  spec furthest = max_units + reach.limits.max_hourly_change * demand.size
+  claim if level >= furthest {
+    every i in 0..result.size { result[i] == reach.highest(i) }
   }
+
+  claim if level <= -furthest { result == smoothing.smooth(senior, reach) }
+  claim reach.covers(result, senior)
 
   smoothing.smooth(amended_demand(demand, senior, reach.limits, level), reach)
 }
@@ -42,7 +46,7 @@ pub spec fn serve_demand(flows: [Flow], demand: [Flow], reach: Reach) -> Bool {
     flows[i] <= reach.lowest(i) or any j in 0..flows.size {
       met = min(demand[j], flows[j])
       met > reach.limits.minimum_flow
-        and flows[i] + reach.limits.max_hourly_change * (i - j).abs() <= met + 1
+        and flows[i] + reach.limits.max_hourly_change * (i - j).abs() <= min(demand[j], met + 1)
     }
   }
 }
@@ -65,10 +69,11 @@ proof fn cut_serves_demand(
 // the `senior` part of the demand.
 pub fn amend(demand: [Flow], senior: [Flow], reach: Reach, amount: Int) -> List<Flow> {
   proved require demand.size == senior.size == reach.count
+  proved require every i in 0..demand.size { senior[i] <= demand[i] }
 
   spec base = smoothing.smooth(demand, reach)
   claim reach.limits.allow(result)
-  claim reach.contains(result)
+  claim reach.contains(result) and reach.covers(result, senior)
   claim min(amount, 0) <= result.sum() - base.sum() <= max(amount, 0)
 
   // Adding water takes none from any hour.
@@ -80,9 +85,11 @@ pub fn amend(demand: [Flow], senior: [Flow], reach: Reach, amount: Int) -> List<
   claim if amount < 0 { serve_demand(result, demand, reach) }
 
   // It moves less than the whole amount only if there's no room for another unit in any hour.
-  claim result.sum() - base.sum() == amount or every i in 0..result.size {
-    result[i] == if amount >= 0 { reach.highest(i) } else { reach.lowest(i) }
+  claim if result.sum() - base.sum() < amount {
+    every i in 0..result.size { result[i] == reach.highest(i) }
   }
+
+  claim if result.sum() - base.sum() > amount { result == smoothing.smooth(senior, reach) }
 
   // This level takes every hour as far as it can go.
   furthest = max_units + reach.limits.max_hourly_change * demand.size
@@ -90,6 +97,14 @@ pub fn amend(demand: [Flow], senior: [Flow], reach: Reach, amount: Int) -> List<
   var low = if is_adding { 0 } else { -furthest }, high = if is_adding { furthest } else { 0 }
   var lower = flows_at(demand, senior, reach, low), upper = flows_at(demand, senior, reach, high)
   total = amount + if is_adding { lower.sum() } else { upper.sum() }
+  proof smoothing.are_least(
+    reach,
+    lower,
+    amended_demand(demand, senior, reach.limits, low),
+    upper,
+    0,
+  )
+  prove lower.sum() <= upper.sum()
   if total <= lower.sum() { return lower }
   if total >= upper.sum() { return upper }
 

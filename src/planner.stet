@@ -1,6 +1,7 @@
 // Chooses the setting for each pending hour: the smoothed demand, and corrections on top of it.
 import ./corrections
 import ./ranking { Ranking }
+import ./requests { most_junior }
 import ./river { Flow, Limits, max_units }
 import ./schedule { Setting, is_safe, total_correction }
 import ./smoothing { Reach }
@@ -25,8 +26,12 @@ pub fn settings(
   proved require demand.size > closing_hours(limits, previous.flow)
   proved require previous.flow >= limits.minimum_flow - limits.max_hourly_change
   proved require previous.flow <= limits.maximum_flow + limits.max_hourly_change
+  proved require every i in 0..demand.size { demand[i] == ranking.wanted(limits, i, most_junior) }
+  proved require ranking.odd_unit is none or previous.correction < 0
 
   spec gate = Reach { limits, low: previous.flow, high: previous.flow, count: demand.size }
+  proved require ranking.suits(gate)
+
   claim result.size == demand.size
   claim is_safe(limits, previous.flow, result)
 
@@ -63,11 +68,13 @@ pub fn settings(
       or smoothing.is_demanded(limits, demand, i, result[i].planned())
   }
 
-  // An overrun, or anything else that cuts a request, leaves no more of a ramp than the rest needs.
-  claim if (owed < 0 and previous.correction >= 0)
-      or any i in 0..result.size { result[i].flow < min(demand[i], gate.highest(i)) } {
-    corrections.serve_demand(result.map(setting => setting.flow), demand, gate)
+  // An overrun leaves no more of a ramp than the rest needs.
+  claim if owed < 0 and previous.correction >= 0 {
+    ranking.only_serves(result.map(setting => setting.flow), gate, most_junior)
   }
+
+  // Nor does anything else that cuts a request, and then the gate doesn't open for its juniors.
+  claim ranking.spares_seniors(result.map(setting => setting.flow), gate)
 
   reach = Reach { limits, low: previous.flow, high: previous.flow, count: demand.size }
 
@@ -83,18 +90,11 @@ pub fn settings(
   }
 
   planned = smoothing.smooth(demand, plan_reach)
-  spec uncut = smoothing.smooth(demand, reach)
+  uncut = smoothing.smooth(demand, reach)
   proof if previous.correction >= 0 { smoothing.are_least(plan_reach, planned, demand, uncut, 0) }
   prove if previous.correction >= 0 { planned.sum() <= uncut.sum() }
 
-  total = planned.sum() + owed
-  tier = ranking.tier_to_cut(reach, total)
-  flows = corrections.amend(
-    tier.demand,
-    tier.senior,
-    reach,
-    total - smoothing.smooth(tier.demand, reach).sum(),
-  )
+  flows = ranking.amend(demand, reach, planned.sum() + owed - uncut.sum())
   corrected = with_corrections(flows, planned)
   prove if previous.correction <= 0 and flows.sum() > planned.sum() + owed {
     every i in 0..flows.size { flows[i] <= planned[i] }

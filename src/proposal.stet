@@ -5,8 +5,8 @@ import ./filing { Filing }
 import ./hours { Hour }
 import ./ledger { Account, Entry, Ledger }
 import ./planner
-import ./ranking { Ranking }
-import ./requests { Release }
+import ./ranking { Ranking, priorities_differ }
+import ./requests { Cutoff, Release, most_junior }
 import ./river { Flow, Limits, River }
 import ./schedule { Schedule, Setting, first_breach, same_flow_as_whole, total_correction }
 import ./smoothing { Reach }
@@ -128,46 +128,62 @@ spec fn is_needed(limits: Limits, releases: [Release], hour: Hour, flow: Int) ->
   }
 }
 
-// How much of what's requested in a pending hour gets through the gate.
-spec fn served(releases: [Release], filing: Filing, hour: Hour) -> Int {
+// How much of what's requested in a pending hour gets through the gate. Here and in the next three,
+// only requests of priority `cutoff` and its seniors count.
+spec fn served(releases: [Release], cutoff: Int, filing: Filing, hour: Hour) -> Int {
   passed = filing.target_at(hour).flow - filing.limits.minimum_flow
-  min(requests.requested(releases, hour.number), passed)
+  min(requests.requested_down_to(releases, hour.number, cutoff), passed)
 }
 
 // Whether a pending hour's flow is for water that a request really gets, in that hour or at the top
 // of a ramp. There may be one unit over.
-spec fn serves_a_request(releases: [Release], filing: Filing, hour: Hour) -> Bool {
+spec fn serves_a_request(releases: [Release], cutoff: Int, filing: Filing, hour: Hour) -> Bool {
   any other: Hour {
     ramp = filing.limits.max_hourly_change * hour.since(other).abs()
     other >= filing.pending.from
-      and served(releases, filing, other) > 0
+      and served(releases, cutoff, filing, other) > 0
       and filing.target_at(hour).flow + ramp
-        <= filing.limits.minimum_flow + served(releases, filing, other) + 1
+        <= filing.limits.minimum_flow + served(releases, cutoff, filing, other) + 1
   }
 }
 
 // Whether some pending hour's requests get less than the gate could have passed.
-spec fn cuts_a_request(releases: [Release], filing: Filing) -> Bool {
+spec fn cuts_a_request(releases: [Release], cutoff: Int, filing: Filing) -> Bool {
   opaque
 
   any hour: Hour {
     ahead = hour.since(filing.pending.from) + 1
-    wanted = filing.limits.minimum_flow + requests.requested(releases, hour.number)
+    wanted = filing.limits.minimum_flow + requests.requested_down_to(releases, hour.number, cutoff)
     ahead > 0
       and filing.target_at(hour).flow
         < min(wanted, most_flow(filing.limits, filing.pending.opening_flow, ahead))
   }
 }
 
-// Whether the gate is as far closed as it can get in each pending hour that serves no request.
-spec fn only_serves_requests(releases: [Release], filing: Filing) -> Bool {
+// Whether the gate is as far closed as it can get in each pending hour that serves no request. It
+// may pass `spare` units more on its way down.
+spec fn only_serves_requests(releases: [Release], cutoff: Int, filing: Filing, spare: Int) -> Bool {
   opaque
 
   every hour: Hour {
     ahead = hour.since(filing.pending.from) + 1
     if ahead > 0 {
-      filing.target_at(hour).flow <= least_flow(filing.limits, filing.pending.opening_flow, ahead)
-        or serves_a_request(releases, filing, hour)
+      filing.target_at(hour).flow
+          <= least_flow(filing.limits, filing.pending.opening_flow + spare, ahead)
+        or serves_a_request(releases, cutoff, filing, hour)
+    }
+  }
+}
+
+// Whether the gate is only open for a request that's cut, its peers and its seniors. The one
+// exception is for the odd units that a gate may keep as it closes after a senior was held back.
+spec fn cuts_juniors_first(releases: [Release], filing: Filing, latest: Setting) -> Bool {
+  opaque
+
+  spare = if latest.correction < 0 and priorities_differ(releases) { 1 } else { 0 }
+  every cutoff: Cutoff {
+    if cuts_a_request(releases, cutoff, filing) {
+      only_serves_requests(releases, cutoff, filing, spare)
     }
   }
 }
@@ -276,12 +292,14 @@ pub fn propose(
     }
   }
 
-  // If there's an overrun and the gate isn't yet held back, or any request gets less than the gate
-  // could pass, then the gate is only open for water that a request gets.
-  claim if succeeds
-      and ((debt < 0 and latest.correction >= 0) or cuts_a_request(releases, result.filing)) {
-    only_serves_requests(releases, result.filing)
+  // If there's an overrun and the gate isn't yet held back, then the gate is only open for water
+  // that a request gets.
+  claim if succeeds and debt < 0 and latest.correction >= 0 {
+    only_serves_requests(releases, most_junior, result.filing, 0)
   }
+
+  // So it is if any request is cut, and then that water doesn't go to its juniors.
+  claim if succeeds { cuts_juniors_first(releases, result.filing, latest) }
 
   limits = river.limits
   begun = schedule.hourly(first_open.since(schedule.from))
@@ -316,24 +334,39 @@ pub fn propose(
   // This cancels any orders that are later than the plan's end.
   wanted.grow_to(filed.size, Setting { flow: limits.minimum_flow })
   filing = Filing.new(limits, pending, filed, wanted)
-  prove if (debt < 0 and latest.correction >= 0) or cuts_a_request(releases, filing) {
-    only_serves_requests(releases, filing)
+  prove if debt < 0 and latest.correction >= 0 {
+    only_serves_requests(releases, most_junior, filing, 0)
   } by {
-    cuts_by_hour(releases, filing, demand[begun.size..], plan)
+    cuts_by_hour(ranking, most_junior, filing, plan, 0)
+  }
+
+  prove cuts_juniors_first(releases, filing, latest) by {
+    spec spare = if latest.correction < 0 and priorities_differ(releases) { 1 } else { 0 }
+    prove every cutoff: Cutoff {
+      if cuts_a_request(releases, cutoff, filing) {
+        only_serves_requests(releases, cutoff, filing, spare)
+      }
+    } by {
+      cuts_by_hour(ranking, cutoff, filing, plan, spare)
+    }
   }
 
   Proposal { books, account, unmet, filing }
 }
 
 // Puts what the planner claims of a cut in terms of hours and requests.
-proof fn cuts_by_hour(releases: [Release], filing: Filing, demand: [Flow], plan: [Setting]) {
+proof fn cuts_by_hour(
+  ranking: Ranking,
+  cutoff: Cutoff,
+  filing: Filing,
+  plan: [Setting],
+  spare: Int,
+) {
   spec (limits, from, opening) = (filing.limits, filing.pending.from, filing.pending.opening_flow)
+  spec (releases, flows) = (ranking.releases, plan.map(setting => setting.flow))
 
-  require demand.size == plan.size and from.number + plan.size <= hours.last_number
-  require every i in 0..demand.size {
-    demand[i] == limits.minimum_flow + requests.requested(releases, from.number + i)
-  }
-
+  require ranking.from == from and from.number + plan.size <= hours.last_number
+  require spare == 1 or (spare == 0 and ranking.odd_unit is none)
   require every hour: Hour {
     if hour >= from {
       filing.target_at(hour).flow == (plan.get(hour.since(from))?.flow else limits.minimum_flow)
@@ -345,12 +378,9 @@ proof fn cuts_by_hour(releases: [Release], filing: Filing, demand: [Flow], plan:
   }
 
   spec gate = Reach { limits, low: opening, high: opening, count: plan.size }
-  claim if cuts_a_request(releases, filing) {
-    any i in 0..plan.size { plan[i].flow < min(demand[i], gate.highest(i)) }
-  }
-
-  claim if corrections.serve_demand(plan.map(setting => setting.flow), demand, gate) {
-    only_serves_requests(releases, filing)
+  claim if cuts_a_request(releases, cutoff, filing) { ranking.cuts(flows, gate, cutoff) }
+  claim if ranking.only_serves(flows, gate, cutoff) {
+    only_serves_requests(releases, cutoff, filing, spare)
   }
 }
 
