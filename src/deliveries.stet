@@ -15,6 +15,18 @@ pub data Delivery {
   not_ordered: Int = 0,
 }
 
+spec fn Delivery.ordered(self) -> Int { @released + @missed + @unread + @to_come }
+
+// Whether each of these units is in just one column.
+spec fn Delivery.splits(self, units: Int) -> Bool {
+  @released >= 0
+    and @missed >= 0
+    and @unread >= 0
+    and @to_come >= 0
+    and @not_ordered >= 0
+    and @ordered() + @not_ordered == units
+}
+
 fn Delivery.add(edit self, more: Delivery) {
   @released += more.released
   @missed += more.missed
@@ -31,21 +43,105 @@ fn water_for_requests(setting: Setting, minimum_flow: Flow) -> Flow {
 }
 
 fn split_hour(water: Flow, asks: [Ask], outcome: Outcome) -> List<Delivery> {
+  claim result.size == asks.size and every i in 0..asks.size { result[i].splits(asks[i].units) }
+  claim result.sum(part => part.ordered()) == min(water, sharing.asked(asks, 99))
+  claim result.sum(part => part.released)
+    == if outcome is :gauged(passed) { min(passed, result.sum(part => part.ordered())) } else { 0 }
+
   ordered = sharing.share(water, asks)
-  var parts = List.filled_by(asks.size, i => Delivery { not_ordered: asks[i].units - ordered[i] })
-  match outcome {
-    :gauged(passed) => {
-      due = List.filled_by(asks.size, i => Ask { ..asks[i], units: ordered[i] })
-      for i, released in sharing.share(passed, due) {
-        parts[i].released = released
-        parts[i].missed = ordered[i] - released
-      }
-    }
-    :unread => for i, units in ordered { parts[i].unread = units }
-    :to_come => for i, units in ordered { parts[i].to_come = units }
+  due = List.filled_by(asks.size, i => Ask { ..asks[i], units: ordered[i] })
+  released = if outcome is :gauged(passed) {
+    sharing.share(passed, due)
+  } else {
+    List.filled(asks.size, Flow(0))
   }
 
+  parts = List.filled_by(asks.size, i => {
+    not_ordered = asks[i].units - ordered[i]
+    match outcome {
+      :gauged(_) => Delivery {
+        released: released[i],
+        missed: ordered[i] - released[i],
+        not_ordered,
+      }
+      :unread => Delivery { unread: ordered[i], not_ordered }
+      :to_come => Delivery { to_come: ordered[i], not_ordered }
+    }
+  })
+
+  prove parts.sum(part => part.ordered()) == ordered.sum()
+  prove parts.sum(part => part.released) == released.sum()
+  prove sharing.asked(due, 99) == ordered.sum()
   parts
+}
+
+// What's ordered in the schedule's first hours, apart from the minimum flow and water that's made
+// up.
+spec fn total_ordered(minimum_flow: Flow, schedule: Schedule, count: Int) -> Int {
+  if count <= 0 or schedule.from.number + count > hours.last_number { return 0 }
+  setting = schedule.setting_at(Hour { number: schedule.from.number + count - 1 })
+  total_ordered(minimum_flow, schedule, count - 1)
+    + max(min(setting.flow, setting.planned()) - minimum_flow, 0)
+}
+
+// What the gauge read above the minimum flow, in `count` hours.
+spec fn total_gauged(minimum_flow: Flow, readings: Map<Hour, Flow>, from: Hour, count: Int) -> Int {
+  if count <= 0 or from.number + count > hours.last_number { return 0 }
+  reading = readings.get(Hour { number: from.number + count - 1 }) else 0
+  total_gauged(minimum_flow, readings, from, count - 1) + max(reading - minimum_flow, 0)
+}
+
+spec fn requested_before(release: Release, hour: Int) -> Int {
+  release.flow * max(min(release.until.number, hour) - release.from.number, 0)
+}
+
+// Adds one hour's parts to the totals of its requests.
+fn credit(edit totals: List<Delivery>, roster: Roster, parts: [Delivery]) {
+  spec releases = roster.releases
+  spec leaving = roster.leaving
+  proved require totals.size == releases.size and parts.size == leaving.size
+  proved require every k in 0..parts.size { parts[k].splits(releases[leaving[k]].flow) }
+  proved require every i in 0..totals.size {
+    totals[i].splits(requested_before(releases[i], roster.reached))
+  }
+
+  claim totals.size == releases.size
+  claim every i in 0..totals.size {
+    totals[i].splits(requested_before(releases[i], roster.reached + 1))
+  }
+
+  claim totals.sum(part => part.ordered()) == (old totals + parts).sum(part => part.ordered())
+  claim totals.sum(part => part.released) == (old totals + parts).sum(part => part.released)
+
+  prove every i in 0..releases.size {
+    requested_before(releases[i], roster.reached + 1)
+      == requested_before(releases[i], roster.reached)
+        + if leaving.has(i) { releases[i].flow } else { 0 }
+  }
+
+  for k, position in roster.leaving {
+    invariant totals.size == releases.size and every i in 0..totals.size {
+      added = if leaving[..k].has(i) { releases[i].flow } else { 0 }
+      totals[i].splits(requested_before(releases[i], roster.reached) + added)
+    }
+
+    invariant totals.sum(part => part.ordered())
+      == (old totals).sum(part => part.ordered()) + parts[..k].sum(part => part.ordered())
+    invariant totals.sum(part => part.released)
+      == (old totals).sum(part => part.released) + parts[..k].sum(part => part.released)
+
+    totals[position].add(parts[k])
+  }
+}
+
+// How many hours it is from `from` to the end of the last request.
+fn hours_covered(releases: [Release], from: Hour) -> Size {
+  claim every release in releases { release.until.since(from) <= result }
+  claim result == 0 or any release in releases { release.until.since(from) == result }
+
+  var count = 0
+  for release in releases { count = max(count, release.until.since(from)) }
+  count
 }
 
 // Returns a delivery for each request. `readings` has none from before `accounts_from`.
@@ -58,13 +154,39 @@ pub fn tally(
 ) -> List<Delivery> {
   proved require every release in releases { schedule.from <= release.from }
 
-  count = releases.map(release => release.until.since(schedule.from)).max() else 0
+  // Every requested unit is in exactly one column.
+  claim if succeeds {
+    result.size == releases.size and every i in 0..releases.size {
+      result[i].splits(releases[i].flow * max(releases[i].until.since(releases[i].from), 0))
+    }
+  }
+
+  // No more is credited than was ordered, and no more is called released than the gauge read.
+  spec span = hours_covered(releases, schedule.from)
+  claim if succeeds {
+    result.sum(part => part.ordered()) <= total_ordered(minimum_flow, schedule, span)
+  }
+
+  claim if succeeds {
+    result.sum(part => part.released) <= total_gauged(minimum_flow, readings, schedule.from, span)
+  }
+
+  count = hours_covered(releases, schedule.from)
 
   // This refuses the totals that a plan would.
   _ = requests.demand(releases, minimum_flow, schedule.from, count)
 
   var totals = List.filled(releases.size, Delivery {}), roster = Roster.new(releases)
   for i, setting in schedule.hourly(count) {
+    invariant roster.releases == releases and totals.size == releases.size
+    invariant every k in 0..totals.size {
+      totals[k].splits(requested_before(releases[k], schedule.from.number + i))
+    }
+
+    invariant totals.sum(part => part.ordered()) <= total_ordered(minimum_flow, schedule, i)
+    invariant totals.sum(part => part.released)
+      <= total_gauged(minimum_flow, readings, schedule.from, i)
+
     hour = schedule.from.plus(i)
     outcome: Outcome = if hour >= this_hour {
       :to_come
@@ -76,7 +198,7 @@ pub fn tally(
 
     roster.move_to(hour)
     parts = split_hour(water_for_requests(setting, minimum_flow), roster.asks(), outcome)
-    for k, position in roster.leaving { totals[position].add(parts[k]) }
+    credit(edit totals, roster, parts)
   }
 
   totals

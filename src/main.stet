@@ -118,6 +118,17 @@ claim before report.describe(shown, named, _) {
     and named == releases
 }
 
+// Deliveries are worked out from the orders as they're filed, and the readings since
+// `accounts_from`.
+claim before deliveries.tally(minimum_flow, releases, schedule, readings, this_hour) {
+  last read_inputs returned inputs
+    and last Scheduler.snapshot returned snapshot
+    and last Gauge.readings(_, inputs.river.accounts_from, this_hour) returned released
+    and identical((schedule, readings), (snapshot.schedule, released))
+    and minimum_flow == inputs.river.limits.minimum_flow
+    and releases == inputs.releases
+}
+
 // A second look at the schedule would give a version that the proposal wasn't made for.
 claim before Scheduler.snapshot(_, _) { proposal.propose never called }
 
