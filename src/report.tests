@@ -1,7 +1,7 @@
 import json
 import ./requests { Release }
 import ./river { Flow, River }
-import ./samples { SmallFlow, at, river_json, sample_river }
+import ./samples { SmallFlow, SmallPriority, at, river_json, sample_river }
 import ./schedule { Schedule, Setting }
 
 fn report_at_14(releases: [Release], readings: Map<Hour, Flow>) -> Text {
@@ -53,10 +53,20 @@ test "a bad day has every section" {
     """
 }
 
-data SmallRelease { start: SmallFlow, length: SmallFlow, quarter_flow: SmallFlow }
+data SmallRelease {
+  start: SmallFlow,
+  length: SmallFlow,
+  quarter_flow: SmallFlow,
+  rank: SmallPriority,
+}
 
 fn SmallRelease.release(self) -> Release {
-  Release { from: at(9 + @start), until: at(10 + @start + @length), flow: @quarter_flow * 4 }
+  Release {
+    from: at(9 + @start),
+    until: at(10 + @start + @length),
+    flow: @quarter_flow * 4,
+    priority: @rank.priority,
+  }
 }
 
 // Reads the table of proposed orders as the operator would, or returns none if there's no table.
@@ -88,6 +98,26 @@ test "the orders that are shown are the ones that end up pending" (
 
     expect schedule.orders == shown
   }
+}
+
+// Adds up a section's units for each reason.
+fn units_by_reason(text: Str) -> List<Int> {
+  Obstacle.all.map(obstacle => {
+    rows = text.lines().filter_map(line => line.strip_suffix(explain(obstacle)))
+    rows.sum(row => row.words().last()?.to_int() else panic("a row has its units"))
+  })
+}
+
+test "the units that are listed by request are those that are listed by hour" (
+  wanted: List<SmallRelease>,
+  released: u16,
+) {
+  releases = wanted.map(small => small.release())
+  idle = Schedule { from: at(9), opening_flow: 10, orders: Map() }
+  readings = Map.of_pairs([(at(9), Flow(released))])
+  unmet = proposal.propose(sample_river(), releases, idle, readings, at(15)).unmet
+  expect units_by_reason(shortages_section(unmet, releases))
+    == units_by_reason(unmet_section(unmet))
 }
 
 // Copies the report's "Owed at" hour and figure into the river file, as the operator would.

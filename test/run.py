@@ -1,5 +1,7 @@
 #!/usr/bin/env python3
 # Runs the built program, $PROGRAM, over a real socket: on the demo, a year of requests, and the largest inputs.
+import collections
+import csv
 import datetime
 import json
 import os
@@ -70,3 +72,27 @@ for balance in [10**10, -(10**7)]:
     command = [os.environ["PROGRAM"], "plan", "largest.json", "longest.csv"]
     report = subprocess.run(command, stdout=subprocess.PIPE, text=True, check=True, timeout=120).stdout
     assert f"brought forward {balance} " in " ".join(report.split()) and "left owing 0 " in " ".join(report.split())
+
+# Thousands of year-long requests, of every priority, share too little water after an overrun.
+wanted = [(random.randrange(20, 100), random.randrange(8600, 8700), random.randint(1, 10**6)) for _ in range(3000)]
+rows = [f"mill,{at(start)},{at(end)},{flow},{1 + i % 99}\n" for i, (start, end, flow) in enumerate(wanted)]
+pathlib.Path("ranked.csv").write_text("point,from,until,flow,priority\n" + "".join(rows))
+river["limits"] = {"minimum_flow": 10, "maximum_flow": 10**9, "max_hourly_change": 10**9}
+river["opening_balance"] = -(10**10)
+pathlib.Path("ranked.json").write_text(json.dumps(river))
+
+
+def run_ranked(name):
+    command = [os.environ["PROGRAM"], name, "ranked.json", "ranked.csv"]
+    return subprocess.run(command, input="yes\n", stdout=subprocess.PIPE, text=True, check=True, timeout=120).stdout
+
+
+# What the report says that each goes short of is what its statement then has as not ordered.
+short = collections.Counter()
+for row in run_ranked("file").split("Who goes short")[1].split("\n\n")[0].splitlines()[2:]:
+    short[row.split()[0]] += int(row.split()[4])
+statement = list(csv.DictReader(run_ranked("deliveries").splitlines()))
+assert len(statement) == len(wanted)
+for row, (start, end, flow) in zip(statement, wanted):
+    assert int(row["not_ordered"]) == short[row["line"]] == flow * (end - start) - int(row["to_come"]), row
+    assert row["priority"] != "1" or row["not_ordered"] == "0", row
