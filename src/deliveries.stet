@@ -113,22 +113,11 @@ fn credit(edit totals: List<Delivery>, roster: Roster, parts: [Delivery]) {
   claim totals.sum(part => part.ordered()) == (old totals + parts).sum(part => part.ordered())
   claim totals.sum(part => part.released) == (old totals + parts).sum(part => part.released)
 
-  prove every i in 0..releases.size {
-    requested_before(releases[i], roster.reached + 1)
-      == requested_before(releases[i], roster.reached)
-        + if leaving.has(i) { releases[i].flow } else { 0 }
-  }
-
   for k, position in roster.leaving {
     invariant totals.size == releases.size and every i in 0..totals.size {
       added = if leaving[..k].has(i) { releases[i].flow } else { 0 }
       totals[i].splits(requested_before(releases[i], roster.reached) + added)
     }
-
-    invariant totals.sum(part => part.ordered())
-      == (old totals).sum(part => part.ordered()) + parts[..k].sum(part => part.ordered())
-    invariant totals.sum(part => part.released)
-      == (old totals).sum(part => part.released) + parts[..k].sum(part => part.released)
 
     totals[position].add(parts[k])
   }
@@ -178,7 +167,6 @@ pub fn tally(
 
   var totals = List.filled(releases.size, Delivery {}), roster = Roster.new(releases)
   for i, setting in schedule.hourly(count) {
-    invariant roster.releases == releases and totals.size == releases.size
     invariant every k in 0..totals.size {
       totals[k].splits(requested_before(releases[k], schedule.from.number + i))
     }

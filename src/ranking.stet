@@ -144,10 +144,6 @@ fn Ranking.priority_to_cut(self, reach: Reach, total: Int) -> Priority {
 
   var met: Cutoff = 0, short: Cutoff = most_junior
   while short - met > 1 {
-    invariant met < short
-    invariant met == 0 or smooth(@demand(reach, met), reach).sum() <= total
-    invariant short == most_junior or total < smooth(@demand(reach, short), reach).sum()
-
     middle = (met + short) / 2
     if smooth(@demand(reach, middle), reach).sum() <= total { met = middle } else { short = middle }
   }

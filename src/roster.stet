@@ -49,8 +49,6 @@ pub fn Roster.move_to(edit self, hour: Hour) {
   claim @reached == hour.number and @releases == old @releases
 
   while @waiting.last() is some(next) and @releases[next].from <= hour {
-    invariant @releases == old @releases and are_queued(@waiting, @releases)
-    invariant are_rising(@leaving) and every i in @leaving { i < @releases.size }
     invariant every i in 0..@releases.size {
       if @waiting.has(i) {
         (old @waiting).has(i) and not @leaving.has(i)

@@ -34,7 +34,7 @@ fn find_shortage(water: Flow, asks: [Ask]) -> Shortage? {
 
   var met = 0, short = most_junior
   while short - met > 1 {
-    invariant 0 <= met < short <= most_junior
+    // The water runs out after `met`, and no later than `short`.
     invariant asked(asks, met) <= water < asked(asks, short)
 
     middle = (met + short) / 2

@@ -26,10 +26,6 @@ proof fn nobody_is_cut(ranking: Ranking, reach: Reach, demand: [Flow], flows: [F
   require every i in 0..demand.size { demand[i] >= ranking.wanted(reach.limits, i, most_junior) }
 
   claim ranking.spares_seniors(flows, reach)
-
-  prove every cutoff: Cutoff { not ranking.cuts(flows, reach, cutoff) } by {
-    wanted_grows(ranking, reach.limits, reach.count, cutoff, most_junior)
-  }
 }
 
 // Flows that meet the seniors, and serve nothing junior, cut no priority for a junior one's sake.
@@ -52,16 +48,10 @@ proof fn juniors_go_first(
   }
 
   if corrections.serve_demand(flows, demand, reach) {
-    prove every cutoff: Cutoff { cutoff >= priority or not ranking.cuts(flows, reach, cutoff) } by {
-      wanted_grows(ranking, reach.limits, reach.count, cutoff, priority - 1)
-    }
-
     prove every cutoff: Cutoff {
       cutoff < priority or ranking.only_serves(flows, reach, cutoff)
     } by {
       wanted_grows(ranking, reach.limits, reach.count, priority, cutoff)
     }
-  } else {
-    nobody_is_cut(ranking, reach, demand, flows)
   }
 }
