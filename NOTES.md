@@ -1,14 +1,12 @@
 # Notes
 
 ## Open questions
-These were decided without the owner.
+This was decided without the owner.
 
-- **May rounding cost a request a unit when there's more water?** By the rule for sharing, requests of
-  one priority for 1, 1, 3 and 3 get 1, 1, 0 and 0 of 2 units, but 1, 0, 1 and 1 of 3. So where a junior
-  request absorbs a unit of an overrun, the second gets one less than if that weren't in the file. The
-  rule for sharing is kept, and rule 10 allows for it.
-- **Should `deliveries` fail if the gauge is down, but no hour of the accounts is over?** `plan` doesn't
-  call the gauge then. `deliveries` asks it for an empty period, so that it always fails without it.
+- **Should a pending correction stand if a reading is put right by no more than the tolerance?** Say
+  that 6 units are filed, the tolerance is 5, and the shortfall turns out to have been 2. The tolerance
+  works either way, so all 6 pass, and -4 is left owing. That's taken to be an overrun, as it is when a
+  correction has begun, and not a shortfall that's made up twice, which rule 4 forbids.
 
 ## Rules that must always hold
 1. Wherever a filing stops, the river gets its minimum flow in every pending hour, and the gate is
@@ -30,17 +28,23 @@ These were decided without the owner.
 11. Every requested unit is in exactly one of the five columns of `deliveries`, and no unit of water is
     credited to two requests.
 12. Where all priorities are equal, they make no difference to the orders.
+13. No water is forgotten. What isn't corrected stays owed, to the unit, and the report says so.
+14. With no tolerance, or with 0, every unit that's owed is corrected as soon as the limits allow.
 
 ## Other rules
 - The services are as README.md defines them. The scheduler must refuse an hour that has begun, since
   nothing else can stop a write that's held up for minutes after the command has checked the clock.
 - There's one account for the river, so the most junior requests go short for an overrun, whoever got
   the extra water. They're listed as unmet.
-- A shortfall doesn't expire. It's made up as soon as the limits allow, even if its request is over,
-  unless the operator writes it off.
+- While what's owed is within the tolerance of the net correction in the pending orders, either way, the
+  plan is made as if just that were owed. Beyond it, all that's owed is corrected. A change to the
+  requests is planned however small it is, and may move a filed correction to other hours.
+- A shortfall doesn't expire. Unless it's within the tolerance or the operator writes it off, it's made
+  up as soon as the limits allow, even if its request is over.
 - The command doesn't repair a schedule that already breaks the limits, after an edit by hand or a change
   to the limits. It names the first such hour, and someone has to mend it at the scheduler.
-- An interrupted filing may leave an overrun held back twice, until the next run puts it right.
+- An interrupted filing may leave an overrun held back twice, or a correction partly filed. The next run
+  puts that right, unless the difference is within the tolerance, and then it's left owing.
 - The command owns the pending schedule, so it proposes to replace orders that were placed by hand.
   One that has begun counts as planned water, apart from its `correction`.
 - An hour that begins within 5 minutes, by the scheduler's clock, is treated as begun. An approval
@@ -52,6 +56,8 @@ These were decided without the owner.
 - An overrun is taken from the most junior priority first, however far ahead its requests are, and from
   the next only when leaving them out altogether isn't enough. Within a priority, the earliest hours go
   short first.
+- The rounding of shares may cost a request a unit when there's more water. Requests of one priority
+  for 1, 1, 3 and 3 get 1, 1, 0 and 0 of 2 units, but 1, 0, 1 and 1 of 3. Rule 10 allows for that.
 - A cut request's ramps shrink with it: no other hour passes more than it takes to ramp to and from what
   the requests really get. Where the total doesn't come out even, an hour may pass one unit more, on the
   opening ramp first. Odd units that are filed on a closing ramp stay there once the gate is on it, and
@@ -68,6 +74,8 @@ These were decided without the owner.
   but isn't owed. An hour's unmet water is listed with one reason, even if there were several.
 - An hour with no reading is reported, and taken to have run as ordered until a reading comes. If the
   gauge can't be reached, nothing is proposed.
+- Every command calls the gauge just if an hour since `accounts_from` is over, so never for an empty
+  period.
 - The gate can't close at once. If a correction that has begun turns out not to be owed, what passes
   as it closes is taken back like any overrun.
 - Corrections end within a day, plus one full ramp, of the last request or of now. What doesn't fit is
