@@ -75,7 +75,7 @@ The gate holds each order's flow until the next order. `correction` is the part 
 | scheduler | `GET /clock` | `{now}` |
 | scheduler | `GET /orders?from=HOUR` | `{version, opening_flow, orders: [{hour, flow, correction}]}`: every order from that hour on, and the flow just before it. |
 | scheduler | `PUT /orders/HOUR` with `{flow, correction}` and `If-Match: "VERSION"` | `{version}`, an integer that's new after every write. It must answer 412 if the schedule is at another version, and must refuse an hour that has begun. |
-| gauge | `GET /releases?from=HOUR&until=HOUR` | `{readings: [{hour, released}]}`, leaving out hours with no reading. It has to keep its readings back to `accounts_from`. |
+| gauge | `GET /releases?from=HOUR&until=HOUR` | `{readings: [{hour, released}]}`, leaving out hours with no reading. It has to keep its readings back to `accounts_from`, and isn't called until that hour is over. |
 
 ## What's proved, and where each proof stops
 The rule numbers are those of [NOTES.md](NOTES.md). The proofs are about calls that return. Arithmetic and indexes are checked at run time.

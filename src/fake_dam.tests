@@ -51,6 +51,7 @@ fn FakeDam.list_orders(self, from: Int) -> FakeResponse {
 }
 
 fn FakeDam.list_releases(self, from: Int, until: Int) -> FakeResponse {
+  expect from < until
   var listed = List<Text>()
   for hour in max(from, @oldest_reading)..until {
     if @unread.has(hour) { continue }

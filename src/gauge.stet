@@ -26,14 +26,11 @@ spec fn has_just(released: Map<Hour, Flow>, sent: [Reading], from: Hour, until: 
     }
 }
 
-// Fails unless the gauge can be read. It asks for an empty period.
-pub fn Gauge.check(self, hour: Hour) {
-  _ = @api.get_json<Readings>("/releases?from={hour}&until={hour}")
-}
-
 // `until` mustn't be later than the present hour, since a reading of part of an hour would look
 // like a shortfall.
 pub fn Gauge.readings(self, from: Hour, until: Hour) -> Map<Hour, Flow> {
+  // A real gauge may refuse an empty period.
+  claim if until <= from { succeeds and web.Client.get_json<Readings> never called }
   claim if succeeds and until <= from { result.is_empty() }
   claim if succeeds and from < until {
     any web.Client.get_json<Readings>(_, _) returned sent {

@@ -138,7 +138,6 @@ claim never uses web.Http except [
   Scheduler.snapshot,
   Scheduler.write,
   Gauge.readings,
-  Gauge.check,
 ]
 
 // An hour that begins sooner than this is left alone, to give the operator time to read the plan.
@@ -243,14 +242,6 @@ fn survey(services: Services, inputs: Inputs) -> Survey {
 
 fn state_deliveries(services: Services, inputs: Inputs) {
   Survey { this_hour, snapshot, readings, .. } = survey(services, inputs)
-
-  // No statement is made while the gauge is down, even if none of its readings were needed.
-  if inputs.river.accounts_from >= this_hour {
-    services.gauge.check(this_hour) catch e {
-      fail Stop.unavailable.because("can't read the gauge: {e.operator_message()}")
-    }
-  }
-
   totals = deliveries.tally(
     inputs.river.limits.minimum_flow, inputs.releases, snapshot.schedule, readings, this_hour,
   ) catch excess {

@@ -823,10 +823,20 @@ test "with no requests, deliveries prints just its header" {
   from_midnight(() => { expect run_deliveries() == statement([]) })
 }
 
-test "deliveries prints nothing if a service is down, even before any hour is over" {
+test "deliveries doesn't need the gauge until an hour of the accounts is over" {
   from_midnight(() => {
-    set_time(each(0, 5))
-    name = each("scheduler", "gauge")
+    ask_for(20, 6, 14)
+    expect run_file().exit_code == 0
+    open_accounts(each(0, 1), 0)
+    set_peer("gauge", :down, optional: true)
+    expect run_deliveries() == statement(["2,mill,99,160,0,0,0,160,0"])
+  })
+}
+
+test "deliveries prints nothing if a service that it needs is down" {
+  from_midnight(() => {
+    (name, hour) = each(("scheduler", 0), ("scheduler", 5), ("gauge", 1), ("gauge", 5))
+    set_time(hour)
     set_peer(name, :down)
     ended = run_deliveries()
     expect ended.exit_code == 3 and ended.stdout == ""
