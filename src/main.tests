@@ -872,6 +872,20 @@ test "deliveries refuses the dates and totals that plan does" {
   })
 }
 
+// ## Tolerance
+
+fn tolerate(figure: Str, accounts_from: Int = 0, balance: Int = 0) {
+  fields = "\"{at(accounts_from)}\", \"opening_balance\": {balance}, \"tolerance\": {figure}"
+  write_file("river.json", river_json.replace("\"{at(9)}\"", fields))
+}
+
+test "every command refuses a bad tolerance, and names it" {
+  from_midnight(() => {
+    tolerate(each("-1", "1.5", `"some"`, "10000000001", `"5"`, "null", "true", "[5]", "1e30"))
+    expect refusal_by_all().contains("tolerance")
+  })
+}
+
 // ## Failures. The fake dam checks the rules at every write.
 
 test "a write to a busy scheduler is tried again, but not once its order has begun" {

@@ -12,6 +12,9 @@ pub type FlowChange = Int where 1 <= it <= max_units
 // Whole units that are owed downstream, which is negative for an overrun.
 pub type Balance = Int where -max_units <= it <= max_units
 
+// Whole units that may be left uncorrected, either way.
+pub type Tolerance = Int where 0 <= it <= max_units
+
 pub data Limits { minimum_flow: Flow, maximum_flow: Flow, max_hourly_change: FlowChange }
   where minimum_flow <= maximum_flow, "minimum_flow is above maximum_flow"
 
@@ -33,6 +36,7 @@ pub data River {
   // Of what went wrong before this hour, only `opening_balance` is made up for.
   accounts_from: Hour,
   opening_balance: Balance = 0,
+  tolerance: Tolerance = 0,
 }
 
 pub River is Json

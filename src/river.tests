@@ -20,6 +20,14 @@ test "an opening balance is whole units, up to 10,000,000,000 either way" {
   }
 }
 
+test "a tolerance is up to 10,000,000,000, and is 0 if it's left out" {
+  tolerance = each(0, 5, 10_000_000_000)
+  text =
+    samples.river_json.replace(`"accounts_from"`, "\"tolerance\": {tolerance}, \"accounts_from\"")
+  expect json.decode_strict<River>(text).tolerance == tolerance
+  expect json.decode_strict<River>(samples.river_json).tolerance == 0
+}
+
 test "limits that make no sense are refused" {
   (good, bad) = each(
     (`"minimum_flow": 10`, `"minimum_flow": 101`),
