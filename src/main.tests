@@ -879,6 +879,150 @@ fn tolerate(figure: Str, accounts_from: Int = 0, balance: Int = 0) {
   write_file("river.json", river_json.replace("\"{at(9)}\"", fields))
 }
 
+// Files a flow of 30 from 04:00 until 12:00, less any overrun, with a tolerance of 5.
+fn file_with_tolerance(balance: Int = 0) {
+  tolerate("5", balance: balance)
+  ask_for(20, 6, 14)
+  expect run_file().exit_code == 0
+}
+
+// The gauge reads this for an hour, and it's then 10 minutes after the end of that hour.
+fn gauge_reads(released: Int, hour: Int) {
+  Peers.mishaps[hour] = released
+  set_time(hour + 1)
+}
+
+// Returns what's left owing, after checking that `file` asks nothing and writes nothing.
+fn left_alone() -> Int {
+  version = Peers.version
+  ended = run_file()
+  expect ended.exit_code == 0 and ended.stdout.ends_with("The pending orders need no changes.\n")
+  expect Peers.version == version
+  units_listed(ended.stdout, "left owing")
+}
+
+// Returns the hour, the proposed flow and the correction of each order that's marked as a change.
+fn changes(report: Str) -> List<(Int, Int, Int)> {
+  report.lines().filter(line => line.ends_with("*")).map(row => {
+    hour = Hour.read(row.words().first() else "") else panic("a row begins with its hour")
+    numbers = row.words().filter_map(word => word.to_int())
+    (hour.since(at(0)), numbers[1], numbers[2])
+  })
+}
+
+test "a shortfall within the tolerance is reported in full, but needs no approval" {
+  from_midnight(() => {
+    file_with_tolerance()
+    gauge_reads(25, hour: 4)
+    expect left_alone() == 5
+    expect run_plan().stdout == """
+      Releases against orders
+        from                  until                 units
+        2027-03-01T04:00:00Z  2027-03-01T05:00:00Z      5  short
+
+      Owed at 2027-03-01T05:00:00Z: 5
+
+      Units owed downstream
+        released short             5
+        released over              0
+        corrections already begun  0
+        corrections in this plan   0
+        left owing                 5
+
+      The pending orders need no changes.
+
+      """
+    expect run_deliveries() == statement(["2,mill,99,160,15,5,0,140,0"])
+
+    tolerate("5", accounts_from: 5, balance: 5)
+    expect left_alone() == 5
+  })
+}
+
+test "with a tolerance of 0, or none, the same shortfall is corrected" {
+  from_midnight(() => {
+    file_with_tolerance()
+    gauge_reads(25, hour: 4)
+    tolerate("0")
+    ended = run_plan()
+    expect changes(ended.stdout) == [(6, 35, 5)]
+    open_accounts(0, 0)
+    expect run_plan() == ended
+  })
+}
+
+test "shortfalls add up, and are all corrected once they're beyond the tolerance" {
+  from_midnight(() => {
+    file_with_tolerance()
+    gauge_reads(25, hour: 4)
+    expect left_alone() == 5
+    gauge_reads(29, hour: 5)
+    shown = run_plan().stdout
+    expect changes(shown) == [(7, 36, 6)] and units_listed(shown, "left owing") == 0
+  })
+}
+
+test "nobody goes short for an overrun until it's beyond the tolerance" {
+  from_midnight(() => {
+    file_with_tolerance()
+    gauge_reads(35, hour: 4)
+    expect left_alone() == -5 and who_goes_short(run_plan().stdout) == []
+    gauge_reads(36, hour: 4)
+    shown = run_plan().stdout
+    expect changes(shown) == [(6, 24, -6)]
+    expect who_goes_short(shown) == ["2 mill {at(8)} {at(9)} 6 cut to take back an overrun"]
+  })
+}
+
+test "a filed correction stands while what's owed is within the tolerance of it, either way" {
+  from_midnight(() => {
+    file_with_tolerance()
+    gauge_reads(0, hour: 4)
+    expect changes(run_file().stdout) == [(6, 50, 20), (7, 40, 10)]
+    (released, left) = each((27, 3), (25, 5), (33, -3), (35, -5))
+    gauge_reads(released, hour: 5)
+    expect left_alone() == left
+  })
+}
+
+test "a filed cut stands until what's owed is beyond the tolerance of it" {
+  from_midnight(() => {
+    file_with_tolerance(balance: -30)
+    expect ordered_flows(4, 9) == [10, 20, 30, 30, 30, 30, 30, 30, 10]
+    gauge_reads(13, hour: 0)
+    expect left_alone() == -3
+    gauge_reads(13, hour: 1)
+    shown = run_plan().stdout
+    expect changes(shown) == [(5, 14, -16)] and units_listed(shown, "left owing") == 0
+  })
+}
+
+test "a change to the requests is planned however small it is, with no correction beside it" {
+  from_midnight(() => {
+    file_with_tolerance()
+    gauge_reads(25, hour: 4)
+    ask_ranked([("mill", 6, 14, 20, ""), ("mill", 18, 20, 1, "")])
+    var expected = copy Peers.orders
+    expected[16] = FakeOrder { flow: 11 }
+    expected[18] = FakeOrder { flow: 10 }
+    expect units_listed(run_file().stdout, "left owing") == 5
+    expect Peers.orders == expected
+  })
+}
+
+test "a write-off only cancels a pending correction within the tolerance if that's set to 0" {
+  from_midnight(() => {
+    file_with_tolerance()
+    gauge_reads(7, hour: 4)
+    expect changes(run_file().stdout) == [(6, 50, 20), (7, 33, 3)]
+    set_time(6)
+    tolerate("5", accounts_from: 7)
+    expect left_alone() == -3
+    tolerate("0", accounts_from: 7)
+    expect changes(run_plan().stdout) == [(7, 30, 0)]
+  })
+}
+
 test "every command refuses a bad tolerance, and names it" {
   from_midnight(() => {
     tolerate(each("-1", "1.5", `"some"`, "10000000001", `"5"`, "null", "true", "[5]", "1e30"))

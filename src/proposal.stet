@@ -7,7 +7,7 @@ import ./ledger { Account, Entry, Ledger }
 import ./planner
 import ./ranking { Ranking, priorities_differ }
 import ./requests { Cutoff, Release, most_junior }
-import ./river { Flow, Limits, River }
+import ./river { Flow, Limits, River, Tolerance }
 import ./schedule { Schedule, Setting, first_breach, same_flow_as_whole, total_correction }
 import ./smoothing { Reach }
 
@@ -307,8 +307,9 @@ pub fn propose(
   books = ledger_of(river, schedule, begun, readings)
   account = ledger.account(books.entries, books.opening_balance)
 
-  count = hours_to_plan(limits, releases, first_open, previous, account.owed)
   pending = schedule.rest(first_open, previous.flow)
+  to_correct = units_to_correct(account.owed, pending.net_correction(), river.tolerance)
+  count = hours_to_plan(limits, releases, first_open, previous, to_correct)
   filed = pending.hourly(max(count, pending.last_change().since(first_open) + 1))
   if first_breach(limits, previous.flow, filed) is some(i) {
     proof same_flow_as_whole(pending, schedule, first_open.plus(i))
@@ -326,7 +327,7 @@ pub fn propose(
 
   ranking = Ranking.new(limits, releases, first_open, begun, filed)
   var wanted =
-    planner.settings(limits, demand[begun.size..], ranking, previous, was_needed, account.owed)
+    planner.settings(limits, demand[begun.size..], ranking, previous, was_needed, to_correct)
   unmet = unmet_demand(limits, schedule.from, demand, begun, wanted)
 
   spec plan = wanted
@@ -352,6 +353,12 @@ pub fn propose(
   }
 
   Proposal { books, account, unmet, filing }
+}
+
+// No gauge is exact, so the corrections that are filed stand while they're near enough. The
+// difference stays in the account, and counts toward the tolerance at the next run.
+fn units_to_correct(owed: Int, filed: Int, tolerance: Tolerance) -> Int {
+  if (owed - filed).abs() <= tolerance { filed } else { owed }
 }
 
 // Puts what the planner claims of a cut in terms of hours and requests.
