@@ -1,5 +1,6 @@
 // These tests run the real main against a fake dam, on a simulated network and clock. Each begins
 // at 09:00, which is `at(9)`.
+import random
 import tasks
 import server/scenarios {
   Behavior, CommandResult, Peers, peer_address, run_command, set_peer, set_peer_behavior,
@@ -1020,6 +1021,30 @@ test "a write-off only cancels a pending correction within the tolerance if that
     expect left_alone() == -3
     tolerate("0", accounts_from: 7)
     expect changes(run_plan().stdout) == [(7, 30, 0)]
+  })
+}
+
+test "in a week of readings up to 2% off, approval is only asked for beyond the tolerance" {
+  set_time_limit(120s)
+  from_midnight(() => {
+    tolerate("5")
+    ask_for(40, 6, 200)
+    expect run_file().exit_code == 0
+
+    var rng = random.new(1), left = 0, approvals = 0
+    for hour in 0..168 {
+      ordered = flow_at(Peers.orders, hour)
+      error = (rng.below(3) - 1) * (ordered / 50)
+      gauge_reads(ordered - error, hour)
+      left += error
+
+      shown = run_file().stdout
+      expect shown.contains("Type yes") == (left.abs() > 5)
+      if left.abs() > 5 { (left, approvals) = (0, approvals + 1) }
+      expect units_listed(shown, "left owing") == left
+    }
+
+    expect 0 < approvals < 10
   })
 }
 

@@ -133,12 +133,21 @@ fn SmallRelease.release(self) -> Release {
   Release { ..release(@start, @start + 1 + @length / 4, @flow), priority: @rank.priority }
 }
 
+fn small_river(small: SmallLimits, tolerance: Tolerance) -> River {
+  River { ..sample_river(), limits: small.limits(), accounts_from: at(0), tolerance }
+}
+
+fn Proposal.left_owing(self) -> Int {
+  @account.owed - @filing.target.sum(setting => setting.correction)
+}
+
 test "whatever came before, a plan that's filed stands until there's news" (
   small: SmallLimits,
   history: [([SmallRelease?; 2]?, BadHour); 12],
   hours_later: SmallFlow,
+  tolerance: SmallFlow?,
 ) {
-  river = River { ..sample_river(), limits: small.limits(), accounts_from: at(0) }
+  river = small_river(small, tolerance else 0)
   var schedule = Schedule { ..empty_schedule(), opening_flow: small.minimum }
   var releases = List<Release>(), readings = Map<Hour, Flow>()
   for now, (wanted, bad_hour) in history {
@@ -153,7 +162,58 @@ test "whatever came before, a plan that's filed stands until there's news" (
 
   // A shortfall that didn't fit is the one thing that a later plan may add.
   expect propose(river, releases, schedule, readings, at(13 + hours_later)).filing.is_finished()
-    or filed.filing.target.sum(setting => setting.correction) < filed.account.owed
+    or filed.left_owing() > river.tolerance
+}
+
+test "noise changes no filed plan, in any later hour, while what's left owing is tolerated" (
+  small: SmallLimits,
+  wanted: [SmallRelease; 3],
+  balance: i8,
+  tolerance: SmallFlow,
+  noise: [SmallFlow; 40],
+) {
+  var river = River { ..small_river(small, 0), opening_balance: balance }
+  var schedule = Schedule { ..empty_schedule(), opening_flow: small.minimum }
+  releases = wanted.map(row => row.release())
+  first = propose(river, releases, schedule, Map(), at(1))
+  write(edit schedule, first.filing)
+
+  // What didn't fit in the first plan is written off, so that only the noise is left owing.
+  river.opening_balance -= first.left_owing()
+  river.tolerance = tolerance
+  var readings = Map<Hour, Flow>(), left = 0
+  for now, setting in schedule.hourly(40) {
+    aim = noise[now] % (2 * tolerance + 1) - tolerance
+    released = max(setting.flow + left - aim, 0)
+    readings[at(now)] = released
+    left += setting.flow - released
+
+    later = propose(river, releases, schedule, readings, at(now + 2))
+    expect later.filing.is_finished() and later.left_owing() == left
+  }
+}
+
+test "with a tolerance, the water that's released and what's left owing come to the plan's" (
+  bad_hours: [BadHour; 10],
+  tolerance: SmallFlow,
+) {
+  river = River { ..sample_river(), tolerance }
+  releases = [release(11, 14, 40), release(17, 18, 55), release(30, 36, 70)]
+  var schedule = empty_schedule(), readings = Map<Hour, Flow>()
+  _ = file(edit schedule, releases, 8)
+  planned = schedule.hourly(80).sum(setting => setting.flow)
+
+  for i, bad_hour in bad_hours {
+    steps = propose(river, releases, schedule, readings, at(10 + i)).filing
+    write(edit schedule, steps, bad_hour.writes)
+    if bad_hour.released is some(units) { readings[at(9 + i)] = units }
+  }
+
+  last = propose(river, releases, schedule, readings, at(20))
+  write(edit schedule, last.filing)
+  settings = schedule.hourly(80)
+  released = List.filled_by(80, i => readings.get(at(i)) else settings[i].flow).sum()
+  expect released + last.left_owing() == planned and last.left_owing().abs() <= tolerance
 }
 
 test "a plan that cuts requests stands in every later hour" (

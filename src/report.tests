@@ -121,12 +121,12 @@ test "the units that are listed by request are those that are listed by hour" (
 }
 
 // Copies the report's "Owed at" hour and figure into the river file, as the operator would.
-fn moved_on(report: Str) -> River {
+fn moved_on(report: Str, tolerance: Int) -> River {
   line = report.lines().first_where(line => line.starts_with("Owed at "))
   expect line is not none
   (hour, some(figure)) =
     (line else "").trim_prefix("Owed at ").cut_text(": ") else panic("no figure")
-  opening = "\"{hour}\", \"opening_balance\": {figure}"
+  opening = "\"{hour}\", \"opening_balance\": {figure}, \"tolerance\": {tolerance}"
   json.decode_strict<River>(river_json.replace("\"{at(9)}\"", opening))
 }
 
@@ -159,20 +159,22 @@ data Shift {
 
 test "moving the accounts on makes no difference to the orders, then or later" (
   shifts: [Shift; 14],
+  tolerance: u8?,
 ) {
+  river = River { ..sample_river(), tolerance: tolerance else 0 }
   var schedule = Schedule { from: at(9), opening_flow: 10, orders: Map() }
-  var moved = sample_river(), releases = List<Release>(), readings = Map<Hour, Flow>()
+  var moved = river, releases = List<Release>(), readings = Map<Hour, Flow>()
   for i, shift in shifts {
     now = 9 + i
     first_open = now + if shift.is_late { 2 } else { 1 }
     if shift.wanted is some(rows) { releases = rows.filter_map(row => row?.release()) }
     if shift.moves_accounts {
       before = propose_at(now, first_open, moved, releases, schedule, readings)
-      moved = moved_on(describe(before, releases, at(now)))
+      moved = moved_on(describe(before, releases, at(now)), river.tolerance)
     }
 
     var steps = propose_at(now, first_open, moved, releases, schedule, readings).filing
-    unmoved = propose_at(now, first_open, sample_river(), releases, schedule, readings).filing
+    unmoved = propose_at(now, first_open, river, releases, schedule, readings).filing
     expect steps.hours == unmoved.hours and steps.target == unmoved.target
 
     for _ in 0..shift.writes {
