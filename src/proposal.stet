@@ -77,6 +77,22 @@ pub proof fn balance_carries_forward(
   }
 }
 
+// The net correction in the orders for this hour and later ones.
+spec fn correction_from(schedule: Schedule, from: Hour) -> Int {
+  opaque
+
+  schedule.orders.entry_list()
+    .sum(order => if order.key >= from { order.value.correction } else { 0 })
+}
+
+// What a plan has to correct: just what's filed if that's within the tolerance of the debt, and
+// otherwise the whole debt.
+spec fn units_due(debt: Int, filed: Int, tolerance: Int) -> Int {
+  opaque
+
+  if debt - tolerance <= filed <= debt + tolerance { filed } else { debt }
+}
+
 // Whether the books say what was owed at the start of each hour that's before `until`.
 spec fn are_true(
   books: Ledger,
@@ -220,16 +236,26 @@ pub fn propose(
     are_true(books, river, schedule, readings, first_open)
   }
 
-  // No more is made up than is owed, unless the gate is already open for a correction.
+  // The account has every unit that's owed, whatever the tolerance.
   spec debt = river.opening_balance + owed(schedule, readings, river.accounts_from, first_open)
-  spec latest = schedule.setting_at(first_open.plus(-1))
   claim if succeeds { result.account.owed == debt }
+
+  // No more is made up than is due, unless the gate is already open for a correction.
+  spec standing = correction_from(schedule, first_open)
+  spec due = units_due(debt, standing, river.tolerance)
+  spec latest = schedule.setting_at(first_open.plus(-1))
   claim if succeeds and latest.correction <= 0 {
-    total_correction(result.filing.target) <= max(debt, 0)
+    total_correction(result.filing.target) <= max(due, 0)
+  }
+
+  // So a run only makes up more than is owed if that's already filed, and is within the tolerance.
+  claim if succeeds and latest.correction <= 0 {
+    total_correction(result.filing.target) <= max(max(debt, 0), standing)
+      and total_correction(result.filing.target) <= max(debt + river.tolerance, 0)
   }
 
   // Even then, more is only made up because the gate can't close any faster.
-  claim if succeeds and total_correction(result.filing.target) > debt {
+  claim if succeeds and total_correction(result.filing.target) > due {
     every hour: Hour {
       ahead = hour.since(first_open) + 1
       if ahead > 0 {
@@ -239,7 +265,7 @@ pub fn propose(
   }
 
   // Less is only made up if the gate is as far open as it can get for a whole day.
-  claim if succeeds and total_correction(result.filing.target) < debt {
+  claim if succeeds and total_correction(result.filing.target) < due {
     every hour: Hour {
       ahead = hour.since(first_open) + 1
       if 0 < ahead <= 24 {
@@ -285,16 +311,16 @@ pub fn propose(
     }
   }
 
-  // And what's planned is all ordered, unless there's an overrun or a correction under way.
-  claim if succeeds and debt >= 0 and latest.correction == 0 {
+  // And what's planned is all ordered, unless an overrun is due or a correction is under way.
+  claim if succeeds and due >= 0 and latest.correction == 0 {
     every hour: Hour {
       hour < first_open or result.filing.target_at(hour).correction >= 0
     }
   }
 
-  // If there's an overrun and the gate isn't yet held back, then the gate is only open for water
+  // If an overrun is due and the gate isn't yet held back, then the gate is only open for water
   // that a request gets.
-  claim if succeeds and debt < 0 and latest.correction >= 0 {
+  claim if succeeds and due < 0 and latest.correction >= 0 {
     only_serves_requests(releases, most_junior, result.filing, 0)
   }
 
@@ -307,9 +333,9 @@ pub fn propose(
   books = ledger_of(river, schedule, begun, readings)
   account = ledger.account(books.entries, books.opening_balance)
 
-  pending = schedule.rest(first_open, previous.flow)
-  to_correct = units_to_correct(account.owed, pending.net_correction(), river.tolerance)
+  to_correct = units_to_correct(account.owed, schedule, first_open, river.tolerance)
   count = hours_to_plan(limits, releases, first_open, previous, to_correct)
+  pending = schedule.rest(first_open, previous.flow)
   filed = pending.hourly(max(count, pending.last_change().since(first_open) + 1))
   if first_breach(limits, previous.flow, filed) is some(i) {
     proof same_flow_as_whole(pending, schedule, first_open.plus(i))
@@ -332,10 +358,15 @@ pub fn propose(
 
   spec plan = wanted
 
+  // This makes the proof that no less is made up quicker.
+  prove if total_correction(plan) < due {
+    every i in 0..24 { plan[i].flow == most_flow(limits, latest.flow, i + 1) }
+  }
+
   // This cancels any orders that are later than the plan's end.
   wanted.grow_to(filed.size, Setting { flow: limits.minimum_flow })
   filing = Filing.new(limits, pending, filed, wanted)
-  prove if debt < 0 and latest.correction >= 0 {
+  prove if due < 0 and latest.correction >= 0 {
     only_serves_requests(releases, most_junior, filing, 0)
   } by {
     cuts_by_hour(ranking, most_junior, filing, plan, 0)
@@ -357,7 +388,14 @@ pub fn propose(
 
 // No gauge is exact, so the corrections that are filed stand while they're near enough. The
 // difference stays in the account, and counts toward the tolerance at the next run.
-fn units_to_correct(owed: Int, filed: Int, tolerance: Tolerance) -> Int {
+fn units_to_correct(owed: Int, schedule: Schedule, first_open: Hour, tolerance: Tolerance) -> Int {
+  claim result == units_due(owed, correction_from(schedule, first_open), tolerance)
+
+  var filed = 0
+  for hour, setting in schedule.orders {
+    if hour >= first_open { filed += setting.correction }
+  }
+
   if (owed - filed).abs() <= tolerance { filed } else { owed }
 }
 

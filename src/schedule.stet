@@ -51,8 +51,6 @@ pub fn Schedule.last_change(self) -> Hour {
   @orders.keys().max() else @from
 }
 
-pub fn Schedule.net_correction(self) -> Int { @orders.values().sum(setting => setting.correction) }
-
 // Whether this has just the orders of `whole` from some hour on, and opens as `whole` leaves the
 // gate then.
 pub spec fn Schedule.is_rest_of(self, whole: Schedule) -> Bool {
