@@ -19,7 +19,7 @@ This was decided without the owner.
 6. Water leaves in time to arrive when it was asked for, or the operator is told that it won't.
 7. No plan opens the gate just to ramp to or from a coming request that it cuts to nothing.
 8. A plan that's been filed stands, odd units included, hour after hour, until its inputs change, unless
-   it left a shortfall owing.
+   it left a shortfall owing that's beyond the tolerance.
 9. Copying the "Owed at" hour and figure into the river file makes no difference to the orders, then or
    later, so long as no reading for an earlier hour arrives or changes. Nothing is made up twice, and
    nothing is lost.

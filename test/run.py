@@ -73,6 +73,13 @@ for balance in [10**10, -(10**7)]:
     report = subprocess.run(command, stdout=subprocess.PIPE, text=True, check=True, timeout=120).stdout
     assert f"brought forward {balance} " in " ".join(report.split()) and "left owing 0 " in " ".join(report.split())
 
+# The largest tolerance leaves the largest balance owing.
+river.update(opening_balance=10**10, tolerance=10**10)
+pathlib.Path("largest.json").write_text(json.dumps(river))
+report = subprocess.run(command, stdout=subprocess.PIPE, text=True, check=True, timeout=120).stdout
+assert f"corrections in this plan 0 left owing {10**10} " in " ".join(report.split())
+del river["tolerance"]
+
 # Thousands of year-long requests, of every priority, share too little water after an overrun.
 wanted = [(random.randrange(20, 100), random.randrange(8600, 8700), random.randint(1, 10**6)) for _ in range(3000)]
 rows = [f"mill,{at(start)},{at(end)},{flow},{1 + i % 99}\n" for i, (start, end, flow) in enumerate(wanted)]
