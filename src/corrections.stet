@@ -104,7 +104,6 @@ pub fn amend(demand: [Flow], senior: [Flow], reach: Reach, amount: Int) -> List<
     upper,
     0,
   )
-  prove lower.sum() <= upper.sum()
   if total <= lower.sum() { return lower }
   if total >= upper.sum() { return upper }
 
@@ -184,6 +183,8 @@ fn top_up(limits: Limits, lower: [Flow], upper: [Flow], total: Int) -> List<Flow
 
   for i in reverse 0..flows.size {
     invariant left >= 0 and flows.sum() + left == total
+
+    // While units are left, the first pass has raised every hour that it could.
     invariant every j in 1..flows.size {
       left == 0
         or lower[j] <= lower[j - 1] - limits.max_hourly_change

@@ -495,6 +495,8 @@ fn ledger_of(
     invariant entries.size == max(i - from.since(schedule.from), 0)
     invariant ledger.total_undelivered(entries)
       == owed(schedule, readings, from, schedule.from.plus(i))
+
+    // The books are true at every earlier hour too, which the "Owed at" line relies on.
     invariant every earlier: Hour {
       if 0 <= earlier.since(from) < entries.size {
         ledger.total_undelivered(entries[..earlier.since(from)])

@@ -13,14 +13,6 @@ proof fn seniors_want_less(
   claim every i in 0..senior.size { senior[i] <= demand[i] }
 }
 
-proof fn wanted_grows(ranking: Ranking, limits: Limits, count: Size, cutoff: Int, later: Int) {
-  claim if cutoff <= later {
-    every i in 0..count {
-      ranking.wanted(limits, i, cutoff) <= ranking.wanted(limits, i, later)
-    }
-  }
-}
-
 proof fn nobody_is_cut(ranking: Ranking, reach: Reach, demand: [Flow], flows: [Flow]) {
   require demand.size == reach.count, reach.covers(flows, demand)
   require every i in 0..demand.size { demand[i] >= ranking.wanted(reach.limits, i, most_junior) }
@@ -50,8 +42,6 @@ proof fn juniors_go_first(
   if corrections.serve_demand(flows, demand, reach) {
     prove every cutoff: Cutoff {
       cutoff < priority or ranking.only_serves(flows, reach, cutoff)
-    } by {
-      wanted_grows(ranking, reach.limits, reach.count, priority, cutoff)
     }
   }
 }
