@@ -29,7 +29,7 @@ This was decided without the owner.
     credited to two requests.
 12. Where all priorities are equal, they make no difference to the orders.
 13. No water is forgotten. What isn't corrected stays owed, to the unit, and the report says so.
-14. With no tolerance, or with 0, every unit that's owed is corrected as soon as the limits allow.
+14. With no tolerance, or with 0, all that's owed is corrected, as far as the limits and requests allow.
 
 ## Other rules
 - The services are as README.md defines them. The scheduler must refuse an hour that has begun, since
