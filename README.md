@@ -88,31 +88,66 @@ The gate holds each order's flow until the next order. `correction` is the part 
 | gauge | `GET /releases?from=HOUR&until=HOUR` | `{readings: [{hour, released}]}`, leaving out hours with no reading. It has to keep its readings back to `accounts_from`, and isn't called until that hour is over. |
 
 ## What's proved, and where each proof stops
-The rule numbers are those of [NOTES.md](NOTES.md). The proofs are about calls that return. Arithmetic and indexes are checked at run time.
+The rule numbers are those of [NOTES.md](NOTES.md). An hour is *pending* if it's more than 5 minutes off when the scheduler tells the time, and otherwise counts as *begun*. An hour's *planned* water is its flow less its correction. The gate is *held back* if the last begun hour has a negative correction.
 
-**The limits (rules 1 and 2).** The command's copy of the schedule begins with just the pending orders that the scheduler sent, and the flow of the last begun hour. After each step of a filing, that copy is within the minimum flow, the maximum and the hourly change in every pending hour, to the end of the calendar. Only those steps are written, each on the version that was last read or written, and no step is taken until the one before is confirmed. A write's HTTP call carries that version, and the order's flow and correction. When they run out, the copy does what was proposed in every hour. A schedule is only refused as unsafe for a pending hour that breaks the limits.
-- Only tested: that each call's address names the right hour, so that the scheduler's schedule matches the copy, and that a filing ends. A fake scheduler checks the rules at every write, under lost and late calls, kills, and two operators at once.
+These gaps apply to all the rules:
+- Reading the files, the times and the scheduler's clock is only tested. So are the address of each call, and the text of the report and the CSV.
+- The proofs don't rule out a crash or a run that never ends. Arithmetic and indexes are checked at run time.
 
-**Begun orders (rule 3).** An order is only written if its hour was more than 5 minutes off when the scheduler told the time, and has just been found to be at least 2 minutes off, counting the time since by both of this machine's clocks. The scheduler's HTTP client is set to give up within a minute, retries included.
-- Only tested: that the count starts before the time is asked for, and that all this keeps a write from arriving late, with a slow or busy scheduler, a clock that's set back, or a sleep at the prompt. If the process is frozen between the check and the write, or the network holds a call for minutes, only the scheduler can refuse it.
+**The limits (rules 1 and 2).** These are proved of the command's copy of the schedule, which starts as the scheduler sent it.
+- After every write, each pending hour is within the minimum flow, the maximum and the hourly change.
+- Each write carries the version that was last read or written, and is only sent once the one before is confirmed.
+- When a filing finishes, every pending hour is as was proposed.
+- A schedule is only refused as unsafe if a pending hour breaks the limits.
+- *Only tested:* that the scheduler's schedule matches the copy, even with lost and late calls, kills, and two operators at once.
 
-**Shortfalls (rules 4, 13 and 14).** What's owed is the opening balance plus the water that the scheduler's begun orders planned since `accounts_from`, less the readings for those hours, taking an hour with no reading as ordered. The readings are just those that the gauge sent for hours that are over. The proposal's account has all of that, whatever the tolerance. What's *due* is the net correction in the pending orders if that's within the tolerance of what's owed, and otherwise all that's owed. A proposal's corrections come to exactly what's due, with two exceptions. They come to less only if the gate is as far open as it can get for the first 24 hours. They come to more only if it's as far closed as it can get in every hour, and even then no water is made up that isn't due, unless the gate is already open for a correction. With that same exception, more is only made up than is owed if that much is already filed, and is within the tolerance. No step leaves a larger net correction pending than the old schedule or the new one has.
-- Only tested: that over a series of runs, with missed releases and interrupted filings, the water released and the report's "left owing" come to the plan's, and that noise within the tolerance changes no filed order. Also that a reply with no `correction`, or with two readings for an hour, is refused.
+**Begun orders (rule 3).**
+- An order is only written for a pending hour, and only after a check that the hour is still at least 2 minutes off. The check counts the time that has passed by both of this machine's clocks.
+- Each call to the scheduler is set to give up within a minute, retries included.
+- *Only tested:* that this keeps a write from arriving late, with a slow or busy scheduler, a clock that's set back, or a machine that sleeps at the prompt. If the process is frozen after the check, or the network holds a call for minutes, only the scheduler can refuse the write.
 
-**Approval (rule 5).** `plan` and `deliveries` write nothing, and ask for no approval. `file` writes only after the proposal's whole report has gone to standard output, and the answer then read is "yes", in any case and with any spaces around it. The steps that it writes are that proposal's.
-- Only tested: the report's wording, and that its table lists the orders that end up pending.
+**Shortfalls (rules 4, 13 and 14).** These are about the net total of one plan's corrections. What's *due* is the net correction that's already pending, if that's within the tolerance of what's owed. Otherwise it's all that's owed.
+- Every unit that's owed is counted, whatever the tolerance. That's the opening balance, plus the water planned in begun hours since `accounts_from`, less the gauge's readings. An hour that has no reading, or isn't over, is taken to have run as ordered.
+- The corrections come to exactly what's due, unless the gate can't manage it. If they come to less, it's as far open as it can get for the first 24 hours. If they come to more, it's as far closed as it can get in every hour.
+- No more is made up than is due, unless the gate is already open for a correction.
+- Partway through a filing, no more is waiting to be made up than in the old schedule or the new one. There's no such limit on what's held back, so an interrupted filing can leave an overrun taken twice until the next run.
+- *Only tested:* that a shortfall is made up as soon as there's room, and that tolerated noise changes no filed order. Also that over a series of runs, the water released and "left owing" add up to what was planned.
 
-**Requests (rule 6).** A request is shifted by exactly its travel time. The check of its `until` refuses it just if that's over 366 days ahead, and nothing is planned for one that would still be leaving the gate then. In every hour, the requested water is ordered on top of the minimum flow, or just what's missing is in the proposal's list of unmet requests, even if it was cut to take back an overrun. No other hour is in that list. Every hour that's more than 5 minutes off is pending. A pending hour is planned all of it that the gate can reach, and no more than it takes to meet a request, to ramp to or from one, or to close the gate after a planned release. No pending hour is ordered less than is planned for it, unless an overrun is due to be taken back or a correction is under way.
-- Only tested: the reading of files and times, that the report shows the unmet requests with the right reasons, and that no ramp is planned for water that was asked for too late.
+**Approval (rule 5).**
+- `plan` and `deliveries` write nothing, and ask for no approval.
+- `file` writes only after it has printed the whole report and then read "yes", in any case and with any spaces around it. A "yes" that's piped in or typed ahead counts.
+- What it files is the plan that the report was made from.
+- *Only tested:* that the report's table lists the orders that end up pending.
 
-**Cut requests (rules 7, 8 and 10).** Take a plan that gives any request less than the gate could still open to, or that takes back an overrun when the gate isn't yet held back. In each of its hours, the gate is as far closed as it can get, or passes at most one unit more than it takes to serve, or ramp to or from, an hour in which a request really gets water. That request is junior to none that's cut. If priorities differ and the gate is already held back, it may also pass one unit more while it closes.
-- Only tested: that within a priority the earliest hours go short first, that no priority gets less than it would if its juniors weren't in the file, and that a filed plan stands until its inputs change, unless it left a shortfall owing that's beyond the tolerance.
+**Requests (rule 6).**
+- A request is shifted by exactly its travel time. It's refused as too far ahead if, and only if, it ends more than 366 days after the start of the hour in progress.
+- In every hour, the requested water is ordered on top of the minimum flow, or exactly what's missing is recorded as unmet.
+- All the requested water that the gate can reach in time is planned. No other water is planned above the minimum flow, apart from ramps to and from requests, and what passes as the gate closes.
+- A pending hour is ordered all that's planned for it, unless an overrun is due or a correction is under way.
+- *Only tested:* that the report shows the unmet water with its reasons, and that no ramp is planned for water that was asked for too late.
 
-**Sharing (rules 10 and 11).** An hour's shares come to exactly its water, or to all that's asked if that's less, and none is more than was asked. A priority is met in full if there's enough for it and its seniors, and gets nothing that they need. Otherwise each of its requests gets its proportion, rounded down, or one unit more.
-- Only tested: that the odd units go in line order, that leaving juniors out changes no share, and the rows of "Who goes short".
+**Cut requests (rules 7 and 10).** A request is *cut* if it gets less than the gate could have passed for it.
+- If a plan cuts any request, the gate is only open for water that a request really gets, for the ramps to and from that water, or because it can't close any faster. An hour may pass one unit more than that takes.
+- The same holds if an overrun is due and the gate isn't yet held back.
+- The gate never opens for a request while a senior one is cut. The junior may still get water that passes anyway, such as on a senior's ramp.
+- *Only tested:* that within a priority the earliest hours go short first, and that no priority gets less than it would if its juniors weren't in the file.
 
-**Deliveries (rule 11).** They're worked out from the orders that the scheduler sent, and the readings since `accounts_from`. No command asks the gauge for an empty period. A request's five figures are never negative, and add up to its flow times its hours. Taken together, the requests are credited with no more than was ordered for requests, and no more is called released than the gauge read above the minimum flow.
-- Only tested: that each request's units are in the right columns, and the CSV's text.
+**A filed plan stands (rule 8).** This is only tested.
 
-**Moving the accounts on (rule 9).** The balance that's worked out for the report, even if the schedule is refused as unsafe, is what was owed when the hour in progress began, counted as above. Accounts that begin at that hour with that balance owe the same as the old ones at every later hour, whatever has become of the earlier orders and readings. A balance other than 0 is never planned for before its hour.
-- Only tested: that the report prints that hour and figure, and that the orders then come out the same.
+**Sharing (rules 10 and 11).** These are proved of the rule that divides one hour's water.
+- The shares add up to the water, or to all that's asked if that's less. None is more than was asked.
+- A priority is met in full if there's enough for it and its seniors, and gets nothing that they need.
+- Where the water runs out, each request gets its proportion, rounded down, or one unit more.
+- *Only tested:* that "Who goes short" and `deliveries` apply the rule to the right water and requests, that the odd units go in line order, and that leaving juniors out changes no share.
+
+**Deliveries (rule 11).**
+- They're worked out from the orders that the scheduler sent, and the readings since `accounts_from`. No command asks the gauge for an empty period.
+- A request's five figures are never negative, and add up to its flow times its hours.
+- In total, over all requests and hours, no more is credited than was ordered above the minimum flow, leaving out water that's made up. No more is called released than the gauge read above the minimum flow.
+- *Only tested:* that each request's units are in the right columns, and so the figures that you'd bill from.
+
+**Moving the accounts on (rule 9).**
+- The figure for "Owed at" is what was owed when the hour in progress began, even if the schedule is refused as unsafe.
+- Accounts that start from that hour and figure owe the same as the old ones at every later hour, so long as no earlier reading arrives or changes. They don't need the earlier orders or readings.
+- A balance other than 0 is never planned for before its hour.
+- *Only tested:* that the orders then come out the same.
