@@ -64,3 +64,68 @@ The minimum is 10, the maximum 100 and the hourly change 20. Times are at the ga
    moves to another request, and stop the filing after two writes. Both are cut by 20 until the next run.
 9. **Should a correction stand once its reading is put right?** This is the open question in NOTES.md, and
    the program does as that says: 6 units pass for a shortfall of 2, and -4 is left owing.
+
+## 2027-01-08, a second review, at 518b0d8
+The code is the same as above. One more bug was found. It's about time too, and takes a very large file.
+No wrong order, wrong figure or panic was found.
+
+### What was tried
+All of it ran the built program against a stand-in for the two services.
+
+- About 6,100 random histories of 50 to 150 hours, with slow gates, debts that take days to settle, runs a
+  day apart, and limits that change along the way. They checked "left owing" and rule 8. Some checked
+  rules 9 and 12, that the table lists the orders that get filed, and that with no tolerance, a filing
+  that's cut off and run again gives the same plan. Shuffling or splitting rows, renumbering priorities
+  and adding a request for 0 changed no plan.
+- The others checked rule 10, that a shortfall is made up as early as it can be, and that juniors and
+  then the earliest hours go short first. The only exceptions were the odd units that NOTES.md allows.
+- The network: addresses with a path or a query, https with a good, an untrusted and a misnamed
+  certificate, 429 and 503 during a filing, gzip, versions above 2^53, odd clocks, and a connection that
+  closes during the prompt. The gauge wasn't sent the token, even at the scheduler's address.
+- The prompt on a real terminal, with Ctrl-C and Ctrl-D. Odd names of points, odd numbers in cells, and a
+  request across a change to summer time.
+- Files of up to 875,000 short requests, in three orders.
+- A week of hourly runs at a flow of 70, with readings up to 2% off. With no tolerance, 99 asked for
+  approval, and with a tolerance of 5, just 4.
+
+### Bug: one shortage makes a long requests file take minutes, unless its oldest rows are first
+**Input.** The schedule is empty, the gate is at 10, and it's 00:10 on 2027-03-01, with `accounts_from` at
+00:00. The minimum is 10, and the maximum and the hourly change are 1,000. There are 100 points, `p0` to
+`p99`, each 2 hours away. Each has a row for 5 units in every hour from 2027-03-01T06:00:00Z until
+2028-02-29T00:00:00Z. That's 875,400 rows, listed newest first. Add this as the last row, which is 1 unit
+too much for the gate, and run `plan`.
+
+    p0,2028-02-28T00:00:00Z,2028-02-28T01:00:00Z,491
+
+**The right answer.** A report of 17 lines, in about a second. It takes 0.7 s with the same rows listed
+oldest first, and 0.6 s without the last row. `deliveries` takes 0.8 s on the same file.
+
+**What it did.** It printed the right report after 166 s. With the rows grouped by point, each point's
+oldest first, it took 77 s. The time grows as the square of the rows: newest first, about 1 s for 88,000
+and 10 s for 263,000. So files of a few thousand rows don't suffer.
+
+### For the owner to decide
+These are numbered on from the list above, and are of the same kind, with the same limits.
+
+10. **Should one wild reading be believed?** The gate is at 10, and the gauge reads 9999 for one hour, which
+    is 100 times the maximum. The plan cuts every request to nothing, even at priority 1, and leaves -9249
+    to take from later ones. It's listed as "over" like any overrun, and only the operator stands in the way.
+11. **Should a correction that never shows on the gauge be ordered again and again?** The gauge sticks at 0
+    for a day with no requests, and each hourly plan is approved. The gate opens to 78, and 927 extra units
+    are ordered, for a debt that only reaches 240. If it's the gate that sticks, at 10 during a request for
+    60, it's ordered to 100 within hours. So the river could rise by 90 in an hour when it comes free.
+12. **Should one bad reading stop a cancellation?** The gauge sends -1 for one past hour, and a filed request
+    is withdrawn. `file` exits with 3, so the gate still opens for it. A reading of 4.5 or `null` stops the
+    run too. The message gives the reading's place in the reply, and not its hour.
+13. **Should a correction count when its water was taken out by hand?** A shortfall of 10 is filed as a flow
+    of 20. Someone sets that flow back to 10 at the scheduler, and leaves its `correction` of 10. The report
+    then says that 0 is owed, though nothing was made up. README.md doesn't say to clear that field.
+14. **Should a new travel time release a request twice?** A request for 20 leaves from 04:00 until 07:00. At
+    06:10 its point's travel time is changed from 5 to 2. All 60 units are ordered again from 07:00. Nothing
+    is listed as over, and `deliveries` shows 60 of the 120 that passed.
+15. **Should an `accounts_from` that's far ahead pass in silence?** Mistype its year as 2028, with a balance
+    of 0. After a release that's 20 short, the whole report is "The pending orders need no changes."
+16. **Should a "yes" that's typed ahead count?** At a terminal, one typed before the report appeared approved
+    it unseen, and canceled an 18-hour release that had been ordered by hand.
+17. **Should a repeated row be pointed out?** The same request for 20, pasted twice, is ordered as 40 with no
+    warning.
