@@ -986,6 +986,43 @@ test "a filed correction stands while what's owed is within the tolerance of it,
   })
 }
 
+test "a filed correction shrinks when a reading is put right, even within the tolerance" {
+  from_midnight(() => {
+    file_with_tolerance()
+    tolerate("40")
+    for hour in [4, 5] { gauge_reads(0, hour) }
+    expect changes(run_file().stdout) == [(7, 50, 20), (8, 60, 30), (9, 40, 10)]
+    Peers.mishaps[4] = 30
+    shown = run_plan().stdout
+    expect changes(shown) == [(8, 40, 10), (9, 30, 0)] and units_listed(shown, "left owing") == 0
+  })
+}
+
+test "a filed correction shrinks by an overrun that's within the tolerance" {
+  from_midnight(() => {
+    file_with_tolerance()
+    gauge_reads(0, hour: 4)
+    expect changes(run_file().stdout) == [(6, 50, 20), (7, 40, 10)]
+    (released, order) = each((33, (7, 37, 7)), (35, (7, 35, 5)))
+    gauge_reads(released, hour: 5)
+    shown = run_plan().stdout
+    expect changes(shown) == [order] and units_listed(shown, "left owing") == 0
+  })
+}
+
+test "a tolerated overrun cancels a filed correction, but cuts no request" {
+  from_midnight(() => {
+    file_with_tolerance()
+    gauge_reads(8, hour: 4)
+    expect changes(run_file().stdout) == [(6, 50, 20), (7, 32, 2)]
+    gauge_reads(33, hour: 5)
+    shown = run_file().stdout
+    expect changes(shown) == [(7, 30, 0)] and who_goes_short(shown) == []
+    expect units_listed(shown, "left owing") == -1
+    expect left_alone() == -1
+  })
+}
+
 test "a filed cut stands until what's owed is beyond the tolerance of it" {
   from_midnight(() => {
     file_with_tolerance(balance: -30)
