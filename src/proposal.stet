@@ -240,18 +240,17 @@ pub fn propose(
   spec debt = river.opening_balance + owed(schedule, readings, river.accounts_from, first_open)
   claim if succeeds { result.account.owed == debt }
 
-  // No more is made up than is due, unless the gate is already open for a correction.
-  spec standing = correction_from(schedule, first_open)
-  spec due = units_due(debt, standing, river.tolerance)
+  // Whatever the tolerance, no more is made up than is owed, unless the gate is already open for a
+  // correction.
   spec latest = schedule.setting_at(first_open.plus(-1))
   claim if succeeds and latest.correction <= 0 {
-    total_correction(result.filing.target) <= max(due, 0)
+    total_correction(result.filing.target) <= max(debt, 0)
   }
 
-  // So a run only makes up more than is owed if that's already filed, and is within the tolerance.
+  // Nor is more made up than is due, with the same exception.
+  spec due = units_due(debt, correction_from(schedule, first_open), river.tolerance)
   claim if succeeds and latest.correction <= 0 {
-    total_correction(result.filing.target) <= max(max(debt, 0), standing)
-      and total_correction(result.filing.target) <= max(debt + river.tolerance, 0)
+    total_correction(result.filing.target) <= max(due, 0)
   }
 
   // Even then, more is only made up because the gate can't close any faster.
