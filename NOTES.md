@@ -1,13 +1,5 @@
 # Notes
 
-## Open questions
-This was decided without the owner.
-
-- **Should a pending correction stand if a reading is put right by no more than the tolerance?** Say
-  that 6 units are filed, the tolerance is 5, and the shortfall turns out to have been 2. The tolerance
-  works either way, so all 6 pass, and -4 is left owing. That's taken to be an overrun, as it is when a
-  correction has begun, and not a shortfall that's made up twice, which rule 4 forbids.
-
 ## Rules that must always hold
 1. Wherever a filing stops, the river gets its minimum flow in every pending hour, and the gate is
    never told to pass more than it can.
@@ -15,6 +7,8 @@ This was decided without the owner.
    the next.
 3. An order that has begun is never edited.
 4. A shortfall is made up at most once, to the unit, however often the command is run or interrupted.
+   Whatever the tolerance, no plan makes up more than is owed, unless the gate is already open for a
+   correction.
 5. Nothing is filed unless the operator has seen it and approved it.
 6. Water leaves in time to arrive when it was asked for, or the operator is told that it won't.
 7. No plan opens the gate just to ramp to or from a coming request that it cuts to nothing.
@@ -36,9 +30,7 @@ This was decided without the owner.
   nothing else can stop a write that's held up for minutes after the command has checked the clock.
 - There's one account for the river, so the most junior requests go short for an overrun, whoever got
   the extra water. They're listed as unmet.
-- While what's owed is within the tolerance of the net correction in the pending orders, either way, the
-  plan is made as if just that were owed. Beyond it, all that's owed is corrected. A change to the
-  requests is planned however small it is, and may move a filed correction to other hours.
+- A change to the requests may move a filed correction to other hours, even within the tolerance.
 - A shortfall doesn't expire. Unless it's within the tolerance or the operator writes it off, it's made
   up as soon as the limits allow, even if its request is over.
 - The command doesn't repair a schedule that already breaks the limits, after an edit by hand or a change

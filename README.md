@@ -35,10 +35,10 @@ No gauge is exact. So that you aren't asked to approve a correction for its nois
 
 Each run compares what's owed, after the corrections that have begun, with the net correction that's filed for the pending hours.
 
-- If they differ by no more than the tolerance, either way, the plan is made as if just the filed amount were owed. The difference is shown as "left owing", and carries on to the next run.
+- If they differ by no more than the tolerance, either way, the plan is made as if just the filed amount were owed. But it never makes up more than is really owed: the filed amount counts only up to what's owed, or up to 0 if that's negative. Any difference is shown as "left owing", and carries on to the next run.
 - If they differ by more, all that's owed is corrected, and not only the part beyond the tolerance.
 
-So with a tolerance of 5, a release that's 5 short changes no orders, but if the next is 1 short, all 6 are made up. A change to the requests is planned however small it is. "Releases against orders", the "Owed at" line and `deliveries` count every unit.
+So with a tolerance of 5, a release that's 5 short changes no orders, but if the next is 1 short, all 6 are made up. If a release then runs 2 over before that correction begins, it shrinks to 4. A change to the requests is planned however small it is. "Releases against orders", the "Owed at" line and `deliveries` count every unit.
 
 ## Priorities
 An hour's water for requests is its ordered flow, less the minimum flow and any positive correction. It goes to the requests that leave the gate in that hour, most senior first, each up to its flow. Where it runs out within a priority, those requests share in proportion to their flows, rounded down, and the units left go one each, in line order, to those still short. What no request takes is credited to nobody.
@@ -75,7 +75,7 @@ Gauges drop old readings, so move `accounts_from` on before yours drops that hou
 
 That's the opening balance plus what's owed for the hours that are over, without the present hour's correction. Copy the hour to `accounts_from` and the figure to `opening_balance`, both from the same report. It changes no orders, even while a correction is pending or under way, and the next report lists the figure as "brought forward". A reading for an earlier hour no longer counts if it arrives or changes afterward, so first look for hours with "no reading".
 
-To write off all that's owed, set `opening_balance` to 0 and `accounts_from` to the first hour that's more than 5 minutes off, and file with no `tolerance`, which could leave a small correction pending. If the gate was open for a correction, do that again once it has closed, or what passed meanwhile is taken from later requests.
+To write off all that's owed, set `opening_balance` to 0 and `accounts_from` to the first hour that's more than 5 minutes off, and file with no `tolerance`, which could leave a small cut pending. If the gate was open for a correction, do that again once it has closed, or what passed meanwhile is taken from later requests.
 
 ## The services
 The gate holds each order's flow until the next order. `correction` is the part of the order's first hour that makes up for earlier releases, and the scheduler only has to store it. Calls to the scheduler carry `SCHEDULER_TOKEN` as a bearer token, so it needs https unless it's on the same machine.

@@ -975,12 +975,12 @@ test "nobody goes short for an overrun until it's beyond the tolerance" {
   })
 }
 
-test "a filed correction stands while what's owed is within the tolerance of it, either way" {
+test "a filed correction stands while what's owed is above it by no more than the tolerance" {
   from_midnight(() => {
     file_with_tolerance()
     gauge_reads(0, hour: 4)
     expect changes(run_file().stdout) == [(6, 50, 20), (7, 40, 10)]
-    (released, left) = each((27, 3), (25, 5), (33, -3), (35, -5))
+    (released, left) = each((30, 0), (27, 3), (25, 5))
     gauge_reads(released, hour: 5)
     expect left_alone() == left
   })
@@ -1048,16 +1048,25 @@ test "a change to the requests is planned however small it is, with no correctio
   })
 }
 
-test "a write-off only cancels a pending correction within the tolerance if that's set to 0" {
+test "a write-off cancels a pending correction, whatever the tolerance" {
   from_midnight(() => {
     file_with_tolerance()
     gauge_reads(7, hour: 4)
     expect changes(run_file().stdout) == [(6, 50, 20), (7, 33, 3)]
     set_time(6)
-    tolerate("5", accounts_from: 7)
-    expect left_alone() == -3
-    tolerate("0", accounts_from: 7)
+    tolerate(each("5", "0"), accounts_from: 7)
     expect changes(run_plan().stdout) == [(7, 30, 0)]
+  })
+}
+
+test "a write-off only cancels a pending cut within the tolerance if that's set to 0" {
+  from_midnight(() => {
+    file_with_tolerance(balance: -23)
+    set_time(4)
+    tolerate("5", accounts_from: 5)
+    expect left_alone() == 3
+    tolerate("0", accounts_from: 5)
+    expect changes(run_plan().stdout) == [(5, 30, 0)]
   })
 }
 

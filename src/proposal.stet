@@ -85,12 +85,12 @@ spec fn correction_from(schedule: Schedule, from: Hour) -> Int {
     .sum(order => if order.key >= from { order.value.correction } else { 0 })
 }
 
-// What a plan has to correct: just what's filed if that's within the tolerance of the debt, and
-// otherwise the whole debt.
+// What a plan has to correct. If what's filed is within the tolerance of the debt, it's that, less
+// any water that it would make up beyond the debt. Otherwise it's the whole debt.
 spec fn units_due(debt: Int, filed: Int, tolerance: Int) -> Int {
   opaque
 
-  if debt - tolerance <= filed <= debt + tolerance { filed } else { debt }
+  if debt - tolerance <= filed <= debt + tolerance { min(filed, max(debt, 0)) } else { debt }
 }
 
 // Whether the books say what was owed at the start of each hour that's before `until`.
@@ -385,8 +385,9 @@ pub fn propose(
   Proposal { books, account, unmet, filing }
 }
 
-// No gauge is exact, so the corrections that are filed stand while they're near enough. The
-// difference stays in the account, and counts toward the tolerance at the next run.
+// No gauge is exact, so the corrections that are filed stand while they're near enough, unless they
+// make up water that isn't owed. The difference stays in the account, and counts toward the
+// tolerance at the next run.
 fn units_to_correct(owed: Int, schedule: Schedule, first_open: Hour, tolerance: Tolerance) -> Int {
   claim result == units_due(owed, correction_from(schedule, first_open), tolerance)
 
@@ -395,7 +396,7 @@ fn units_to_correct(owed: Int, schedule: Schedule, first_open: Hour, tolerance: 
     if hour >= first_open { filed += setting.correction }
   }
 
-  if (owed - filed).abs() <= tolerance { filed } else { owed }
+  if (owed - filed).abs() <= tolerance { min(filed, max(owed, 0)) } else { owed }
 }
 
 // Puts what the planner claims of a cut in terms of hours and requests.

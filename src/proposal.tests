@@ -165,7 +165,7 @@ test "whatever came before, a plan that's filed stands until there's news" (
     or filed.left_owing() > river.tolerance
 }
 
-test "noise changes no filed plan, in any later hour, while what's left owing is tolerated" (
+test "tolerated noise changes no filed plan, unless that would make up more than is owed" (
   small: SmallLimits,
   wanted: [SmallRelease; 3],
   balance: i8,
@@ -189,7 +189,17 @@ test "noise changes no filed plan, in any later hour, while what's left owing is
     left += setting.flow - released
 
     later = propose(river, releases, schedule, readings, at(now + 2))
-    expect later.filing.is_finished() and later.left_owing() == left
+    pending = later.filing.current.sum(order => order.correction)
+    expect later.account.owed == pending + left
+    if left >= 0 or pending <= 0 {
+      expect later.filing.is_finished() and later.left_owing() == left
+    } else {
+      // The plan is the one with no tolerance, and with any overrun written off.
+      opening_balance = river.opening_balance - min(later.account.owed, 0)
+      exact = River { ..river, opening_balance, tolerance: 0 }
+      expected = propose(exact, releases, schedule, readings, at(now + 2)).filing
+      expect later.filing.hours == expected.hours and later.filing.target == expected.target
+    }
   }
 }
 
