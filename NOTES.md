@@ -1,5 +1,13 @@
 # Notes
 
+## Open questions
+These were decided without the owner.
+
+- **Should a filed net cut stand if it ends by making water up?** A gate that's been held back for too
+  long may miss 60 units as it opens, and then make up 45. Say that an overrun of 3 is then tolerated.
+  If that net cut of 15 stood, it would make up 45 when 42 were owed, or a later run would change it with
+  no news, against rule 8. So the 45 become 42 at once. No request is cut for it.
+
 ## Rules that must always hold
 1. Wherever a filing stops, the river gets its minimum flow in every pending hour, and the gate is
    never told to pass more than it can.

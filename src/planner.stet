@@ -14,7 +14,8 @@ pub fn closing_hours(limits: Limits, flow: Int) -> Size {
 
 // `previous` is the setting in the hour before the first of `demand`, and `was_needed` is the flow
 // that the requests up to then needed in that hour. The pending orders play no part in the total,
-// so corrections that were filed earlier are replaced and never added to.
+// so corrections that were filed earlier are replaced and never added to. A
+// `tolerated_overrun` is one that `owed` leaves out.
 pub fn settings(
   limits: Limits,
   demand: [Flow],
@@ -22,6 +23,7 @@ pub fn settings(
   previous: Setting,
   was_needed: Flow,
   owed: Int,
+  tolerated_overrun: Int = 0,
 ) -> List<Setting> {
   proved require demand.size > closing_hours(limits, previous.flow)
   proved require previous.flow >= limits.minimum_flow - limits.max_hourly_change
@@ -45,7 +47,9 @@ pub fn settings(
     }
   }
 
-  claim if total_correction(result) < owed {
+  // A gate that's held back may also take back the tolerated overrun.
+  spec least = if previous.correction < 0 { min(owed, owed - tolerated_overrun) } else { owed }
+  claim if total_correction(result) < least {
     every i in 0..result.size { result[i].flow == gate.highest(i) }
   }
 
@@ -94,7 +98,17 @@ pub fn settings(
   proof if previous.correction >= 0 { smoothing.are_least(plan_reach, planned, demand, uncut, 0) }
   prove if previous.correction >= 0 { planned.sum() <= uncut.sum() }
 
-  flows = ranking.amend(demand, reach, planned.sum() + owed - uncut.sum())
+  var amount = planned.sum() + owed - uncut.sum()
+
+  // A gate that's held back may miss water and then catch up, so even a net cut can end by making
+  // water up. A later run would take a tolerated overrun out of that part. It's done now instead,
+  // so that the plan stands.
+  if previous.correction < 0 and tolerated_overrun > 0 {
+    draft = with_corrections(ranking.amend(demand, reach, amount), planned)
+    amount -= min(draft.sum(setting => max(setting.correction, 0)), tolerated_overrun)
+  }
+
+  flows = ranking.amend(demand, reach, amount)
   corrected = with_corrections(flows, planned)
   prove if previous.correction <= 0 and flows.sum() > planned.sum() + owed {
     every i in 0..flows.size { flows[i] <= planned[i] }

@@ -263,8 +263,10 @@ pub fn propose(
     }
   }
 
-  // Less is only made up if the gate is as far open as it can get for a whole day.
-  claim if succeeds and total_correction(result.filing.target) < due {
+  // Less is only made up if the gate is as far open as it can get for a whole day. But one that's
+  // held back may also take back a tolerated overrun.
+  spec least_due = if latest.correction < 0 { min(due, debt) } else { due }
+  claim if succeeds and total_correction(result.filing.target) < least_due {
     every hour: Hour {
       ahead = hour.since(first_open) + 1
       if 0 < ahead <= 24 {
@@ -351,14 +353,22 @@ pub fn propose(
   }
 
   ranking = Ranking.new(limits, releases, first_open, begun, filed)
-  var wanted =
-    planner.settings(limits, demand[begun.size..], ranking, previous, was_needed, to_correct)
+  tolerated_overrun = max(to_correct - account.owed, 0)
+  var wanted = planner.settings(
+    limits,
+    demand[begun.size..],
+    ranking,
+    previous,
+    was_needed,
+    to_correct,
+    tolerated_overrun,
+  )
   unmet = unmet_demand(limits, schedule.from, demand, begun, wanted)
 
   spec plan = wanted
 
   // This makes the proof that no less is made up quicker.
-  prove if total_correction(plan) < due {
+  prove if total_correction(plan) < least_due {
     every i in 0..24 { plan[i].flow == most_flow(limits, latest.flow, i + 1) }
   }
 

@@ -203,6 +203,63 @@ test "tolerated noise changes no filed plan, unless that would make up more than
   }
 }
 
+// An overrun cuts every request to nothing, until a reading is put right just before `first_open`.
+// That leaves `debt` for the pending hours, and a plan for it is filed.
+fn held_back_too_long(
+  take river: River,
+  releases: [Release],
+  first_open: Hour,
+  debt: Int,
+) -> (River, Schedule) {
+  var schedule = Schedule { ..empty_schedule(), opening_flow: river.limits.minimum_flow }
+  river.opening_balance = -10_000
+  write(edit schedule, propose(river, releases, schedule, Map(), at(1)).filing)
+  river.opening_balance += debt - propose(river, releases, schedule, Map(), first_open).account.owed
+  exact = River { ..river, tolerance: 0 }
+  write(edit schedule, propose(exact, releases, schedule, Map(), first_open).filing)
+  (river, schedule)
+}
+
+test "a gate that's catching up doesn't make up a tolerated overrun, though the net is a cut" {
+  releases = [release(10, 12, 60)]
+  tolerant = River { ..sample_river(), accounts_from: at(0), tolerance: 5 }
+  (before, filed) = held_back_too_long(tolerant, releases, at(10), -15)
+  expect filed.hourly(16)[10..].map(order => order.correction) == [-40, -20, 15, 15, 15, 0]
+
+  river = River { ..before, opening_balance: before.opening_balance - 3 }
+  var schedule = filed
+  write(edit schedule, propose(river, releases, schedule, Map(), at(10)).filing)
+  for first_open in 10..17 {
+    expect propose(river, releases, schedule, Map(), at(first_open)).filing.is_finished()
+  }
+
+  expect schedule.hourly(16)[10..].map(order => order.correction) == [-40, -20, 14, 14, 14, 0]
+}
+
+test "a plan for a gate that's catching up stands, whatever overrun is tolerated" (
+  small: SmallLimits,
+  wanted: [SmallRelease; 3],
+  cut: SmallFlow,
+  overrun: SmallFlow,
+) {
+  releases = wanted.map(row => row.release())
+  first_open = max(releases[0].from, at(1))
+  (before, filed) = held_back_too_long(small_river(small, 24), releases, first_open, -cut)
+
+  river = River { ..before, opening_balance: before.opening_balance - overrun }
+  var schedule = filed
+  steps = propose(river, releases, schedule, Map(), first_open).filing
+  write(edit schedule, steps)
+  for later in 0..30 {
+    expect propose(river, releases, schedule, Map(), first_open.plus(later)).filing.is_finished()
+  }
+
+  // The overrun only comes out of water that was to be made up.
+  for i, order in steps.current {
+    expect min(order.correction, 0) <= steps.target[i].correction <= order.correction
+  }
+}
+
 test "with a tolerance, the water that's released and what's left owing come to the plan's" (
   bad_hours: [BadHour; 10],
   tolerance: SmallFlow,
