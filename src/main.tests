@@ -1101,6 +1101,41 @@ test "every command refuses a bad tolerance, and names it" {
   })
 }
 
+// ## Bad readings
+
+// Files a flow of 30 from 04:00 until 12:00.
+fn file_for_mill() {
+  ask_for(20, 6, 14)
+  expect run_file().exit_code == 0
+}
+
+test "a wild reading cuts no request" {
+  from_midnight(() => {
+    file_for_mill()
+    gauge_reads(each(9999, 211), hour: 1)
+    expect run_plan().stdout == """
+      Releases against orders
+        from                  until                 units
+        2027-03-01T01:00:00Z  2027-03-01T02:00:00Z     10  bad reading, taken as released
+
+      Owed at 2027-03-01T02:00:00Z: 0
+
+      The pending orders need no changes.
+
+      """
+  })
+}
+
+test "a reading that's over by just twice the maximum flow is believed" {
+  from_midnight(() => {
+    file_for_mill()
+    gauge_reads(210, hour: 1)
+    shown = run_plan().stdout
+    expect shown.contains("{at(1)}  {at(2)}    200  over")
+    expect units_cut(shown) == 160 and units_listed(shown, "left owing") == -40
+  })
+}
+
 // ## Failures. The fake dam checks the rules at every write.
 
 test "a write to a busy scheduler is tried again, but not once its order has begun" {
