@@ -1136,6 +1136,63 @@ test "a reading that's over by just twice the maximum flow is believed" {
   })
 }
 
+// What the gauge does in one hour. Near the limit, it reads 200 above the order, give or take.
+type GaugeHour = as_ordered | silent | reads(u8) | near_limit(i8) | largest
+
+// The hours that "Releases against orders" gives this label.
+fn hours_labeled(report: Str, label: Str) -> List<Int> {
+  var labeled = List<Int>()
+  for row in report.lines().filter(line => line.ends_with(label)) {
+    span = row.words().filter_map(word => Hour.read(word)?.since(at(0)))
+    for hour in span[0]..span[1] { labeled.push(hour) }
+  }
+
+  labeled
+}
+
+fn without_unread_rows(ended: CommandResult) -> CommandResult {
+  rows = ended.stdout.lines().filter(line => not line.ends_with("reading, taken as released"))
+  CommandResult { ..ended, stdout: rows.join("\n") }
+}
+
+test "just the bad readings are labeled, and all else is as it would be with none for their hours" (
+  night: [GaugeHour; 6],
+  tolerance: u8?,
+) {
+  from_midnight(() => {
+    // The orders differ from hour to hour, and the first two have corrections.
+    Peers.owed_at_first = 30
+    tolerate("0", balance: 30)
+    ask_for(60, 6, 14)
+    expect run_file().exit_code == 0
+    tolerate("{tolerance else 0}", balance: 30)
+
+    var bad_hours = List<Int>()
+    for hour, behavior in night {
+      ordered = flow_at(Peers.orders, hour)
+      match behavior {
+        :as_ordered => {}
+        :silent => Peers.unread.push(hour)
+        :reads(units) => Peers.mishaps[hour] = units
+        :near_limit(offset) => Peers.mishaps[hour] = ordered + 200 + offset
+        :largest => Peers.mishaps[hour] = 10_000_000_000
+      }
+
+      if (Peers.mishaps.get(hour) else ordered) > ordered + 200 { bad_hours.push(hour) }
+    }
+
+    set_time(6)
+    (planned, delivered) = (run_plan(), run_deliveries())
+    expect planned.exit_code == 0 and delivered.exit_code == 0
+    expect hours_labeled(planned.stdout, "bad reading, taken as released") == bad_hours
+    expect hours_labeled(planned.stdout, "no reading, taken as released") == Peers.unread
+
+    Peers.unread.extend(bad_hours)
+    expect without_unread_rows(run_plan()) == without_unread_rows(planned)
+    expect run_deliveries() == delivered
+  })
+}
+
 // ## Failures. The fake dam checks the rules at every write.
 
 test "a write to a busy scheduler is tried again, but not once its order has begun" {
