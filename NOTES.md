@@ -32,6 +32,7 @@ These were decided without the owner.
 12. Where all priorities are equal, they make no difference to the orders.
 13. No water is forgotten. What isn't corrected stays owed, to the unit, and the report says so.
 14. With no tolerance, or with 0, all that's owed is corrected, as far as the limits and requests allow.
+15. A bad reading gives the same orders, balance and deliveries as no reading.
 
 ## Other rules
 - The services are as README.md defines them. The scheduler must refuse an hour that has begun, since

@@ -40,6 +40,11 @@ Each run compares what's owed, after the corrections that have begun, with the n
 
 So with a tolerance of 5, a release that's 5 short changes no orders, but if the next is 1 short, all 6 are made up. If a release then runs 2 over before that correction begins, it shrinks to 4. A change to the requests is planned however small it is. "Releases against orders", the "Owed at" line and `deliveries` count every unit.
 
+## Bad readings
+A reading is *bad* if it exceeds its hour's ordered flow by more than twice the maximum flow. In all three commands it counts just as no reading does, until it's put right, so its hour is taken to have run as ordered. "Releases against orders" labels it "bad reading, taken as released".
+
+A wrong reading within that limit is believed. With an order for 10 and a maximum of 100, a reading of 211 is bad, but one of 210 is an overrun of 200, and requests are cut to take it back.
+
 ## Priorities
 An hour's water for requests is its ordered flow, less the minimum flow and any positive correction. It goes to the requests that leave the gate in that hour, most senior first, each up to its flow. Where it runs out within a priority, those requests share in proportion to their flows, rounded down, and the units left go one each, in line order, to those still short. What no request takes is credited to nobody.
 
@@ -62,7 +67,7 @@ An overrun is taken from the most junior priority first, however far ahead its r
 |-|-|
 | `released` | passed in hours that are over. What the gauge read above the minimum flow is shared by the same rule, up to each ordered share. |
 | `missed` | were ordered for those hours, but didn't pass. They stay missed after they're made up. |
-| `unread` | were ordered for hours that are over, but have no reading or are before `accounts_from`. |
+| `unread` | were ordered for hours that are over, but have no reading or a bad one, or are before `accounts_from`. |
 | `to_come` | are ordered for the hour in progress and later ones. |
 | `not_ordered` | no filed order covers. |
 
@@ -73,7 +78,7 @@ Gauges drop old readings, so move `accounts_from` on before yours drops that hou
 
     Owed at 2027-03-01T05:00:00Z: 20
 
-That's the opening balance plus what's owed for the hours that are over, without the present hour's correction. Copy the hour to `accounts_from` and the figure to `opening_balance`, both from the same report. It changes no orders, even while a correction is pending or under way, and the next report lists the figure as "brought forward". A reading for an earlier hour no longer counts if it arrives or changes afterward, so first look for hours with "no reading".
+That's the opening balance plus what's owed for the hours that are over, without the present hour's correction. Copy the hour to `accounts_from` and the figure to `opening_balance`, both from the same report. It changes no orders, even while a correction is pending or under way, and the next report lists the figure as "brought forward". A reading for an earlier hour no longer counts if it arrives or changes afterward, so first look for hours with "no reading" or "bad reading".
 
 To write off all that's owed, set `opening_balance` to 0 and `accounts_from` to the first hour that's more than 5 minutes off, and file with no `tolerance`, which could leave a small cut pending. If the gate was open for a correction, do that again once it has closed, or what passed meanwhile is taken from later requests.
 

@@ -3,7 +3,7 @@ import ./hours { Hour }
 import ./river { Balance, Flow }
 import ./schedule { Setting }
 
-// `released` is none if the hour isn't over, or the gauge has no reading for it.
+// `released` is none if the hour isn't over, or the gauge has no reading for it, or a bad one.
 pub data Entry { hour: Hour, setting: Setting, released: Flow? }
 
 // An hour with no reading is taken to have run as ordered. Taking it as missed would release its

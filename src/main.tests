@@ -491,12 +491,12 @@ test "the earliest requested hours go short first" {
 
 test "a request that's withdrawn while it's held back doesn't open the gate" {
   with_dam(() => {
-    wait(1h)
-    Peers.mishaps[9] = 350
+    wait(2h)
+    for hour in [9, 10] { Peers.mishaps[hour] = 180 }
     write_file("requests.csv", "{header}mill,{at(18)},{at(20)},90\n")
     expect run_file().exit_code == 0
 
-    wait(6h)
+    wait(5h)
     write_file("requests.csv", header)
     expect run_file().exit_code == 0
     expect ordered_flows(16, 6) == [46, 26, 10, 10, 10, 10]

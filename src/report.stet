@@ -36,14 +36,15 @@ fn findings_section(title: Str, findings: [Finding]) -> Text {
   section(title, rows, [:left, :left, :right])
 }
 
-fn releases_section(entries: [Entry], this_hour: Hour) -> Text {
+fn releases_section(entries: [Entry], bad_hours: Set<Hour>, this_hour: Hour) -> Text {
   var findings = List<Finding>()
   for entry in entries {
     shortfall = entry.shortfall()
     if shortfall > 0 { note(edit findings, entry.hour, shortfall, "short") }
     if shortfall < 0 { note(edit findings, entry.hour, -shortfall, "over") }
     if entry.released is none and entry.hour < this_hour {
-      note(edit findings, entry.hour, entry.setting.flow, "no reading, taken as released")
+      reason = if bad_hours.has(entry.hour) { "bad reading" } else { "no reading" }
+      note(edit findings, entry.hour, entry.setting.flow, "{reason}, taken as released")
     }
   }
 
@@ -130,12 +131,17 @@ fn changes_section(filing: Filing) -> Text {
 }
 
 // The part of the report that can be given even if nothing can be proposed.
-pub fn describe_past(books: Ledger, this_hour: Hour) -> Text {
-  releases_section(books.entries, this_hour) + balance_line(books, this_hour)
+pub fn describe_past(books: Ledger, bad_hours: Set<Hour>, this_hour: Hour) -> Text {
+  releases_section(books.entries, bad_hours, this_hour) + balance_line(books, this_hour)
 }
 
-pub fn describe(proposal: Proposal, releases: [Release], this_hour: Hour) -> Text {
-  describe_past(proposal.books, this_hour)
+pub fn describe(
+  proposal: Proposal,
+  releases: [Release],
+  bad_hours: Set<Hour>,
+  this_hour: Hour,
+) -> Text {
+  describe_past(proposal.books, bad_hours, this_hour)
     + account_section(proposal.books.opening_balance, proposal.account, proposal.filing)
     + unmet_section(proposal.unmet)
     + shortages_section(proposal.unmet, releases)

@@ -6,7 +6,12 @@ import ./schedule { Schedule, Setting }
 
 fn report_at_14(releases: [Release], readings: Map<Hour, Flow>) -> Text {
   idle = Schedule { from: at(9), opening_flow: 10, orders: Map() }
-  describe(proposal.propose(sample_river(), releases, idle, readings, at(15)), releases, at(14))
+  describe(
+    proposal.propose(sample_river(), releases, idle, readings, at(15)),
+    releases,
+    Set(),
+    at(14),
+  )
 }
 
 test "a quiet day takes two lines" {
@@ -91,7 +96,7 @@ test "the orders that are shown are the ones that end up pending" (
     releases = wanted.map(small => small.release())
     readings = Map.of_pairs([(at(9), Flow(released))])
     var proposed = proposal.propose(sample_river(), releases, schedule, readings, at(15))
-    shown = orders_shown(describe(proposed, releases, at(14))) else copy schedule.orders
+    shown = orders_shown(describe(proposed, releases, Set(), at(14))) else copy schedule.orders
     while proposed.filing.next_order() is some(order) {
       schedule.orders[order.hour] = order.setting
     }
@@ -170,7 +175,7 @@ test "moving the accounts on makes no difference to the orders, then or later" (
     if shift.wanted is some(rows) { releases = rows.filter_map(row => row?.release()) }
     if shift.moves_accounts {
       before = propose_at(now, first_open, moved, releases, schedule, readings)
-      moved = moved_on(describe(before, releases, at(now)), river.tolerance)
+      moved = moved_on(describe(before, releases, Set(), at(now)), river.tolerance)
     }
 
     var steps = propose_at(now, first_open, moved, releases, schedule, readings).filing
