@@ -14,6 +14,8 @@ pub shared type FakeDam {
   pub mishaps: Map<Int, Int> = Map(),
   // The gauge has no reading for these hours.
   pub unread: List<Int> = [],
+  // The JSON that it sends as `released` for these hours, whatever left.
+  pub raw_readings: Map<Int, Text> = Map(),
   pub owed_at_first: Int = 0,
   // The gauge has dropped its readings from before this hour.
   pub oldest_reading: Int = 0,
@@ -56,7 +58,8 @@ fn FakeDam.list_releases(self, from: Int, until: Int) -> FakeResponse {
   for hour in max(from, @oldest_reading)..until {
     if @unread.has(hour) { continue }
     released = @mishaps.get(hour) else flow_at(@orders, hour)
-    listed.push(json.object().put("hour", "{at(hour)}").put("released", released).finish())
+    sent = @raw_readings.get(hour) else "{released}"
+    listed.push(json.object().put("hour", "{at(hour)}").raw("released", sent).finish())
   }
 
   FakeResponse { body: json.object().raw_list("readings", listed).finish() }

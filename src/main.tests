@@ -1136,6 +1136,47 @@ test "a reading that's over by just twice the maximum flow is believed" {
   })
 }
 
+test "a garbled reading doesn't stop deliveries or a cancellation" {
+  from_midnight(() => {
+    file_for_mill()
+    Peers.raw_readings[4] = each("-1", "4.5", "null", `"ERR"`, "10000000001")
+    set_time(5)
+    expect run_deliveries() == statement(["2,mill,99,160,0,0,20,140,0"])
+
+    write_file("requests.csv", header)
+    ended = run_file()
+    expect ended.exit_code == 0 and ordered_flows(5, 9) == [30] + List.filled(8, 10)
+    expect ended.stdout.contains("{at(4)}  {at(5)}     30  bad reading, taken as released")
+  })
+}
+
+test "a reply with a repeated hour, a missing field or an unreadable hour stops every command" {
+  garbled = `{"hour": "2027-03-01T04:00:00Z", "released": -1}`
+  good = `{"hour": "2027-03-01T04:00:00Z", "released": 30}`
+  from_midnight(() => {
+    file_for_mill()
+    write_file("requests.csv", header)
+    set_time(5)
+    listed = each(
+      "{garbled}, {good}",
+      "{good}, {garbled}",
+      "{garbled}, {garbled}",
+      `{"hour": "2027-03-01T04:00:00Z"}`,
+      `{"released": 30}`,
+      `{"hour": "dawn", "released": -1}`,
+    )
+    set_peer_behavior("gauge", Behavior { body: "\{\"readings\": [{listed}]\}" })
+
+    version = Peers.version
+    for ended in [run_plan(), run_file(), run_deliveries()] {
+      expect ended.exit_code == 3 and ended.stdout == ""
+      expect ended.stderr.contains("can't read the gauge")
+    }
+
+    expect Peers.version == version
+  })
+}
+
 // What the gauge does in one hour. Near the limit, it reads 200 above the order, give or take.
 type GaugeHour = as_ordered | silent | reads(u8) | near_limit(i8) | largest
 
