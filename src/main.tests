@@ -1,5 +1,6 @@
 // These tests run the real main against a fake dam, on a simulated network and clock. Each begins
 // at 09:00, which is `at(9)`.
+import json
 import random
 import tasks
 import server/scenarios {
@@ -1178,7 +1179,35 @@ test "a reply with a repeated hour, a missing field or an unreadable hour stops 
 }
 
 // What the gauge does in one hour. Near the limit, it reads 200 above the order, give or take.
-type GaugeHour = as_ordered | silent | reads(u8) | near_limit(i8) | largest
+type GaugeHour = as_ordered | silent | reads(u8) | near_limit(i8) | largest | garbled(Garble)
+
+// Every kind of JSON value that isn't a whole number from 0 to 10,000,000,000.
+type Garble =
+  | negative(u64)
+  | too_large(u64)
+  | overflowing(u8)
+  | fraction(u8, zeros: u8)
+  | quoted(u8, zeros: u8)
+  | text(Text)
+  | flag(Bool)
+  | null
+  | list(u8, depth: u8)
+  | object(u8)
+
+fn Garble.sent(self) -> Text {
+  match self {
+    :negative(units) => "{-1 - i128(units)}"
+    :too_large(units) => "{10_000_000_001 + i128(units)}"
+    :overflowing(power) => "1e{11 + 4 * Int(power)}"
+    :fraction(units, zeros) => "{units}.{"0".repeat(zeros)}1"
+    :quoted(units, zeros) => json.quote("{units}.{"0".repeat(zeros)}".trim_suffix("."))
+    :text(words) => json.quote(words)
+    :flag(value) => "{value}"
+    :null => "null"
+    :list(units, depth) => "{"[".repeat(depth)}[{units}]{"]".repeat(depth)}"
+    :object(units) => json.object().put("released", units).finish()
+  }
+}
 
 // The hours that "Releases against orders" gives this label.
 fn hours_labeled(report: Str, label: Str) -> List<Int> {
@@ -1217,9 +1246,11 @@ test "just the bad readings are labeled, and all else is as it would be with non
         :reads(units) => Peers.mishaps[hour] = units
         :near_limit(offset) => Peers.mishaps[hour] = ordered + 200 + offset
         :largest => Peers.mishaps[hour] = 10_000_000_000
+        :garbled(garble) => Peers.raw_readings[hour] = garble.sent()
       }
 
-      if (Peers.mishaps.get(hour) else ordered) > ordered + 200 { bad_hours.push(hour) }
+      is_wild = (Peers.mishaps.get(hour) else ordered) > ordered + 200
+      if is_wild or behavior is :garbled(_) { bad_hours.push(hour) }
     }
 
     set_time(6)
