@@ -51,8 +51,9 @@ These were decided without the owner.
 - An hour that begins within 5 minutes, by the scheduler's clock, is treated as begun. An approval
   lapses 2 minutes before the plan's first hour, and no order is sent within 2 minutes of its own.
 - A call to the scheduler is given up after 30 seconds, retries included.
-- A reply stops the run if it lacks a field, has two orders or two readings for one hour, or has an
-  order from before the hour that was asked for.
+- A reply stops the run if it lacks a field, has an hour that can't be read, has two orders or two
+  readings for one hour, even bad ones, or has an order from before the hour that was asked for.
+- A reading of `30.0` or `3e1` is the whole number 30. One in quotes, such as `"30"`, is bad.
 - The hourly change is measured between orders, and not from what the gauge read.
 - An overrun is taken from the most junior priority first, however far ahead its requests are, and from
   the next only when leaving them out altogether isn't enough. Within a priority, the earliest hours go

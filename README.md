@@ -41,7 +41,7 @@ Each run compares what's owed, after the corrections that have begun, with the n
 So with a tolerance of 5, a release that's 5 short changes no orders, but if the next is 1 short, all 6 are made up. If a release then runs 2 over before that correction begins, it shrinks to 4. A change to the requests is planned however small it is. "Releases against orders", the "Owed at" line and `deliveries` count every unit.
 
 ## Bad readings
-A reading is *bad* if it exceeds its hour's ordered flow by more than twice the maximum flow. In all three commands it counts just as no reading does, until it's put right, so its hour is taken to have run as ordered. "Releases against orders" labels it "bad reading, taken as released".
+A reading is *bad* if it exceeds its hour's ordered flow by more than twice the maximum flow, or if its `released` isn't a whole number from 0 to 10,000,000,000. In all three commands it counts just as no reading does, until it's put right, so its hour is taken to have run as ordered. "Releases against orders" labels it "bad reading, taken as released".
 
 A wrong reading within that limit is believed. With an order for 10 and a maximum of 100, a reading of 211 is bad, but one of 210 is an overrun of 200, and requests are cut to take it back.
 

@@ -1,9 +1,10 @@
 // The gauge below the dam, which says how much water really left in each hour.
 import error
-import json { Json }
+import json { Json, RawJson }
 import web
 import ./hours { Hour }
-import ./river { Flow }
+import ./river { Flow, max_units }
+import ./screening { Reading }
 
 pub type Gauge { api: web.Client }
 
@@ -11,24 +12,31 @@ pub fn at(url: Url) -> Gauge {
   Gauge { api: web.Client { site: web.site(url), retry: web.Retry {} } }
 }
 
-data Reading { hour: Hour, released: Flow }
-data Readings is Json { readings: List<Reading> }
+// `released` has to be there, but may be any value, so that one garbled hour can't stop the run.
+data Row { hour: Hour, released: RawJson }
+data Readings is Json { readings: List<Row> }
+
+fn Row.reading(self) -> Reading {
+  sent = json.parse(@released.text()) catch _ { return :garbled }
+
+  // `decimal` would also take a long number in quotes.
+  if sent.root().value() is not :number(_) { return :garbled }
+  :units(sent.root().decimal(0, max_units, places: 0) catch _ { return :garbled })
+}
 
 // Whether these are all of the readings that were sent for the period, and no others.
-spec fn has_just(released: Map<Hour, Flow>, sent: [Reading], from: Hour, until: Hour) -> Bool {
-  (every reading in sent {
-    if from <= reading.hour and reading.hour < until {
-      released.get(reading.hour) == reading.released
-    }
+spec fn has_just(released: Map<Hour, Reading>, sent: [Row], from: Hour, until: Hour) -> Bool {
+  (every row in sent {
+    if from <= row.hour and row.hour < until { released.get(row.hour) == row.reading() }
   })
     and every hour, _ in released {
-      from <= hour and hour < until and any reading in sent { reading.hour == hour }
+      from <= hour and hour < until and any row in sent { row.hour == hour }
     }
 }
 
 // `until` mustn't be later than the present hour, since a reading of part of an hour would look
 // like a shortfall.
-pub fn Gauge.readings(self, from: Hour, until: Hour) -> Map<Hour, Flow> {
+pub fn Gauge.readings(self, from: Hour, until: Hour) -> Map<Hour, Reading> {
   // A real gauge may refuse an empty period.
   claim if until <= from { succeeds and web.Client.get_json<Readings> never called }
   claim if succeeds and until <= from { result.is_empty() }
@@ -38,16 +46,16 @@ pub fn Gauge.readings(self, from: Hour, until: Hour) -> Map<Hour, Flow> {
     }
   }
 
-  var released = Map<Hour, Flow>()
+  var released = Map<Hour, Reading>()
   if until <= from { return released }
 
   reply = @api.get_json<Readings>("/releases?from={from}&until={until}")
-  for i, reading in reply.readings {
+  for i, row in reply.readings {
     invariant has_just(released, reply.readings[..i], from, until)
 
-    if reading.hour < from or reading.hour >= until { continue }
-    if released.has(reading.hour) { fail error.other("it has two readings for {reading.hour}") }
-    released[reading.hour] = reading.released
+    if row.hour < from or row.hour >= until { continue }
+    if released.has(row.hour) { fail error.other("it has two readings for {row.hour}") }
+    released[row.hour] = row.reading()
   }
 
   released

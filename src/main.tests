@@ -1151,6 +1151,20 @@ test "a garbled reading doesn't stop deliveries or a cancellation" {
   })
 }
 
+test "a whole number is only garbled if it's out of range, however it's written" {
+  from_midnight(() => {
+    (sent, units) = each(("20.0", 20), ("2e1", 20), ("0", 0), ("10000000000", 10_000_000_000))
+    unlimited = river_json.replace("100", "10000000000")
+    write_file("river.json", unlimited.replace("{at(9)}", "{at(0)}"))
+    Peers.raw_readings[0] = sent
+    set_time(1)
+    expect run_plan().stdout.contains("Owed at {at(1)}: {10 - units}\n")
+
+    Peers.raw_readings[0] = "10000000001"
+    expect run_plan().stdout.contains("bad reading")
+  })
+}
+
 test "a reply with a repeated hour, a missing field or an unreadable hour stops every command" {
   garbled = `{"hour": "2027-03-01T04:00:00Z", "released": -1}`
   good = `{"hour": "2027-03-01T04:00:00Z", "released": 30}`

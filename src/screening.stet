@@ -3,14 +3,18 @@ import ./hours { Hour }
 import ./river { Flow }
 import ./schedule { Schedule }
 
+// A reading is garbled if it isn't a whole number in the range of a flow.
+pub type Reading = units(Flow) | garbled
+
 pub data Screened { believed: Map<Hour, Flow>, bad_hours: Set<Hour> }
 
-pub fn screen(sent: Map<Hour, Flow>, schedule: Schedule, maximum_flow: Flow) -> Screened {
+pub fn screen(sent: Map<Hour, Reading>, schedule: Schedule, maximum_flow: Flow) -> Screened {
   require every hour, _ in sent { hour >= schedule.from }
 
-  // A reading is believed, as it is, unless it's over its order by more than twice the maximum.
+  // A reading is believed, as it is, unless it's garbled, or is over its hour's order by more than
+  // twice the maximum flow.
   claim every hour: Hour {
-    if sent.get(hour) is some(released)
+    if sent.get(hour) is some(:units(released))
         and released <= schedule.setting_at(hour).flow + 2 * maximum_flow {
       result.believed.get(hour) == released and not result.bad_hours.has(hour)
     } else {
@@ -21,8 +25,9 @@ pub fn screen(sent: Map<Hour, Flow>, schedule: Schedule, maximum_flow: Flow) -> 
   latest = sent.keys().max() else schedule.from
   ordered = schedule.hourly(latest.since(schedule.from) + 1)
   var believed = Map<Hour, Flow>(), bad_hours = Set<Hour>()
-  for hour, released in sent {
-    if released - ordered[hour.since(schedule.from)].flow <= 2 * maximum_flow {
+  for hour, reading in sent {
+    if reading is :units(released)
+        and released - ordered[hour.since(schedule.from)].flow <= 2 * maximum_flow {
       believed[hour] = released
     } else {
       bad_hours.add(hour)
