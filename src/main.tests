@@ -1134,6 +1134,7 @@ test "a reading that's over by just twice the maximum flow is believed" {
     shown = run_plan().stdout
     expect shown.contains("{at(1)}  {at(2)}    200  over")
     expect units_cut(shown) == 160 and units_listed(shown, "left owing") == -40
+    expect shown.ends_with(stuck_warning(210, hour: 1, ordered: 10))
   })
 }
 
@@ -1276,6 +1277,47 @@ test "just the bad readings are labeled, and all else is as it would be with non
     Peers.unread.extend(bad_hours)
     expect without_unread_rows(run_plan()) == without_unread_rows(planned)
     expect run_deliveries() == delivered
+  })
+}
+
+// ## A stuck gate or gauge
+
+fn stuck_warning(released: Int, hour: Int, ordered: Int) -> Text {
+  "Warning: the gate or the gauge may be stuck. "
+    + "The gauge read {released} for {at(hour)}, but {ordered} was ordered.\n"
+}
+
+// The gate is ordered to 30 at 02:00, 50 at 03:00 and 70 from 04:00, but stays at 10 until 04:00.
+fn have_the_gate_stick() {
+  ask_for(60, 6, 14)
+  expect run_file().exit_code == 0
+  for hour in [2, 3] { Peers.mishaps[hour] = 10 }
+}
+
+test "the operator is warned of a stuck gate before being asked to open it further" {
+  from_midnight(() => {
+    have_the_gate_stick()
+    set_time(3)
+    expect not run_plan().stdout.contains("Warning")
+
+    set_time(4)
+    shown = run_plan().stdout
+    expect changes(shown) == [(5, 90, 20), (6, 100, 30), (7, 80, 10)]
+    expect shown.ends_with(stuck_warning(10, hour: 3, ordered: 50))
+    expect run_file().stdout.starts_with("{shown}File these orders?")
+    expect ordered_flows(5, 4) == [90, 100, 80, 70]
+  })
+}
+
+test "the warning stays until a later reading is believed" {
+  from_midnight(() => {
+    have_the_gate_stick()
+    set_time(5)
+    expect not run_plan().stdout.contains("Warning")
+
+    sent: Str? = each(none, "9999", "-1")
+    if sent is some(bad) { Peers.raw_readings[4] = bad } else { Peers.unread.push(4) }
+    expect run_plan().stdout.ends_with(stuck_warning(10, hour: 3, ordered: 50))
   })
 }
 
