@@ -1193,6 +1193,14 @@ test "a reply with a repeated hour, a missing field or an unreadable hour stops 
   })
 }
 
+// The night's orders differ from hour to hour, and some have corrections.
+fn file_uneven_orders() {
+  Peers.owed_at_first = 30
+  open_accounts(0, 30)
+  ask_for(60, 6, 14)
+  expect run_file().exit_code == 0
+}
+
 // What the gauge does in one hour. Near the limit, it reads 200 above the order, give or take.
 type GaugeHour = as_ordered | silent | reads(u8) | near_limit(i8) | largest | garbled(Garble)
 
@@ -1245,11 +1253,7 @@ test "just the bad readings are labeled, and all else is as it would be with non
   tolerance: u8?,
 ) {
   from_midnight(() => {
-    // The orders differ from hour to hour, and the first two have corrections.
-    Peers.owed_at_first = 30
-    tolerate("0", balance: 30)
-    ask_for(60, 6, 14)
-    expect run_file().exit_code == 0
+    file_uneven_orders()
     tolerate("{tolerance else 0}", balance: 30)
 
     var bad_hours = List<Int>()
@@ -1318,6 +1322,43 @@ test "the warning stays until a later reading is believed" {
     sent: Str? = each(none, "9999", "-1")
     if sent is some(bad) { Peers.raw_readings[4] = bad } else { Peers.unread.push(4) }
     expect run_plan().stdout.ends_with(stuck_warning(10, hour: 3, ordered: 50))
+  })
+}
+
+// How far a reading is from its order. One that comes out negative is garbled.
+type Deviation = Int where -25 <= it <= 25
+
+test "a report ends with a warning just if the latest good reading is over 20 from its order" (
+  night: [(Deviation, Bool)?; 6],
+  skipped_hours: u8,
+  tolerance: u8?,
+  is_late: Bool,
+) {
+  from_midnight(() => {
+    file_uneven_orders()
+    accounts_from = skipped_hours % 7
+    tolerate("{tolerance else 0}", accounts_from)
+
+    var warning = ""
+    for hour, behavior in night {
+      some((deviation, is_wild)) = behavior else {
+        Peers.unread.push(hour)
+        continue
+      }
+
+      ordered = flow_at(Peers.orders, hour)
+      released = if is_wild { 9999 } else { ordered + deviation }
+      Peers.mishaps[hour] = released
+      if hour >= accounts_from and released >= 0 and not is_wild {
+        warning = if deviation.abs() > 20 { stuck_warning(released, hour, ordered) } else { "" }
+      }
+    }
+
+    set_time(6, if is_late { 57m } else { 10m })
+    ended = run_plan()
+    expect ended.exit_code == 0 and ended.stdout.ends_with("\n{warning}")
+    expect not ended.stdout.trim_suffix(warning).contains("Warning")
+    expect run_file("no\n").stdout.starts_with(ended.stdout)
   })
 }
 
