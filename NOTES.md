@@ -7,6 +7,8 @@ These were decided without the owner.
   long may miss 60 units as it opens, and then make up 45. Say that an overrun of 3 is then tolerated.
   If that net cut of 15 stood, it would make up 45 when 42 were owed, or a later run would change it with
   no news, against rule 8. So the 45 become 42 at once. No request is cut for it.
+- **Should a schedule that's refused as unsafe get the warning of a stuck gate too?** The warning ends
+  "the plan's report", and there's no plan then, so it's left out. The shortfalls are still listed.
 
 ## Rules that must always hold
 1. Wherever a filing stops, the river gets its minimum flow in every pending hour, and the gate is

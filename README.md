@@ -45,6 +45,13 @@ A reading is *bad* if it exceeds its hour's ordered flow by more than twice the 
 
 A wrong reading within that limit is believed. With an order for 10 and a maximum of 100, a reading of 211 is bad, but one of 210 is an overrun of 200, and requests are cut to take it back.
 
+## A stuck gate or gauge
+`plan` and `file` look at the latest hour since `accounts_from` that's over and has a reading that isn't bad. If that differs from the hour's ordered flow by more than the largest hourly change, either way, the plan's report ends with a line such as this, before any prompt:
+
+    Warning: the gate or the gauge may be stuck. The gauge read 10 for 2027-03-01T03:00:00Z, but 50 was ordered.
+
+It's there whatever the tolerance, and even if no changes are needed. It changes no order and no exit code, so look at the gate and the gauge before you approve. A stuck gate is ordered further and further open, and the river would rise at once if it came free. A stuck gauge has the same water ordered again and again.
+
 ## Priorities
 An hour's water for requests is its ordered flow, less the minimum flow and any positive correction. It goes to the requests that leave the gate in that hour, most senior first, each up to its flow. Where it runs out within a priority, those requests share in proportion to their flows, rounded down, and the units left go one each, in line order, to those still short. What no request takes is credited to nobody.
 

@@ -412,8 +412,9 @@ test "a missed release is made up once, though the command is run every hour" {
     miss_a_release()
     expect run_file().stdout.contains("{at(12)}  {at(13)}     45  short")
     expect ordered_flows(14, 4) == [51, 32, 12, 10]
-    for _ in 0..6 {
-      expect run_file("").stdout.ends_with("The pending orders need no changes.\n")
+    for hour in 13..19 {
+      warning = if hour == 13 { stuck_warning(5, hour: 12, ordered: 50) } else { "" }
+      expect run_file("").stdout.ends_with("The pending orders need no changes.\n{warning}")
       wait(1h)
     }
 

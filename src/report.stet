@@ -5,6 +5,7 @@ import ./hours { Hour }
 import ./ledger { Account, Entry, Ledger }
 import ./proposal { Obstacle, Proposal, Unmet }
 import ./requests { Release }
+import ./river { Limits }
 import ./roster { Roster }
 import ./sharing
 
@@ -130,6 +131,18 @@ fn changes_section(filing: Filing) -> Text {
   section("Proposed orders (* is a change)", rows, [:left, :right, :right, :right])
 }
 
+// If a gate that's stuck this far from its order comes free, the river changes faster than it may.
+fn stuck_warning(entries: [Entry], limits: Limits) -> Text {
+  for entry in reverse entries {
+    released = entry.released else continue
+    if entry.shortfall().abs() <= limits.max_hourly_change { break }
+    return "Warning: the gate or the gauge may be stuck. "
+      + "The gauge read {released} for {entry.hour}, but {entry.setting.flow} was ordered.\n"
+  }
+
+  ""
+}
+
 // The part of the report that can be given even if nothing can be proposed.
 pub fn describe_past(books: Ledger, bad_hours: Set<Hour>, this_hour: Hour) -> Text {
   releases_section(books.entries, bad_hours, this_hour) + balance_line(books, this_hour)
@@ -146,4 +159,5 @@ pub fn describe(
     + unmet_section(proposal.unmet)
     + shortages_section(proposal.unmet, releases)
     + changes_section(proposal.filing)
+    + stuck_warning(proposal.books.entries, proposal.filing.limits)
 }
