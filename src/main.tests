@@ -864,6 +864,34 @@ test "every command refuses a bad priority or heading, and names its line" {
   })
 }
 
+// Asks for more than the gate can pass, with this after the four columns of each line.
+fn ask_with_more_columns(headings: Str, for_mill: Str, for_orchards: Str) {
+  rows = "mill,{at(10)},{at(14)},60,{for_mill}\norchards,{at(13)},{at(17)},60,{for_orchards}\n"
+  write_file("requests.csv", "point,from,until,flow,{headings}\n{rows}")
+}
+
+test "every command refuses a heading that may be a mistyped priority, and names it" {
+  from_midnight(() => {
+    heading = each("prio", "priority\u{a0}")
+    ask_with_more_columns(heading, "1", "2")
+    expect refusal_by_all()
+      == "reservoir: requests.csv: line 1: the heading `{heading}` may be a mistake for `priority`, so rename it or add a `priority` column\n"
+  })
+}
+
+test "a column is ignored if it's beside priority, or has no heading" {
+  from_midnight(() => {
+    ask_with_more_columns("priority,note", "1,2", "2,urgent")
+    expect who_goes_short(run_plan().stdout)
+      == ["3 orchards {at(13)} {at(17)} 120 above the maximum flow"]
+    ask_with_more_columns("", "", "")
+    expect who_goes_short(run_plan().stdout) == [
+      "2 mill {at(10)} {at(14)} 60 above the maximum flow",
+      "3 orchards {at(13)} {at(17)} 60 above the maximum flow",
+    ]
+  })
+}
+
 test "deliveries refuses the dates and totals that plan does" {
   from_midnight(() => {
     ask_for(10_000_000_000, 12, 13)
