@@ -81,3 +81,44 @@ test "a priority heading that's misspelled by case or spaces isn't ignored" {
     mistake: :bad_heading,
   }
 }
+
+// A slip puts other text in place of some letters of "priority".
+type Heading = empty | other(Text) | slip(at: u8, dropped: u8, added: Text)
+
+fn Heading.typed(self) -> Text {
+  match self {
+    :empty => ""
+    :other(name) => name
+    :slip(position, dropped, added) => {
+      start = position % 9
+      "{"priority"[..start]}{added}{"priority"[min(start + dropped % 9, 8)..]}"
+    }
+  }
+}
+
+test "whatever a column of priorities is headed, it's read or the heading is named" (
+  headings: List<Heading>,
+  comes_first: Bool,
+) {
+  usual: List<Text> = ["point", "from", "until", "flow"]
+  more = Set.of(headings.map(heading => heading.typed())).filter(name => not usual.has(name))
+  var names = usual, cells: List<Text> = ["mill", "{at(4)}", "{at(5)}", "60"]
+  for name in more {
+    position = if comes_first { 0 } else { names.size }
+    names.insert(position, name)
+    cells.insert(position, "1")
+  }
+
+  var file = csv.Writer.for_programs(',')
+  file.write_row(names)
+  file.write_row(cells)
+
+  headed = more.filter(name => name != "")
+  releases = parse(file.take_text(), sample_river()) catch e {
+    expect headed.any(name => name != "priority")
+    expect headed.has("priority") or headed.all(name => "{e}".contains("`{name}`"))
+    return
+  }
+
+  expect releases[0].priority == if headed.is_empty() { 99 } else { 1 }
+}
