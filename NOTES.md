@@ -71,7 +71,7 @@ These were decided without the owner.
   gate can reach, and the rest follows at once, like a shortfall, even if they're over.
 - A debt of more than 10,000,000,000 units is reported truly, but can't be brought forward, so the
   accounts can't move on until it's smaller.
-- A `priority` heading with spaces around it is refused, like one with capital letters.
+- A `priority` heading with capital letters or spaces around it is refused, even beside the real one.
 - What a cut ramp would have passed counts as taken back only while its request is still listed.
 - Water that passes while the gate ramps for a request is planned, and isn't taken back later.
 - Requested water that was never ordered, because it was too late, too soon or too much, is reported

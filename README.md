@@ -20,7 +20,7 @@ This uses a stand-in for the two services, whose gauge reports a shortfall of 6 
 Flows are whole units of water per hour. Times are RFC 3339, on a whole hour of UTC.
 
 - **RIVER** ([example](demo/river.json)) has the limits, each point's travel time in whole hours, and `accounts_from`, the first hour whose release is checked. It may have an `opening_balance`: the whole units that were owed when that hour began, negative for an overrun, and at most 10,000,000,000 either way. That's 0 if it's left out, and has to be 0 while `accounts_from` is later than the hour in progress. It may also have a [`tolerance`](#tolerance).
-- **REQUESTS** ([example](demo/requests.csv)) has a row for each request: `flow` is wanted at `point` from `from` up to `until`. List all that still stand, since one that's left out has its pending orders canceled. `until` can be at most 366 days after the start of the hour in progress, by the scheduler's clock. It may have a `priority` column, in lower case: a whole number from 1, the most senior, to 99. An empty cell, or no column, means 99.
+- **REQUESTS** ([example](demo/requests.csv)) has a row for each request: `flow` is wanted at `point` from `from` up to `until`. List all that still stand, since one that's left out has its pending orders canceled. `until` can be at most 366 days after the start of the hour in progress, by the scheduler's clock. It may have a `priority` column, in lower case: a whole number from 1, the most senior, to 99. An empty cell, or no column, means 99. Other columns beside `priority` are ignored. Without it, any heading but `point`, `from`, `until` and `flow` is refused, in case it's a mistyped `priority`, though an empty heading is ignored.
 
 | Exit code | Meaning |
 |-|-|

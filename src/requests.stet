@@ -42,6 +42,16 @@ pub BadRequest is Shown {
   fn text(self) -> Text { "line {@line}: {@mistake.message}" }
 }
 
+pub data UnknownHeadings { line: Int, names: List<Text> }
+
+pub UnknownHeadings is Shown {
+  fn text(self) -> Text {
+    listed = @names.map(name => "`{name}`").join(" or ")
+    "line {@line}: the heading {listed} may be a mistake for `priority`, "
+      + "so rename it or add a `priority` column"
+  }
+}
+
 pub data TooFarAhead { line: Int, latest: Hour }
 
 pub TooFarAhead is Shown {
@@ -86,12 +96,19 @@ fn Request.at_gate(self, river: River, line: Int) -> Release {
 
 pub fn parse(text: Str, river: River) -> List<Release> {
   var releases = List<Release>(), reader = csv.named_reader(text, ',')
-  if not csv.column_names<Request>().all(name => name == "priority" or reader.names.has(name)) {
+  columns = csv.column_names<Request>()
+  if not columns.all(name => name == "priority" or reader.names.has(name)) {
     fail BadRequest { line: 1, mistake: :no_header }
   }
 
-  // Other columns are ignored, and ignoring this one would make every request the most junior.
-  if reader.names.any(name => name != "priority" and name.trim().equals_no_case_ascii("priority")) {
+  // Ignoring a mistyped `priority` would make every request the most junior.
+  unknown = reader.names.filter(name => name != "" and not columns.has(name))
+  if not reader.names.has("priority") and not unknown.is_empty() {
+    fail UnknownHeadings { line: reader.line, names: unknown }
+  }
+
+  // Other columns beside it are ignored, unless one looks like a second `priority`.
+  if unknown.any(name => name.trim().equals_no_case_ascii("priority")) {
     fail BadRequest { line: reader.line, mistake: :bad_heading }
   }
 

@@ -70,12 +70,13 @@ test "a priority is a whole number from 1 to 99" {
 
 test "a request with no priority is the most junior" {
   expect priority_read(each("", " ")) == 99
-  expect priority_read("1", heading: "note") == 99
+  expect priority_read("1", heading: "") == 99
+  expect priority_read(",1", heading: "priority,note") == 99
 }
 
 test "a priority heading that's misspelled by case or spaces isn't ignored" {
   heading = each("Priority", "PRIORITY", " priority", "Priority ")
-  expect priority_read("1", heading) fails BadRequest { line: 1, mistake: :bad_heading }
+  expect priority_read("1", heading) fails UnknownHeadings { line: 1, .. }
   expect parse("point,from,until,flow,priority,{heading}\n", sample_river()) fails BadRequest {
     line: 1,
     mistake: :bad_heading,
