@@ -103,3 +103,16 @@ assert len(statement) == len(wanted)
 for row, (start, end, flow) in zip(statement, wanted):
     assert int(row["not_ordered"]) == short[row["line"]] == flow * (end - start) - int(row["to_come"]), row
     assert row["priority"] != "1" or row["not_ordered"] == "0", row
+
+# Ten years of readings are all bad, apart from the very first, which is still warned of.
+dam.orders.clear()
+first = -87_600
+dam.readings = {at(hour): [211, -1, 4.5, None, "ERR", 10**10 + 1][hour % 6] for hour in range(first, 9)}
+dam.readings[at(first)] = 31
+river = {**json.loads((demo / "river.json").read_text()), "accounts_from": at(first)}
+pathlib.Path("decade.json").write_text(json.dumps(river))
+command = [os.environ["PROGRAM"], "plan", "decade.json", demo / "requests.csv"]
+report = subprocess.run(command, stdout=subprocess.PIPE, text=True, check=True, timeout=120).stdout
+assert f"{at(first + 1)}  {at(9)}  {10 * (8 - first)}  bad reading, taken as released" in report
+assert f"Owed at {at(9)}: -21\n" in report
+assert report.endswith(f"The gauge read 31 for {at(first)}, but 10 was ordered.\n")
