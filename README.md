@@ -118,12 +118,17 @@ These gaps apply to all the rules:
 - Each call to the scheduler is set to give up within a minute, retries included.
 - *Only tested:* that this keeps a write from arriving late, with a slow or busy scheduler, a clock that's set back, or a machine that sleeps at the prompt. If the process is frozen after the check, or the network holds a call for minutes, only the scheduler can refuse the write.
 
-**Shortfalls (rules 4, 13 and 14).** These are about the net total of one plan's corrections. What's *due* is the net correction that's already pending, if that's within the tolerance of what's owed. Otherwise it's all that's owed.
-- Every unit that's owed is counted, whatever the tolerance. That's the opening balance, plus the water planned in begun hours since `accounts_from`, less the gauge's readings. An hour that has no reading, or isn't over, is taken to have run as ordered.
-- The corrections come to exactly what's due, unless the gate can't manage it. If they come to less, it's as far open as it can get for the first 24 hours. If they come to more, it's as far closed as it can get in every hour.
-- No more is made up than is due, unless the gate is already open for a correction.
+**Shortfalls (rules 4, 13 and 14).** These are about the net total of one plan's corrections. What's *due* is the net correction that's already pending, if that's within the tolerance of what's owed, but only up to what's owed, or up to 0 if that's negative. Otherwise it's all that's owed.
+- Every unit that's owed is counted, whatever the tolerance. That's the opening balance, plus the water planned in begun hours since `accounts_from`, less the gauge's readings. An hour that has no reading or a bad one, or isn't over, is taken to have run as ordered.
+- The corrections come to exactly what's due, unless the gate can't manage it. If they come to less, it's as far open as it can get for the first 24 hours. If they come to more, it's as far closed as it can get in every hour. The one exception is a gate that's held back while an overrun is tolerated, whose corrections may be anywhere from what's due down to what's owed.
+- Whatever the tolerance, no more is made up than is owed, or than is due, unless the gate is already open for a correction.
 - Partway through a filing, no more is waiting to be made up than in the old schedule or the new one. There's no such limit on what's held back, so an interrupted filing can leave an overrun taken twice until the next run.
-- *Only tested:* that a shortfall is made up as soon as there's room, and that tolerated noise changes no filed order. Also that over a series of runs, the water released and "left owing" add up to what was planned.
+- *Only tested:* that a shortfall is made up as soon as there's room, and that tolerated noise changes no filed order, except to shrink what's being made up. Also that the exception above cuts no request, and that over a series of runs, the water released and "left owing" add up to what was planned.
+
+**Bad readings (rule 15).**
+- A reading is set aside if, and only if, it couldn't be read as a flow, or exceeds its hour's ordered flow by more than twice the maximum.
+- The plan, the balance and the deliveries are worked out from just the other readings, as they were sent, with none for those hours.
+- *Only tested:* which values can be read as a flow, the label in the report, and the warning of a stuck gate or gauge.
 
 **Approval (rule 5).**
 - `plan` and `deliveries` write nothing, and ask for no approval.
@@ -153,7 +158,7 @@ These gaps apply to all the rules:
 - *Only tested:* that "Who goes short" and `deliveries` apply the rule to the right water and requests, that the odd units go in line order, and that leaving juniors out changes no share.
 
 **Deliveries (rule 11).**
-- They're worked out from the orders that the scheduler sent, and the readings since `accounts_from`. No command asks the gauge for an empty period.
+- They're worked out from the orders that the scheduler sent, and the readings since `accounts_from` that aren't bad. No command asks the gauge for an empty period.
 - A request's five figures are never negative, and add up to its flow times its hours.
 - In total, over all requests and hours, no more is credited than was ordered above the minimum flow, leaving out water that's made up. No more is called released than the gauge read above the minimum flow.
 - *Only tested:* that each request's units are in the right columns, and so the figures that you'd bill from.
