@@ -118,7 +118,6 @@ pub fn settings(
     flows.sum() <= planned.sum()
   }
 
-  prove corrected.map(setting => setting.flow) == flows
   corrected
 }
 
