@@ -106,44 +106,44 @@ These gaps apply to all the rules:
 - Reading the files, the times and the scheduler's clock is only tested. So are the address of each call, and the text of the report and the CSV.
 - The proofs don't rule out a crash or a run that never ends. Arithmetic and indexes are checked at run time.
 
-**The limits (rules 1 and 2).** These are proved of the command's copy of the schedule, which starts as the scheduler sent it.
+**The limits (rule 1).** These are proved of the command's copy of the schedule, which starts as the scheduler sent it.
 - After every write, each pending hour is within the minimum flow, the maximum and the hourly change.
 - Each write carries the version that was last read or written, and is only sent once the one before is confirmed.
 - When a filing finishes, every pending hour is as was proposed.
 - A schedule is only refused as unsafe if a pending hour breaks the limits.
 - *Only tested:* that the scheduler's schedule matches the copy, even with lost and late calls, kills, and two operators at once.
 
-**Begun orders (rule 3).**
+**Begun orders (rule 2).**
 - An order is only written for a pending hour, and only after a check that the hour is still at least 2 minutes off. The check counts the time that has passed by both of this machine's clocks.
 - Each call to the scheduler is set to give up within a minute, retries included.
 - *Only tested:* that this keeps a write from arriving late, with a slow or busy scheduler, a clock that's set back, or a machine that sleeps at the prompt. If the process is frozen after the check, or the network holds a call for minutes, only the scheduler can refuse the write.
 
-**Shortfalls (rules 4, 13 and 14).** These are about the net total of one plan's corrections. What's *due* is the net correction that's already pending, if that's within the tolerance of what's owed, but only up to what's owed, or up to 0 if that's negative. Otherwise it's all that's owed.
+**Shortfalls (rule 3).** These are about the net total of one plan's corrections. What's *due* is the net correction that's already pending, if that's within the tolerance of what's owed, but only up to what's owed, or up to 0 if that's negative. Otherwise it's all that's owed.
 - Every unit that's owed is counted, whatever the tolerance. That's the opening balance, plus the water planned in begun hours since `accounts_from`, less the gauge's readings. An hour that has no reading or a bad one, or isn't over, is taken to have run as ordered.
 - The corrections come to exactly what's due, unless the gate can't manage it. If they come to less, it's as far open as it can get for the first 24 hours. If they come to more, it's as far closed as it can get in every hour. The one exception is a gate that's held back while an overrun is tolerated, whose corrections may be anywhere from what's due down to what's owed.
 - Whatever the tolerance, no more is made up than is owed, or than is due, unless the gate is already open for a correction.
 - Partway through a filing, no more is waiting to be made up than in the old schedule or the new one. There's no such limit on what's held back, so an interrupted filing can leave an overrun taken twice until the next run.
 - *Only tested:* that a shortfall is made up as soon as there's room, and that tolerated noise changes no filed order, except to shrink what's being made up. Also that the exception above cuts no request, and that over a series of runs, the water released and "left owing" add up to what was planned.
 
-**Bad readings (rule 15).**
+**Bad readings (rule 11).**
 - A reading is set aside if, and only if, it couldn't be read as a flow, or exceeds its hour's ordered flow by more than twice the maximum.
 - The plan, the balance and the deliveries are worked out from just the other readings, as they were sent, with none for those hours.
 - *Only tested:* which values can be read as a flow, the label in the report, and the warning of a stuck gate or gauge.
 
-**Approval (rule 5).**
+**Approval (rule 4).**
 - `plan` and `deliveries` write nothing, and ask for no approval.
 - `file` writes only after it has printed the whole report and then read "yes", in any case and with any spaces around it. A "yes" that's piped in or typed ahead counts.
 - What it files is the plan that the report was made from.
 - *Only tested:* that the report's table lists the orders that end up pending.
 
-**Requests (rule 6).**
+**Requests (rule 5).**
 - A request is shifted by exactly its travel time. It's refused as too far ahead if, and only if, it ends more than 366 days after the start of the hour in progress.
 - In every hour, the requested water is ordered on top of the minimum flow, or exactly what's missing is recorded as unmet.
 - All the requested water that the gate can reach in time is planned. No other water is planned above the minimum flow, apart from ramps to and from requests, and what passes as the gate closes.
 - A pending hour is ordered all that's planned for it, unless an overrun is due or a correction is under way.
 - *Only tested:* that the report shows the unmet water with its reasons, and that no ramp is planned for water that was asked for too late.
 
-**Cut requests (rules 7 and 10).** A request is *cut* if it gets less than the gate could have passed for it.
+**Cut requests (rules 6 and 7).** A request is *cut* if it gets less than the gate could have passed for it.
 - If a plan cuts any request, the gate is only open for water that a request really gets, for the ramps to and from that water, or because it can't close any faster. An hour may pass one unit more than that takes.
 - The same holds if an overrun is due and the gate isn't yet held back.
 - The gate never opens for a request while a senior one is cut. The junior may still get water that passes anyway, such as on a senior's ramp.
@@ -151,13 +151,13 @@ These gaps apply to all the rules:
 
 **A filed plan stands (rule 8).** This is only tested.
 
-**Sharing (rules 10 and 11).** These are proved of the rule that divides one hour's water.
+**Sharing (rules 7 and 10).** These are proved of the rule that divides one hour's water.
 - The shares add up to the water, or to all that's asked if that's less. None is more than was asked.
 - A priority is met in full if there's enough for it and its seniors, and gets nothing that they need.
 - Where the water runs out, each request gets its proportion, rounded down, or one unit more.
 - *Only tested:* that "Who goes short" and `deliveries` apply the rule to the right water and requests, that the odd units go in line order, and that leaving juniors out changes no share.
 
-**Deliveries (rule 11).**
+**Deliveries (rule 10).**
 - They're worked out from the orders that the scheduler sent, and the readings since `accounts_from` that aren't bad. No command asks the gauge for an empty period.
 - A request's five figures are never negative, and add up to its flow times its hours.
 - In total, over all requests and hours, no more is credited than was ordered above the minimum flow, leaving out water that's made up. No more is called released than the gauge read above the minimum flow.

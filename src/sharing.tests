@@ -17,7 +17,7 @@ test "the largest flows are shared exactly" {
     == [5_400_000_001, 3_600_000_000]
 }
 
-// This is the first open question in NOTES.md.
+// NOTES.md allows for this, under "Who goes short".
 test "rounding can give a request less of more water" {
   asks: [(Priority, Flow)] = [(1, 1), (1, 1), (1, 3), (1, 3)]
   expect shares_of(2, asks) == [1, 1, 0, 0] and shares_of(3, asks) == [1, 0, 1, 1]
