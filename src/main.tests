@@ -5,10 +5,10 @@ import random
 import tasks
 import server/scenarios {
   Behavior, CommandResult, Peers, peer_address, run_command, set_peer, set_peer_behavior,
-  HostProcess, becomes_true, start_command, main_host, wait, write_file,
+  HostProcess, becomes_true, read_file, start_command, main_host, wait, write_file,
 }
 import ./fake_dam { FakeDam, FakeOrder, flow_at }
-import ./samples { at, river_json }
+import ./samples { RiverFile, at, edited_river, river_json, with_field }
 
 with scenarios, Peers = FakeDam {}
 
@@ -61,6 +61,29 @@ fn set_time(hour: Int, past: Duration = 10m) {
   Peers.clock_ahead = at(hour).start() + past - Clock.now()
 }
 
+fn river_text() -> Text {
+  read_file("river.json") else panic("every story has a river file")
+}
+
+// Changes the river file, and leaves the rest of it as it is.
+fn edit_river(change: fn(edit RiverFile)) {
+  write_file("river.json", edited_river(river_text(), change))
+}
+
+// This is for mistakes that `edit_river` can't make. The value is any JSON.
+fn add_to_river(name: Str, value: Str) {
+  write_file("river.json", with_field(river_text(), name, value))
+}
+
+fn open_accounts(hour: Int, balance: Int) {
+  edit_river(river => {
+    river.accounts_from = at(hour)
+    river.opening_balance = balance
+  })
+}
+
+fn tolerate(units: Int?) { edit_river(river => river.tolerance = units) }
+
 fn ask_for(flow: Int, from: Int, until: Int) {
   write_file("requests.csv", "{header}mill,{at(from)},{at(until)},{flow}\n")
 }
@@ -69,7 +92,7 @@ fn ask_for(flow: Int, from: Int, until: Int) {
 fn from_midnight(story: fn()) {
   with_dam(() => {
     set_time(0)
-    write_file("river.json", river_json.replace("{at(9)}", "{at(0)}"))
+    edit_river(river => river.accounts_from = at(0))
     write_file("requests.csv", header)
     story()
   })
@@ -114,7 +137,7 @@ test "plan shows the orders that a request needs" {
 test "a gate with the largest maximum flow gets the same plan" {
   with_dam(() => {
     usual = run_plan()
-    write_file("river.json", river_json.replace("100", "10000000000"))
+    edit_river(river => river.limits.maximum_flow = 10_000_000_000)
     expect run_plan() == usual
   })
 }
@@ -150,7 +173,7 @@ test "a mistake in a file is named" {
       2,
       "requests.csv: from: must be a whole hour from 1970 on, such as {at(9)}, on line 2",
     )
-    write_file("river.json", river_json.replace("100", "9"))
+    edit_river(river => river.limits.maximum_flow = 9)
     expect run_plan() == stopped(2, `river.json: "limits": minimum_flow is above maximum_flow`)
     expect run_command("plan x y") == stopped(2, `"x": no such file or folder`)
   })
@@ -263,8 +286,7 @@ test "a schedule that's already unsafe doesn't hide the shortfalls" {
   from_midnight(() => {
     Peers.mishaps[0] = 4
     set_time(1)
-    raised = river_json.replace(`"minimum_flow": 10`, `"minimum_flow": 12`)
-    write_file("river.json", raised.replace("{at(9)}", "{at(0)}"))
+    edit_river(river => river.limits.minimum_flow = 12)
 
     ended = if each(true, false) { run_plan() } else { run_file() }
     expect ended.exit_code == 1 and ended.stderr.contains("breaks the limits at {at(2)}")
@@ -521,21 +543,16 @@ test "a write-off while the gate is open for a correction has to be repeated onc
     miss_a_release()
     expect run_file().exit_code == 0
     wait(1h)
-    write_file("river.json", river_json.replace("{at(9)}", "{at(15)}"))
+    edit_river(river => river.accounts_from = at(15))
     expect run_file().stdout.contains("left owing                 -22")
 
     wait(2h)
-    write_file("river.json", river_json.replace("{at(9)}", "{at(17)}"))
+    edit_river(river => river.accounts_from = at(17))
     expect run_file() == CommandResult { stdout: "The pending orders need no changes.\n" }
   })
 }
 
 // ## Moving the accounts on
-
-fn open_accounts(hour: Int, balance: Int) {
-  opening = "\"{at(hour)}\", \"opening_balance\": {balance}"
-  write_file("river.json", river_json.replace("\"{at(9)}\"", opening))
-}
 
 // The release at 03:00 is 20 short, which is made up at 06:00.
 fn file_a_correction() {
@@ -682,16 +699,12 @@ test "who goes short is listed by line and then by time, with a new row after a 
 
 test "the largest flows go short to the unit" {
   from_midnight(() => {
-    write_file(
-      "river.json",
-      `
-        {
-          "limits": {"minimum_flow": 0, "maximum_flow": 9000000001, "max_hourly_change": 10000000000},
-          "travel_hours": {"mill": 2},
-          "accounts_from": "2027-03-01T00:00:00Z"
-        }
-        `,
-    )
+    edit_river(river => {
+      river.limits.minimum_flow = 0
+      river.limits.maximum_flow = 9_000_000_001
+      river.limits.max_hourly_change = 10_000_000_000
+    })
+
     span = "mill,{at(10)},{at(11)}"
     write_file("requests.csv", "{header}{span},6000000000\n{span},4000000000\n")
     expect who_goes_short(run_plan().stdout) == [
@@ -815,8 +828,7 @@ test "water stays missed after it's made up, and a correction is credited to nob
 test "a schedule that breaks the limits doesn't stop deliveries" {
   from_midnight(() => {
     file_for_town_and_mill()
-    raised = river_json.replace(`"minimum_flow": 10`, `"minimum_flow": 12`)
-    write_file("river.json", raised.replace("{at(9)}", "{at(0)}"))
+    edit_river(river => river.limits.minimum_flow = 12)
     expect run_plan().exit_code == 1
     expect run_deliveries() == statement(["2,town,1,96,0,0,0,96,0", "3,mill,2,64,0,0,0,48,16"])
   })
@@ -905,14 +917,10 @@ test "deliveries refuses the dates and totals that plan does" {
 
 // ## Tolerance
 
-fn tolerate(figure: Str, accounts_from: Int = 0, balance: Int = 0) {
-  fields = "\"{at(accounts_from)}\", \"opening_balance\": {balance}, \"tolerance\": {figure}"
-  write_file("river.json", river_json.replace("\"{at(9)}\"", fields))
-}
-
 // Files a flow of 30 from 04:00 until 12:00, less any overrun, with a tolerance of 5.
 fn file_with_tolerance(balance: Int = 0) {
-  tolerate("5", balance: balance)
+  tolerate(5)
+  open_accounts(0, balance)
   ask_for(20, 6, 14)
   expect run_file().exit_code == 0
 }
@@ -965,7 +973,7 @@ test "a shortfall within the tolerance is reported in full, but needs no approva
       """
     expect run_deliveries() == statement(["2,mill,99,160,15,5,0,140,0"])
 
-    tolerate("5", accounts_from: 5, balance: 5)
+    open_accounts(5, 5)
     expect left_alone() == 5
   })
 }
@@ -974,10 +982,10 @@ test "with a tolerance of 0, or none, the same shortfall is corrected" {
   from_midnight(() => {
     file_with_tolerance()
     gauge_reads(25, hour: 4)
-    tolerate("0")
+    tolerate(0)
     ended = run_plan()
     expect changes(ended.stdout) == [(6, 35, 5)]
-    open_accounts(0, 0)
+    tolerate(none)
     expect run_plan() == ended
   })
 }
@@ -1019,7 +1027,7 @@ test "a filed correction stands while what's owed is above it by no more than th
 test "a filed correction shrinks when a reading is put right, even within the tolerance" {
   from_midnight(() => {
     file_with_tolerance()
-    tolerate("40")
+    tolerate(40)
     for hour in [4, 5] { gauge_reads(0, hour) }
     expect changes(run_file().stdout) == [(7, 50, 20), (8, 60, 30), (9, 40, 10)]
     Peers.mishaps[4] = 30
@@ -1084,7 +1092,8 @@ test "a write-off cancels a pending correction, whatever the tolerance" {
     gauge_reads(7, hour: 4)
     expect changes(run_file().stdout) == [(6, 50, 20), (7, 33, 3)]
     set_time(6)
-    tolerate(each("5", "0"), accounts_from: 7)
+    tolerate(each(5, 0))
+    open_accounts(7, 0)
     expect changes(run_plan().stdout) == [(7, 30, 0)]
   })
 }
@@ -1093,9 +1102,9 @@ test "a write-off only cancels a pending cut within the tolerance if that's set 
   from_midnight(() => {
     file_with_tolerance(balance: -23)
     set_time(4)
-    tolerate("5", accounts_from: 5)
+    open_accounts(5, 0)
     expect left_alone() == 3
-    tolerate("0", accounts_from: 5)
+    tolerate(0)
     expect changes(run_plan().stdout) == [(5, 30, 0)]
   })
 }
@@ -1103,7 +1112,7 @@ test "a write-off only cancels a pending cut within the tolerance if that's set 
 test "in a week of readings up to 2% off, approval is only asked for beyond the tolerance" {
   set_time_limit(120s)
   from_midnight(() => {
-    tolerate("5")
+    tolerate(5)
     ask_for(40, 6, 200)
     expect run_file().exit_code == 0
 
@@ -1126,7 +1135,8 @@ test "in a week of readings up to 2% off, approval is only asked for beyond the 
 
 test "every command refuses a bad tolerance, and names it" {
   from_midnight(() => {
-    tolerate(each("-1", "1.5", `"some"`, "10000000001", `"5"`, "null", "true", "[5]", "1e30"))
+    figure = each("-1", "1.5", `"some"`, "10000000001", `"5"`, "null", "true", "[5]", "1e30")
+    add_to_river("tolerance", figure)
     expect refusal_by_all().contains("tolerance")
   })
 }
@@ -1184,8 +1194,7 @@ test "a garbled reading doesn't stop deliveries or a cancellation" {
 test "a whole number is only garbled if it's out of range, however it's written" {
   from_midnight(() => {
     (sent, units) = each(("20.0", 20), ("2e1", 20), ("0", 0), ("10000000000", 10_000_000_000))
-    unlimited = river_json.replace("100", "10000000000")
-    write_file("river.json", unlimited.replace("{at(9)}", "{at(0)}"))
+    edit_river(river => river.limits.maximum_flow = 10_000_000_000)
     Peers.raw_readings[0] = sent
     set_time(1)
     expect run_plan().stdout.contains("Owed at {at(1)}: {10 - units}\n")
@@ -1283,7 +1292,7 @@ test "just the bad readings are labeled, and all else is as it would be with non
 ) {
   from_midnight(() => {
     file_uneven_orders()
-    tolerate("{tolerance else 0}", balance: 30)
+    tolerate(tolerance else 0)
 
     var bad_hours = List<Int>()
     for hour, behavior in night {
@@ -1366,7 +1375,8 @@ test "a report ends with a warning just if the latest good reading is over 20 fr
   from_midnight(() => {
     file_uneven_orders()
     accounts_from = skipped_hours % 7
-    tolerate("{tolerance else 0}", accounts_from)
+    open_accounts(accounts_from, 0)
+    tolerate(tolerance else 0)
 
     var warning = ""
     for hour, behavior in night {

@@ -1,7 +1,7 @@
 import json
 import ./requests { Release }
 import ./river { Flow, River }
-import ./samples { SmallFlow, SmallPriority, at, river_json, sample_river }
+import ./samples { SmallFlow, SmallPriority, at, edited_river, river_json, sample_river }
 import ./schedule { Schedule, Setting }
 
 fn report_at_14(releases: [Release], readings: Map<Hour, Flow>) -> Text {
@@ -131,8 +131,11 @@ fn moved_on(report: Str, tolerance: Int) -> River {
   expect line is not none
   (hour, some(figure)) =
     (line else "").trim_prefix("Owed at ").cut_text(": ") else panic("no figure")
-  opening = "\"{hour}\", \"opening_balance\": {figure}, \"tolerance\": {tolerance}"
-  json.decode_strict<River>(river_json.replace("\"{at(9)}\"", opening))
+  json.decode_strict<River>(edited_river(river_json, river => {
+    river.accounts_from = Hour.read(hour) else panic("no hour")
+    river.opening_balance = figure.to_int() else panic("no number")
+    river.tolerance = tolerance
+  }))
 }
 
 // Proposes from just what the services would be asked for.

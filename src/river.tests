@@ -5,10 +5,7 @@ test "a river file is read" {
 }
 
 fn balance_read(figure: Str) -> Int {
-  text = samples.river_json.replace(
-    `"accounts_from"`,
-    "\"opening_balance\": {figure}, \"accounts_from\"",
-  )
+  text = samples.with_field(samples.river_json, "opening_balance", figure)
   json.decode_strict<River>(text).opening_balance
 }
 
@@ -22,8 +19,7 @@ test "an opening balance is whole units, up to 10,000,000,000 either way" {
 
 test "a tolerance is up to 10,000,000,000, and is 0 if it's left out" {
   tolerance = each(0, 5, 10_000_000_000)
-  text =
-    samples.river_json.replace(`"accounts_from"`, "\"tolerance\": {tolerance}, \"accounts_from\"")
+  text = samples.with_field(samples.river_json, "tolerance", "{tolerance}")
   expect json.decode_strict<River>(text).tolerance == tolerance
   expect json.decode_strict<River>(samples.river_json).tolerance == 0
 }

@@ -1,4 +1,5 @@
 // Values that the tests of several modules share.
+import json { Json }
 import ./hours { Hour }
 import ./requests { Priority }
 import ./river { Limits, River }
@@ -26,6 +27,32 @@ pub const river_json = `
     "accounts_from": "2027-03-01T09:00:00Z"
   }
   `
+
+// A river file as the operator writes it. Unlike a River, it may leave a field out, or have limits
+// that make no sense.
+pub data RiverFile {
+  limits: WrittenLimits,
+  travel_hours: Map<Text, Int>,
+  accounts_from: Hour,
+  opening_balance: Int? = none,
+  tolerance: Int? = none,
+}
+
+pub data WrittenLimits { minimum_flow: Int, maximum_flow: Int, max_hourly_change: Int }
+
+RiverFile is Json
+
+pub fn edited_river(text: Str, change: fn(edit RiverFile)) -> Text {
+  var river = json.decode_strict<RiverFile>(text) catch _ { panic("that isn't a river file") }
+  change(edit river)
+  json.encode(river)
+}
+
+// Adds a field to a JSON object. The value goes in just as it's written, so it can be a mistake.
+pub fn with_field(object: Str, name: Str, value: Str) -> Text {
+  fields = object.trim().strip_prefix("\{") else panic("that isn't an object")
+  "\{{json.quote(name)}: {value}, {fields}"
+}
 
 // Generated values are small, so that they often meet the limits and each other.
 pub type SmallFlow = Int where 0 <= it <= 24
