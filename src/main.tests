@@ -84,8 +84,22 @@ fn open_accounts(hour: Int, balance: Int) {
 
 fn tolerate(units: Int?) { edit_river(river => river.tolerance = units) }
 
-fn ask_for(flow: Int, from: Int, until: Int) {
-  write_file("requests.csv", "{header}mill,{at(from)},{at(until)},{flow}\n")
+// `more` is the rest of the row, after its first four cells.
+data Request { cells: Text, more: Text? }
+
+fn request(point: Str, from: Int, until: Int, flow: Int, more: Str? = none) -> Request {
+  Request { cells: "{point},{at(from)},{at(until)},{flow}", more }
+}
+
+// Replaces the requests file. It only gets `more_headings` if the requests have more cells.
+fn ask_for(wanted: [Request], more_headings: Str = "priority") {
+  var text: Text = header
+  if wanted.any(row => row.more is not none) { text = "{header.trim_end()},{more_headings}\n" }
+  for row in wanted {
+    text.add(if row.more is some(more) { "{row.cells},{more}\n" } else { "{row.cells}\n" })
+  }
+
+  write_file("requests.csv", text)
 }
 
 // The story begins at 00:10, with the accounts kept from midnight and no requests.
@@ -93,9 +107,15 @@ fn from_midnight(story: fn()) {
   with_dam(() => {
     set_time(0)
     edit_river(river => river.accounts_from = at(0))
-    write_file("requests.csv", header)
+    ask_for([])
     story()
   })
+}
+
+// Files a flow of 30 from 04:00 until 12:00.
+fn file_for_mill() {
+  ask_for([request("mill", 6, 14, 20)])
+  expect run_file().exit_code == 0
 }
 
 // Adds up the last number in each of the report's rows that has this label.
@@ -114,6 +134,17 @@ fn units_cut(report: Str) -> Int {
 
 fn needs_no_changes() -> Bool {
   run_plan().stdout.ends_with("The pending orders need no changes.\n")
+}
+
+// Whether the orders need no changes in any hour after the present one, up to `end`.
+fn stands_until(end: Int) -> Bool {
+  now = Hour.containing(Clock.now() + Peers.clock_ahead) else panic("it's 2027")
+  for hour in now.since(at(0)) + 1..end {
+    set_time(hour)
+    if not needs_no_changes() { return false }
+  }
+
+  true
 }
 
 // ## Planning
@@ -166,7 +197,7 @@ test "a reading of the hour in progress isn't a shortfall" {
 
 test "a mistake in a file is named" {
   with_dam(() => {
-    write_file("requests.csv", "{header}moon,{at(14)},{at(16)},40\n")
+    ask_for([request("moon", 14, 16, 40)])
     expect run_plan() == stopped(2, "requests.csv: line 2: the river file has no such point")
     write_file("requests.csv", "{header}mill,noon,{at(16)},40\n")
     expect run_plan() == stopped(
@@ -451,7 +482,7 @@ test "a release that ran long comes out of the next request" {
     Peers.mishaps[15] = 23
     expect run_plan().stdout.contains("left owing                 -13")
 
-    write_file("requests.csv", "{header}orchards,{at(25)},{at(27)},20\n")
+    ask_for([request("orchards", 25, 27, 20)])
     expect run_file().exit_code == 0
     expect ordered_flows(19, 4) == [10, 17, 30, 10]
   })
@@ -473,17 +504,13 @@ test "the ramps of a request that's cut shrink with it" {
   from_midnight(() => {
     for hour, released in [100, 100, 100, 80] { Peers.mishaps[hour] = released }
     set_time(4)
-    ask_for(90, 22, 24)
+    ask_for([request("mill", 22, 24, 90)])
     shown = run_file().stdout
     expect ordered_flows(0, 48) == List.filled(19, 10) + [26, 46, 66, 46, 26] + List.filled(24, 10)
     expect units_cut(shown) == 88
     expect units_listed(shown, "corrections in this plan") == 340
     expect units_listed(shown, "left owing") == 0
-
-    for hour in 5..28 {
-      set_time(hour)
-      expect needs_no_changes()
-    }
+    expect stands_until(28)
   })
 }
 
@@ -492,14 +519,10 @@ test "an overrun is taken back to the unit, whether or not the ramps come out ev
     (released, flows, cut) = each((80, [10, 20, 40, 20, 10], 40), (60, [10, 27, 46, 27, 10], 27))
     Peers.mishaps[0] = released
     set_time(1)
-    ask_for(40, 12, 14)
+    ask_for([request("mill", 12, 14, 40)])
     expect units_cut(run_file().stdout) == cut
     expect ordered_flows(9, 5) == flows
-
-    for hour in 2..15 {
-      set_time(hour)
-      expect needs_no_changes()
-    }
+    expect stands_until(15)
   })
 }
 
@@ -507,7 +530,7 @@ test "the earliest requested hours go short first" {
   from_midnight(() => {
     Peers.mishaps[0] = 70
     set_time(1)
-    ask_for(20, 12, 16)
+    ask_for([request("mill", 12, 16, 20)])
     expect run_file().exit_code == 0
     expect ordered_flows(10, 5) == [10, 10, 10, 30, 10]
   })
@@ -517,11 +540,11 @@ test "a request that's withdrawn while it's held back doesn't open the gate" {
   with_dam(() => {
     wait(2h)
     for hour in [9, 10] { Peers.mishaps[hour] = 180 }
-    write_file("requests.csv", "{header}mill,{at(18)},{at(20)},90\n")
+    ask_for([request("mill", 18, 20, 90)])
     expect run_file().exit_code == 0
 
     wait(5h)
-    write_file("requests.csv", header)
+    ask_for([])
     expect run_file().exit_code == 0
     expect ordered_flows(16, 6) == [46, 26, 10, 10, 10, 10]
   })
@@ -556,7 +579,7 @@ test "a write-off while the gate is open for a correction has to be repeated onc
 
 // The release at 03:00 is 20 short, which is made up at 06:00.
 fn file_a_correction() {
-  ask_for(20, 4, 12)
+  ask_for([request("mill", 4, 12, 20)])
   expect run_file().exit_code == 0
   Peers.mishaps[3] = 10
   set_time(5)
@@ -603,7 +626,7 @@ test "the accounts can move on while a correction runs" {
 test "an overrun that's brought forward is taken back" {
   from_midnight(() => {
     open_accounts(0, -20)
-    ask_for(20, 12, 14)
+    ask_for([request("mill", 12, 14, 20)])
     shown = run_file().stdout
     expect shown.starts_with("Owed at {at(0)}: -20\n")
     expect units_cut(shown) == 20
@@ -629,7 +652,7 @@ test "accounts that haven't begun have no figure, and can't have a balance" {
     open_accounts(1, 0)
     expect run_plan() == CommandResult { stdout: "The pending orders need no changes.\n" }
 
-    ask_for(20, 12, 14)
+    ask_for([request("mill", 12, 14, 20)])
     open_accounts(1, each(-20, 1))
     expect run_file() == stopped(
       2,
@@ -640,14 +663,6 @@ test "accounts that haven't begun have no figure, and can't have a balance" {
 }
 
 // ## Priorities
-
-// Each request has its point, from, until, flow and priority.
-fn ask_ranked(wanted: [(Str, Int, Int, Int, Str)]) {
-  rows = wanted.map(
-    ((point, from, until, flow, priority)) => "{point},{at(from)},{at(until)},{flow},{priority}\n"
-  )
-  write_file("requests.csv", "point,from,until,flow,priority\n{rows.join("")}")
-}
 
 // Returns the rows of "Who goes short", with one space between words.
 fn who_goes_short(report: Str) -> List<Text> {
@@ -662,7 +677,7 @@ test "the junior request goes short of what's above the maximum, and the orders 
          2  mill   2027-03-01T10:00:00Z  2027-03-01T14:00:00Z    120  above the maximum flow
     """
   from_midnight(() => {
-    ask_ranked([("mill", 10, 14, 60, "2"), ("orchards", 13, 17, 60, "1")])
+    ask_for([request("mill", 10, 14, 60, "2"), request("orchards", 13, 17, 60, "1")])
     for shown in [run_plan().stdout, run_file().stdout] {
       expect shown.contains("120  above the maximum flow\n\n{section}\n\nProposed orders")
     }
@@ -673,7 +688,11 @@ test "the junior request goes short of what's above the maximum, and the orders 
 
 test "requests of one priority go short in proportion" {
   from_midnight(() => {
-    ask_ranked([("town", 9, 11, 30, "1"), ("mill", 10, 12, 25, ""), ("orchards", 13, 15, 45, "99")])
+    ask_for([
+      request("town", 9, 11, 30, "1"),
+      request("mill", 10, 12, 25, ""),
+      request("orchards", 13, 15, 45, "99"),
+    ])
     expect who_goes_short(run_plan().stdout) == [
       "3 mill {at(10)} {at(12)} 6 above the maximum flow",
       "4 orchards {at(13)} {at(15)} 14 above the maximum flow",
@@ -683,11 +702,11 @@ test "requests of one priority go short in proportion" {
 
 test "who goes short is listed by line and then by time, with a new row after a gap" {
   from_midnight(() => {
-    ask_ranked([
-      ("mill", 12, 17, 50, "2"),
-      ("town", 11, 12, 50, "1"),
-      ("town", 13, 15, 45, "1"),
-      ("town", 1, 2, 7, "1"),
+    ask_for([
+      request("mill", 12, 17, 50, "2"),
+      request("town", 11, 12, 50, "1"),
+      request("town", 13, 15, 45, "1"),
+      request("town", 1, 2, 7, "1"),
     ])
     expect who_goes_short(run_plan().stdout) == [
       "2 mill {at(12)} {at(13)} 10 above the maximum flow",
@@ -705,22 +724,12 @@ test "the largest flows go short to the unit" {
       river.limits.max_hourly_change = 10_000_000_000
     })
 
-    span = "mill,{at(10)},{at(11)}"
-    write_file("requests.csv", "{header}{span},6000000000\n{span},4000000000\n")
+    ask_for([request("mill", 10, 11, 6_000_000_000), request("mill", 10, 11, 4_000_000_000)])
     expect who_goes_short(run_plan().stdout) == [
       "2 mill {at(10)} {at(11)} 599999999 above the maximum flow",
       "3 mill {at(10)} {at(11)} 400000000 above the maximum flow",
     ]
   })
-}
-
-fn stands_until(end: Int) -> Bool {
-  for hour in 1..end {
-    set_time(hour)
-    if not needs_no_changes() { return false }
-  }
-
-  true
 }
 
 // The day's flows, if they're 30 in these hours and otherwise 10.
@@ -731,7 +740,7 @@ fn open_only_at(open_hours: [Int]) -> List<Int> {
 test "an overrun is taken from the junior request, though the senior one comes first" {
   from_midnight(() => {
     open_accounts(0, -60)
-    ask_ranked([("town", 7, 11, 20, "1"), ("orchards", 20, 24, 20, "2")])
+    ask_for([request("town", 7, 11, 20, "1"), request("orchards", 20, 24, 20, "2")])
     expect who_goes_short(run_file().stdout)
       == ["3 orchards {at(20)} {at(23)} 60 cut to take back an overrun"]
     expect ordered_flows(0, 24) == open_only_at([6, 7, 8, 9, 18])
@@ -742,7 +751,7 @@ test "an overrun is taken from the junior request, though the senior one comes f
 test "a senior request only goes short of what leaving out the junior doesn't cover" {
   from_midnight(() => {
     open_accounts(0, -100)
-    ask_ranked([("town", 7, 11, 20, "1"), ("orchards", 20, 24, 20, "2")])
+    ask_for([request("town", 7, 11, 20, "1"), request("orchards", 20, 24, 20, "2")])
     expect who_goes_short(run_file().stdout) == [
       "2 town {at(7)} {at(8)} 20 cut to take back an overrun",
       "3 orchards {at(20)} {at(24)} 80 cut to take back an overrun",
@@ -755,7 +764,7 @@ test "a senior request only goes short of what leaving out the junior doesn't co
 test "a junior request that's left out still gets what passes on a senior's ramp" {
   from_midnight(() => {
     open_accounts(0, -30)
-    ask_ranked([("town", 11, 12, 40, "1"), ("mill", 11, 12, 20, "2")])
+    ask_for([request("town", 11, 12, 40, "1"), request("mill", 11, 12, 20, "2")])
     expect who_goes_short(run_file().stdout) == [
       "2 town {at(11)} {at(12)} 10 cut to take back an overrun",
       "3 mill {at(11)} {at(12)} 10 cut to take back an overrun",
@@ -781,7 +790,7 @@ fn statement(rows: [Str]) -> CommandResult {
 
 test "deliveries shares out the orders that are filed, and not a proposal" {
   from_midnight(() => {
-    ask_ranked([("mill", 10, 14, 60, "2"), ("orchards", 13, 17, 60, "1")])
+    ask_for([request("mill", 10, 14, 60, "2"), request("orchards", 13, 17, 60, "1")])
     expect run_deliveries()
       == statement(["2,mill,2,240,0,0,0,0,240", "3,orchards,1,240,0,0,0,0,240"])
     expect run_file().exit_code == 0
@@ -791,7 +800,7 @@ test "deliveries shares out the orders that are filed, and not a proposal" {
 }
 
 fn file_for_town_and_mill() {
-  ask_ranked([("town", 3, 11, 12, "1"), ("mill", 4, 12, 8, "2")])
+  ask_for([request("town", 3, 11, 12, "1"), request("mill", 4, 12, 8, "2")])
   expect run_file().exit_code == 0
 }
 
@@ -840,8 +849,7 @@ test "with no requests, deliveries prints just its header" {
 
 test "deliveries doesn't need the gauge until an hour of the accounts is over" {
   from_midnight(() => {
-    ask_for(20, 6, 14)
-    expect run_file().exit_code == 0
+    file_for_mill()
     open_accounts(each(0, 1), 0)
     set_peer("gauge", :down, optional: true)
     expect run_deliveries() == statement(["2,mill,99,160,0,0,0,160,0"])
@@ -869,23 +877,20 @@ fn refusal_by_all() -> Text {
 
 test "every command refuses a bad priority or heading, and names its line" {
   from_midnight(() => {
-    ask_ranked([("mill", 10, 14, 60, each("0", "100", "1.5", "high"))])
+    ask_for([request("mill", 10, 14, 60, each("0", "100", "1.5", "high"))])
     expect refusal_by_all().contains("line 2")
     write_file("requests.csv", "point,from,until,flow,Priority\n")
     expect refusal_by_all().contains("line 1")
   })
 }
 
-// Asks for more than the gate can pass, with this after the four columns of each line.
-fn ask_with_more_columns(headings: Str, for_mill: Str, for_orchards: Str) {
-  rows = "mill,{at(10)},{at(14)},60,{for_mill}\norchards,{at(13)},{at(17)},60,{for_orchards}\n"
-  write_file("requests.csv", "point,from,until,flow,{headings}\n{rows}")
-}
-
 test "every command refuses a heading that may be a mistyped priority, and names it" {
   from_midnight(() => {
     heading = each("prio", "priority\u{a0}")
-    ask_with_more_columns(heading, "1", "2")
+    ask_for(
+      [request("mill", 10, 14, 60, "1"), request("orchards", 13, 17, 60, "2")],
+      more_headings: heading,
+    )
     expect refusal_by_all()
       == "reservoir: requests.csv: line 1: the heading `{heading}` may be a mistake for `priority`, so rename it or add a `priority` column\n"
   })
@@ -893,10 +898,16 @@ test "every command refuses a heading that may be a mistyped priority, and names
 
 test "a column is ignored if it's beside priority, or has no heading" {
   from_midnight(() => {
-    ask_with_more_columns("priority,note", "1,2", "2,urgent")
+    ask_for(
+      [request("mill", 10, 14, 60, "1,2"), request("orchards", 13, 17, 60, "2,urgent")],
+      more_headings: "priority,note",
+    )
     expect who_goes_short(run_plan().stdout)
       == ["3 orchards {at(13)} {at(17)} 120 above the maximum flow"]
-    ask_with_more_columns("", "", "")
+    ask_for(
+      [request("mill", 10, 14, 60, ""), request("orchards", 13, 17, 60, "")],
+      more_headings: "",
+    )
     expect who_goes_short(run_plan().stdout) == [
       "2 mill {at(10)} {at(14)} 60 above the maximum flow",
       "3 orchards {at(13)} {at(17)} 60 above the maximum flow",
@@ -906,9 +917,9 @@ test "a column is ignored if it's beside priority, or has no heading" {
 
 test "deliveries refuses the dates and totals that plan does" {
   from_midnight(() => {
-    ask_for(10_000_000_000, 12, 13)
+    ask_for([request("mill", 12, 13, 10_000_000_000)])
     expect refusal_by_all().contains("more than 10000000000 units")
-    ask_for(1, 12, 366 * 24 + 1)
+    ask_for([request("mill", 12, 366 * 24 + 1, 1)])
     expect refusal_by_all().contains("366 days")
     open_accounts(1, 5)
     expect refusal_by_all().contains("opening_balance has to be 0")
@@ -916,14 +927,6 @@ test "deliveries refuses the dates and totals that plan does" {
 }
 
 // ## Tolerance
-
-// Files a flow of 30 from 04:00 until 12:00, less any overrun, with a tolerance of 5.
-fn file_with_tolerance(balance: Int = 0) {
-  tolerate(5)
-  open_accounts(0, balance)
-  ask_for(20, 6, 14)
-  expect run_file().exit_code == 0
-}
 
 // The gauge reads this for an hour, and it's then 10 minutes after the end of that hour.
 fn gauge_reads(released: Int, hour: Int) {
@@ -951,7 +954,8 @@ fn changes(report: Str) -> List<(Int, Int, Int)> {
 
 test "a shortfall within the tolerance is reported in full, but needs no approval" {
   from_midnight(() => {
-    file_with_tolerance()
+    tolerate(5)
+    file_for_mill()
     gauge_reads(25, hour: 4)
     expect left_alone() == 5
     expect run_plan().stdout == """
@@ -980,7 +984,8 @@ test "a shortfall within the tolerance is reported in full, but needs no approva
 
 test "with a tolerance of 0, or none, the same shortfall is corrected" {
   from_midnight(() => {
-    file_with_tolerance()
+    tolerate(5)
+    file_for_mill()
     gauge_reads(25, hour: 4)
     tolerate(0)
     ended = run_plan()
@@ -992,7 +997,8 @@ test "with a tolerance of 0, or none, the same shortfall is corrected" {
 
 test "shortfalls add up, and are all corrected once they're beyond the tolerance" {
   from_midnight(() => {
-    file_with_tolerance()
+    tolerate(5)
+    file_for_mill()
     gauge_reads(25, hour: 4)
     expect left_alone() == 5
     gauge_reads(29, hour: 5)
@@ -1003,7 +1009,8 @@ test "shortfalls add up, and are all corrected once they're beyond the tolerance
 
 test "nobody goes short for an overrun until it's beyond the tolerance" {
   from_midnight(() => {
-    file_with_tolerance()
+    tolerate(5)
+    file_for_mill()
     gauge_reads(35, hour: 4)
     expect left_alone() == -5 and who_goes_short(run_plan().stdout) == []
     gauge_reads(36, hour: 4)
@@ -1015,7 +1022,8 @@ test "nobody goes short for an overrun until it's beyond the tolerance" {
 
 test "a filed correction stands while what's owed is above it by no more than the tolerance" {
   from_midnight(() => {
-    file_with_tolerance()
+    tolerate(5)
+    file_for_mill()
     gauge_reads(0, hour: 4)
     expect changes(run_file().stdout) == [(6, 50, 20), (7, 40, 10)]
     (released, left) = each((30, 0), (27, 3), (25, 5))
@@ -1026,8 +1034,8 @@ test "a filed correction stands while what's owed is above it by no more than th
 
 test "a filed correction shrinks when a reading is put right, even within the tolerance" {
   from_midnight(() => {
-    file_with_tolerance()
     tolerate(40)
+    file_for_mill()
     for hour in [4, 5] { gauge_reads(0, hour) }
     expect changes(run_file().stdout) == [(7, 50, 20), (8, 60, 30), (9, 40, 10)]
     Peers.mishaps[4] = 30
@@ -1038,7 +1046,8 @@ test "a filed correction shrinks when a reading is put right, even within the to
 
 test "a filed correction shrinks by an overrun that's within the tolerance" {
   from_midnight(() => {
-    file_with_tolerance()
+    tolerate(5)
+    file_for_mill()
     gauge_reads(0, hour: 4)
     expect changes(run_file().stdout) == [(6, 50, 20), (7, 40, 10)]
     (released, order) = each((33, (7, 37, 7)), (35, (7, 35, 5)))
@@ -1050,7 +1059,8 @@ test "a filed correction shrinks by an overrun that's within the tolerance" {
 
 test "a tolerated overrun cancels a filed correction, but cuts no request" {
   from_midnight(() => {
-    file_with_tolerance()
+    tolerate(5)
+    file_for_mill()
     gauge_reads(8, hour: 4)
     expect changes(run_file().stdout) == [(6, 50, 20), (7, 32, 2)]
     gauge_reads(33, hour: 5)
@@ -1063,7 +1073,9 @@ test "a tolerated overrun cancels a filed correction, but cuts no request" {
 
 test "a filed cut stands until what's owed is beyond the tolerance of it" {
   from_midnight(() => {
-    file_with_tolerance(balance: -30)
+    tolerate(5)
+    open_accounts(0, -30)
+    file_for_mill()
     expect ordered_flows(4, 9) == [10, 20, 30, 30, 30, 30, 30, 30, 10]
     gauge_reads(13, hour: 0)
     expect left_alone() == -3
@@ -1075,9 +1087,10 @@ test "a filed cut stands until what's owed is beyond the tolerance of it" {
 
 test "a change to the requests is planned however small it is, with no correction beside it" {
   from_midnight(() => {
-    file_with_tolerance()
+    tolerate(5)
+    file_for_mill()
     gauge_reads(25, hour: 4)
-    ask_ranked([("mill", 6, 14, 20, ""), ("mill", 18, 20, 1, "")])
+    ask_for([request("mill", 6, 14, 20, ""), request("mill", 18, 20, 1, "")])
     var expected = copy Peers.orders
     expected[16] = FakeOrder { flow: 11 }
     expected[18] = FakeOrder { flow: 10 }
@@ -1088,7 +1101,8 @@ test "a change to the requests is planned however small it is, with no correctio
 
 test "a write-off cancels a pending correction, whatever the tolerance" {
   from_midnight(() => {
-    file_with_tolerance()
+    tolerate(5)
+    file_for_mill()
     gauge_reads(7, hour: 4)
     expect changes(run_file().stdout) == [(6, 50, 20), (7, 33, 3)]
     set_time(6)
@@ -1100,7 +1114,9 @@ test "a write-off cancels a pending correction, whatever the tolerance" {
 
 test "a write-off only cancels a pending cut within the tolerance if that's set to 0" {
   from_midnight(() => {
-    file_with_tolerance(balance: -23)
+    tolerate(5)
+    open_accounts(0, -23)
+    file_for_mill()
     set_time(4)
     open_accounts(5, 0)
     expect left_alone() == 3
@@ -1113,7 +1129,7 @@ test "in a week of readings up to 2% off, approval is only asked for beyond the 
   set_time_limit(120s)
   from_midnight(() => {
     tolerate(5)
-    ask_for(40, 6, 200)
+    ask_for([request("mill", 6, 200, 40)])
     expect run_file().exit_code == 0
 
     var rng = random.new(1), left = 0, approvals = 0
@@ -1142,12 +1158,6 @@ test "every command refuses a bad tolerance, and names it" {
 }
 
 // ## Bad readings
-
-// Files a flow of 30 from 04:00 until 12:00.
-fn file_for_mill() {
-  ask_for(20, 6, 14)
-  expect run_file().exit_code == 0
-}
 
 test "a wild reading cuts no request" {
   from_midnight(() => {
@@ -1184,7 +1194,7 @@ test "a garbled reading doesn't stop deliveries or a cancellation" {
     set_time(5)
     expect run_deliveries() == statement(["2,mill,99,160,0,0,20,140,0"])
 
-    write_file("requests.csv", header)
+    ask_for([])
     ended = run_file()
     expect ended.exit_code == 0 and ordered_flows(5, 9) == [30] + List.filled(8, 10)
     expect ended.stdout.contains("{at(4)}  {at(5)}     30  bad reading, taken as released")
@@ -1209,7 +1219,7 @@ test "a reply with a repeated hour, a missing field or an unreadable hour stops 
   good = `{"hour": "2027-03-01T04:00:00Z", "released": 30}`
   from_midnight(() => {
     file_for_mill()
-    write_file("requests.csv", header)
+    ask_for([])
     set_time(5)
     listed = each(
       "{garbled}, {good}",
@@ -1235,7 +1245,7 @@ test "a reply with a repeated hour, a missing field or an unreadable hour stops 
 fn file_uneven_orders() {
   Peers.owed_at_first = 30
   open_accounts(0, 30)
-  ask_for(60, 6, 14)
+  ask_for([request("mill", 6, 14, 60)])
   expect run_file().exit_code == 0
 }
 
@@ -1331,7 +1341,7 @@ fn stuck_warning(released: Int, hour: Int, ordered: Int) -> Text {
 
 // The gate is ordered to 30 at 02:00, 50 at 03:00 and 70 from 04:00, but stays at 10 until 04:00.
 fn have_the_gate_stick() {
-  ask_for(60, 6, 14)
+  ask_for([request("mill", 6, 14, 60)])
   expect run_file().exit_code == 0
   for hour in [2, 3] { Peers.mishaps[hour] = 10 }
 }
@@ -1407,7 +1417,7 @@ test "a write to a busy scheduler is tried again, but not once its order has beg
   with_dam(() => {
     // The one write cancels the order for 10:00, and is first sent at 09:57:55.
     Peers.orders[10] = FakeOrder { flow: 30 }
-    write_file("requests.csv", header)
+    ask_for([])
     wait(50m)
     process = waiting_for_approval()
     wait(7m + 55s)
