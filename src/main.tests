@@ -4,38 +4,23 @@ import json
 import random
 import tasks
 import server/scenarios {
-  Behavior, CommandResult, Peers, peer_address, run_command, set_peer, set_peer_behavior,
-  HostProcess, becomes_true, read_file, start_command, main_host, wait, write_file,
+  Behavior, CommandResult, HostProcess, Peers, becomes_true, main_host, run_command, set_peer,
+  set_peer_behavior, start_command, wait, write_file,
 }
-import ./fake_dam { FakeDam, FakeOrder, flow_at }
-import ./samples { RiverFile, at, edited_river, river_json, with_field }
+import ./samples { at }
+import ./stories/control_room {
+  add_to_river, ask_for, edit_river, file_for_mill, from_midnight, gauge_reads, header,
+  miss_a_release, needs_no_changes, open_accounts, ordered_flows, planned_total, refusal_by_all,
+  released_total, request, run_deliveries, run_file, run_plan, set_time, stands_until, tolerate,
+  with_dam,
+}
+import ./stories/fake_dam { FakeDam, FakeOrder, flow_at }
+import ./stories/output {
+  changes, hours_labeled, statement, stopped, stuck_warning, units_cut, units_listed,
+  who_goes_short,
+}
 
 with scenarios, Peers = FakeDam {}
-
-const header = "point,from,until,flow\n"
-
-// The one request needs a flow of 50 at the gate from 12:00 until 14:00.
-fn with_dam(story: fn()) {
-  variables: [Str] = [
-    "SCHEDULER_URL={peer_address("scheduler")}",
-    "GAUGE_URL={peer_address("gauge")}",
-    "SCHEDULER_TOKEN=placeholder-token",
-  ]
-  wanted = "{header}mill,{at(14)},{at(16)},40\n"
-  scenarios.run(
-    main,
-    autostart: false,
-    settings: variables,
-    files: [("river.json", river_json), ("requests.csv", wanted)],
-    story,
-  )
-}
-
-fn run_plan() -> CommandResult { run_command("plan river.json requests.csv") }
-
-fn run_file(answer: Str = "yes\n") -> CommandResult {
-  run_command("file river.json requests.csv", input: answer)
-}
 
 fn waiting_for_approval() -> HostProcess {
   process = start_command("file river.json requests.csv")
@@ -46,105 +31,6 @@ fn waiting_for_approval() -> HostProcess {
 fn approve(process: HostProcess) -> Int? {
   process.type_text("yes\n")
   process.wait_for_exit(10m)
-}
-
-fn ordered_flows(from: Int, count: Size) -> List<Int> {
-  List.filled_by(count, i => flow_at(Peers.orders, from + i))
-}
-
-fn stopped(exit_code: Int, message: Str) -> CommandResult {
-  CommandResult { exit_code, stderr: "reservoir: {message}\n" }
-}
-
-// Sets the scheduler's clock, which counts hours as `at` does.
-fn set_time(hour: Int, past: Duration = 10m) {
-  Peers.clock_ahead = at(hour).start() + past - Clock.now()
-}
-
-fn river_text() -> Text {
-  read_file("river.json") else panic("every story has a river file")
-}
-
-// Changes the river file, and leaves the rest of it as it is.
-fn edit_river(change: fn(edit RiverFile)) {
-  write_file("river.json", edited_river(river_text(), change))
-}
-
-// This is for mistakes that `edit_river` can't make. The value is any JSON.
-fn add_to_river(name: Str, value: Str) {
-  write_file("river.json", with_field(river_text(), name, value))
-}
-
-fn open_accounts(hour: Int, balance: Int) {
-  edit_river(river => {
-    river.accounts_from = at(hour)
-    river.opening_balance = balance
-  })
-}
-
-fn tolerate(units: Int?) { edit_river(river => river.tolerance = units) }
-
-// `more` is the rest of the row, after its first four cells.
-data Request { cells: Text, more: Text? }
-
-fn request(point: Str, from: Int, until: Int, flow: Int, more: Str? = none) -> Request {
-  Request { cells: "{point},{at(from)},{at(until)},{flow}", more }
-}
-
-// Replaces the requests file. It only gets `more_headings` if the requests have more cells.
-fn ask_for(wanted: [Request], more_headings: Str = "priority") {
-  var text: Text = header
-  if wanted.any(row => row.more is not none) { text = "{header.trim_end()},{more_headings}\n" }
-  for row in wanted {
-    text.add(if row.more is some(more) { "{row.cells},{more}\n" } else { "{row.cells}\n" })
-  }
-
-  write_file("requests.csv", text)
-}
-
-// The story begins at 00:10, with the accounts kept from midnight and no requests.
-fn from_midnight(story: fn()) {
-  with_dam(() => {
-    set_time(0)
-    edit_river(river => river.accounts_from = at(0))
-    ask_for([])
-    story()
-  })
-}
-
-// Files a flow of 30 from 04:00 until 12:00.
-fn file_for_mill() {
-  ask_for([request("mill", 6, 14, 20)])
-  expect run_file().exit_code == 0
-}
-
-// Adds up the last number in each of the report's rows that has this label.
-fn units_listed(report: Str, label: Str) -> Int {
-  rows = report.lines().filter(line => line.contains(label))
-  rows.sum(row => row.words().filter_map(word => word.to_int()).last() else panic("no number"))
-}
-
-// The report lists the same units by hour and by request.
-fn units_cut(report: Str) -> Int {
-  (by_hour, some(by_request)) = report.cut_text("Who goes short") else panic("nobody goes short")
-  units = units_listed(by_hour, "cut to take back")
-  expect units_listed(by_request, "cut to take back") == units
-  units
-}
-
-fn needs_no_changes() -> Bool {
-  run_plan().stdout.ends_with("The pending orders need no changes.\n")
-}
-
-// Whether the orders need no changes in any hour after the present one, up to `end`.
-fn stands_until(end: Int) -> Bool {
-  now = Hour.containing(Clock.now() + Peers.clock_ahead) else panic("it's 2027")
-  for hour in now.since(at(0)) + 1..end {
-    set_time(hour)
-    if not needs_no_changes() { return false }
-  }
-
-  true
 }
 
 // ## Planning
@@ -446,20 +332,6 @@ test "a slow filing stops short of an order that's about to begin" {
 
 // ## Corrections
 
-// The plan for the sample request, from 09:00 for 40 hours.
-const planned_total = 40 * 10 + 20 + 40 + 40 + 20
-
-fn released_total() -> Int {
-  List.filled_by(40, i => Peers.mishaps.get(9 + i) else flow_at(Peers.orders, 9 + i)).sum()
-}
-
-// Files the sample request, has the gate stick at 12:00, and waits until 13:00.
-fn miss_a_release() {
-  expect run_file().exit_code == 0
-  wait(4h)
-  Peers.mishaps[12] = 5
-}
-
 test "a missed release is made up once, though the command is run every hour" {
   with_dam(() => {
     miss_a_release()
@@ -664,12 +536,6 @@ test "accounts that haven't begun have no figure, and can't have a balance" {
 
 // ## Priorities
 
-// Returns the rows of "Who goes short", with one space between words.
-fn who_goes_short(report: Str) -> List<Text> {
-  rest = report.cut_text("Who goes short, by time at the point\n").1 else return []
-  rest.cut_text("\n\n").0.lines()[1..].map(row => row.words().list().join(" "))
-}
-
 test "the junior request goes short of what's above the maximum, and the orders are the same" {
   section = """
     Who goes short, by time at the point
@@ -775,19 +641,6 @@ test "a junior request that's left out still gets what passes on a senior's ramp
 
 // ## Deliveries
 
-fn run_deliveries() -> CommandResult {
-  version = Peers.version
-  ended = run_command("deliveries river.json requests.csv", input: "yes\n")
-  expect Peers.version == version
-  ended
-}
-
-fn statement(rows: [Str]) -> CommandResult {
-  columns = "line,point,priority,requested,released,missed,unread,to_come,not_ordered"
-  lines = rows.map(row => "{row}\n")
-  CommandResult { stdout: "{columns}\n{lines.join("")}" }
-}
-
 test "deliveries shares out the orders that are filed, and not a proposal" {
   from_midnight(() => {
     ask_for([request("mill", 10, 14, 60, "2"), request("orchards", 13, 17, 60, "1")])
@@ -867,14 +720,6 @@ test "deliveries prints nothing if a service that it needs is down" {
   })
 }
 
-// Returns the message with which all three commands refuse the files.
-fn refusal_by_all() -> Text {
-  ended = run_plan()
-  expect ended.exit_code == 2 and ended.stdout == ""
-  expect run_file() == ended and run_deliveries() == ended
-  ended.stderr
-}
-
 test "every command refuses a bad priority or heading, and names its line" {
   from_midnight(() => {
     ask_for([request("mill", 10, 14, 60, each("0", "100", "1.5", "high"))])
@@ -928,12 +773,6 @@ test "deliveries refuses the dates and totals that plan does" {
 
 // ## Tolerance
 
-// The gauge reads this for an hour, and it's then 10 minutes after the end of that hour.
-fn gauge_reads(released: Int, hour: Int) {
-  Peers.mishaps[hour] = released
-  set_time(hour + 1)
-}
-
 // Returns what's left owing, after checking that `file` asks nothing and writes nothing.
 fn left_alone() -> Int {
   version = Peers.version
@@ -941,15 +780,6 @@ fn left_alone() -> Int {
   expect ended.exit_code == 0 and ended.stdout.ends_with("The pending orders need no changes.\n")
   expect Peers.version == version
   units_listed(ended.stdout, "left owing")
-}
-
-// Returns the hour, the proposed flow and the correction of each order that's marked as a change.
-fn changes(report: Str) -> List<(Int, Int, Int)> {
-  report.lines().filter(line => line.ends_with("*")).map(row => {
-    hour = Hour.read(row.words().first() else "") else panic("a row begins with its hour")
-    numbers = row.words().filter_map(word => word.to_int())
-    (hour.since(at(0)), numbers[1], numbers[2])
-  })
 }
 
 test "a shortfall within the tolerance is reported in full, but needs no approval" {
@@ -1280,17 +1110,6 @@ fn Garble.sent(self) -> Text {
   }
 }
 
-// The hours that "Releases against orders" gives this label.
-fn hours_labeled(report: Str, label: Str) -> List<Int> {
-  var labeled = List<Int>()
-  for row in report.lines().filter(line => line.ends_with(label)) {
-    span = row.words().filter_map(word => Hour.read(word)?.since(at(0)))
-    for hour in span[0]..span[1] { labeled.push(hour) }
-  }
-
-  labeled
-}
-
 fn without_unread_rows(ended: CommandResult) -> CommandResult {
   rows = ended.stdout.lines().filter(line => not line.ends_with("reading, taken as released"))
   CommandResult { ..ended, stdout: rows.join("\n") }
@@ -1333,11 +1152,6 @@ test "just the bad readings are labeled, and all else is as it would be with non
 }
 
 // ## A stuck gate or gauge
-
-fn stuck_warning(released: Int, hour: Int, ordered: Int) -> Text {
-  "Warning: the gate or the gauge may be stuck. "
-    + "The gauge read {released} for {at(hour)}, but {ordered} was ordered.\n"
-}
 
 // The gate is ordered to 30 at 02:00, 50 at 03:00 and 70 from 04:00, but stays at 10 until 04:00.
 fn have_the_gate_stick() {

@@ -2,8 +2,8 @@
 // count hours as `samples.at` does.
 import json
 import server/scenarios { FakeResponse, PeerRequest, Peers }
-import ./hours { Hour }
-import ./samples { at }
+import ../hours { Hour }
+import ../samples { at }
 
 pub data FakeOrder { flow: Int, correction: Int = 0 }
 
