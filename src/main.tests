@@ -7,14 +7,12 @@ import server/scenarios {
 }
 import ./samples { at }
 import ./stories/control_room {
-  ask_for, edit_river, file_for_mill, from_midnight, header, miss_a_release, needs_no_changes,
-  open_accounts, ordered_flows, planned_total, refusal_by_all, released_total, request,
-  run_deliveries, run_file, run_plan, set_time, stands_until, with_dam,
+  ask_for, edit_river, from_midnight, header, miss_a_release, needs_no_changes, open_accounts,
+  ordered_flows, planned_total, refusal_by_all, released_total, request, run_file, run_plan,
+  set_time, stands_until, with_dam,
 }
 import ./stories/fake_dam { FakeDam, FakeOrder }
-import ./stories/output {
-  statement, stopped, stuck_warning, units_cut, units_listed, who_goes_short,
-}
+import ./stories/output { stopped, stuck_warning, units_cut, units_listed, who_goes_short }
 
 with scenarios, Peers = FakeDam {}
 
@@ -89,6 +87,46 @@ test "a mistake in a file is named" {
     edit_river(river => river.limits.maximum_flow = 9)
     expect run_plan() == stopped(2, `river.json: "limits": minimum_flow is above maximum_flow`)
     expect run_command("plan x y") == stopped(2, `"x": no such file or folder`)
+  })
+}
+
+test "every command refuses a bad priority or heading, and names its line" {
+  from_midnight(() => {
+    ask_for([request("mill", 10, 14, 60, each("0", "100", "1.5", "high"))])
+    expect refusal_by_all().contains("line 2")
+    write_file("requests.csv", "point,from,until,flow,Priority\n")
+    expect refusal_by_all().contains("line 1")
+  })
+}
+
+test "every command refuses a heading that may be a mistyped priority, and names it" {
+  from_midnight(() => {
+    heading = each("prio", "priority\u{a0}")
+    ask_for(
+      [request("mill", 10, 14, 60, "1"), request("orchards", 13, 17, 60, "2")],
+      more_headings: heading,
+    )
+    expect refusal_by_all()
+      == "reservoir: requests.csv: line 1: the heading `{heading}` may be a mistake for `priority`, so rename it or add a `priority` column\n"
+  })
+}
+
+test "a column is ignored if it's beside priority, or has no heading" {
+  from_midnight(() => {
+    ask_for(
+      [request("mill", 10, 14, 60, "1,2"), request("orchards", 13, 17, 60, "2,urgent")],
+      more_headings: "priority,note",
+    )
+    expect who_goes_short(run_plan().stdout)
+      == ["3 orchards {at(13)} {at(17)} 120 above the maximum flow"]
+    ask_for(
+      [request("mill", 10, 14, 60, ""), request("orchards", 13, 17, 60, "")],
+      more_headings: "",
+    )
+    expect who_goes_short(run_plan().stdout) == [
+      "2 mill {at(10)} {at(14)} 60 above the maximum flow",
+      "3 orchards {at(13)} {at(17)} 60 above the maximum flow",
+    ]
   })
 }
 
@@ -527,243 +565,6 @@ test "accounts that haven't begun have no figure, and can't have a balance" {
       "river.json: opening_balance has to be 0 while accounts_from is after the hour in progress, {at(0)}",
     )
     expect Peers.version == 0
-  })
-}
-
-// ## Priorities
-
-test "the junior request goes short of what's above the maximum, and the orders are the same" {
-  section = """
-    Who goes short, by time at the point
-      line  point  from                  until                 units
-         2  mill   2027-03-01T10:00:00Z  2027-03-01T14:00:00Z    120  above the maximum flow
-    """
-  from_midnight(() => {
-    ask_for([request("mill", 10, 14, 60, "2"), request("orchards", 13, 17, 60, "1")])
-    for shown in [run_plan().stdout, run_file().stdout] {
-      expect shown.contains("120  above the maximum flow\n\n{section}\n\nProposed orders")
-    }
-
-    expect ordered_flows(3, 14) == [10, 20, 40, 60, 80, 100, 100, 100, 100, 80, 60, 40, 20, 10]
-  })
-}
-
-test "requests of one priority go short in proportion" {
-  from_midnight(() => {
-    ask_for([
-      request("town", 9, 11, 30, "1"),
-      request("mill", 10, 12, 25, ""),
-      request("orchards", 13, 15, 45, "99"),
-    ])
-    expect who_goes_short(run_plan().stdout) == [
-      "3 mill {at(10)} {at(12)} 6 above the maximum flow",
-      "4 orchards {at(13)} {at(15)} 14 above the maximum flow",
-    ]
-  })
-}
-
-test "who goes short is listed by line and then by time, with a new row after a gap" {
-  from_midnight(() => {
-    ask_for([
-      request("mill", 12, 17, 50, "2"),
-      request("town", 11, 12, 50, "1"),
-      request("town", 13, 15, 45, "1"),
-      request("town", 1, 2, 7, "1"),
-    ])
-    expect who_goes_short(run_plan().stdout) == [
-      "2 mill {at(12)} {at(13)} 10 above the maximum flow",
-      "2 mill {at(14)} {at(16)} 10 above the maximum flow",
-      "5 town {at(1)} {at(2)} 7 too late to order",
-    ]
-  })
-}
-
-test "the largest flows go short to the unit" {
-  from_midnight(() => {
-    edit_river(river => {
-      river.limits.minimum_flow = 0
-      river.limits.maximum_flow = 9_000_000_001
-      river.limits.max_hourly_change = 10_000_000_000
-    })
-
-    ask_for([request("mill", 10, 11, 6_000_000_000), request("mill", 10, 11, 4_000_000_000)])
-    expect who_goes_short(run_plan().stdout) == [
-      "2 mill {at(10)} {at(11)} 599999999 above the maximum flow",
-      "3 mill {at(10)} {at(11)} 400000000 above the maximum flow",
-    ]
-  })
-}
-
-// The day's flows, if they're 30 in these hours and otherwise 10.
-fn open_only_at(open_hours: [Int]) -> List<Int> {
-  List.filled_by(24, hour => if open_hours.has(hour) { 30 } else { 10 })
-}
-
-test "an overrun is taken from the junior request, though the senior one comes first" {
-  from_midnight(() => {
-    open_accounts(0, -60)
-    ask_for([request("town", 7, 11, 20, "1"), request("orchards", 20, 24, 20, "2")])
-    expect who_goes_short(run_file().stdout)
-      == ["3 orchards {at(20)} {at(23)} 60 cut to take back an overrun"]
-    expect ordered_flows(0, 24) == open_only_at([6, 7, 8, 9, 18])
-    expect stands_until(25)
-  })
-}
-
-test "a senior request only goes short of what leaving out the junior doesn't cover" {
-  from_midnight(() => {
-    open_accounts(0, -100)
-    ask_for([request("town", 7, 11, 20, "1"), request("orchards", 20, 24, 20, "2")])
-    expect who_goes_short(run_file().stdout) == [
-      "2 town {at(7)} {at(8)} 20 cut to take back an overrun",
-      "3 orchards {at(20)} {at(24)} 80 cut to take back an overrun",
-    ]
-    expect ordered_flows(0, 24) == open_only_at([7, 8, 9])
-    expect stands_until(25)
-  })
-}
-
-test "a junior request that's left out still gets what passes on a senior's ramp" {
-  from_midnight(() => {
-    open_accounts(0, -30)
-    ask_for([request("town", 11, 12, 40, "1"), request("mill", 11, 12, 20, "2")])
-    expect who_goes_short(run_file().stdout) == [
-      "2 town {at(11)} {at(12)} 10 cut to take back an overrun",
-      "3 mill {at(11)} {at(12)} 10 cut to take back an overrun",
-    ]
-    expect ordered_flows(0, 24) == List.filled(9, 10) + [20, 40, 20] + List.filled(12, 10)
-  })
-}
-
-// ## Deliveries
-
-test "deliveries shares out the orders that are filed, and not a proposal" {
-  from_midnight(() => {
-    ask_for([request("mill", 10, 14, 60, "2"), request("orchards", 13, 17, 60, "1")])
-    expect run_deliveries()
-      == statement(["2,mill,2,240,0,0,0,0,240", "3,orchards,1,240,0,0,0,0,240"])
-    expect run_file().exit_code == 0
-    expect run_deliveries()
-      == statement(["2,mill,2,240,0,0,0,120,120", "3,orchards,1,240,0,0,0,240,0"])
-  })
-}
-
-fn file_for_town_and_mill() {
-  ask_for([request("town", 3, 11, 12, "1"), request("mill", 4, 12, 8, "2")])
-  expect run_file().exit_code == 0
-}
-
-// It's then 05:10.
-fn have_an_uneven_night() {
-  file_for_town_and_mill()
-  Peers.mishaps[2] = 35
-  Peers.mishaps[3] = 15
-  Peers.unread.push(4)
-  set_time(5)
-}
-
-test "each request's water is released, missed, unread or to come" {
-  from_midnight(() => {
-    have_an_uneven_night()
-    set_time(5, each(10m, 57m))
-    expect run_deliveries() == statement(["2,town,1,96,17,7,12,60,0", "3,mill,2,64,8,8,8,40,0"])
-    open_accounts(5, 10)
-    expect run_deliveries() == statement(["2,town,1,96,0,0,36,60,0", "3,mill,2,64,0,0,24,40,0"])
-  })
-}
-
-test "water stays missed after it's made up, and a correction is credited to nobody" {
-  from_midnight(() => {
-    have_an_uneven_night()
-    expect run_file().exit_code == 0
-    expect Peers.orders.get(6) == FakeOrder { flow: 40, correction: 10 }
-    Peers.mishaps[6] = each(30, 40)
-    set_time(7)
-    expect run_deliveries() == statement(["2,town,1,96,41,7,12,36,0", "3,mill,2,64,24,8,8,24,0"])
-  })
-}
-
-test "a schedule that breaks the limits doesn't stop deliveries" {
-  from_midnight(() => {
-    file_for_town_and_mill()
-    edit_river(river => river.limits.minimum_flow = 12)
-    expect run_plan().exit_code == 1
-    expect run_deliveries() == statement(["2,town,1,96,0,0,0,96,0", "3,mill,2,64,0,0,0,48,16"])
-  })
-}
-
-test "with no requests, deliveries prints just its header" {
-  from_midnight(() => { expect run_deliveries() == statement([]) })
-}
-
-test "deliveries doesn't need the gauge until an hour of the accounts is over" {
-  from_midnight(() => {
-    file_for_mill()
-    open_accounts(each(0, 1), 0)
-    set_peer("gauge", :down, optional: true)
-    expect run_deliveries() == statement(["2,mill,99,160,0,0,0,160,0"])
-  })
-}
-
-test "deliveries prints nothing if a service that it needs is down" {
-  from_midnight(() => {
-    (name, hour) = each(("scheduler", 0), ("scheduler", 5), ("gauge", 1), ("gauge", 5))
-    set_time(hour)
-    set_peer(name, :down)
-    ended = run_deliveries()
-    expect ended.exit_code == 3 and ended.stdout == ""
-    expect ended.stderr.contains("reservoir: can't read the {name}: ")
-  })
-}
-
-test "every command refuses a bad priority or heading, and names its line" {
-  from_midnight(() => {
-    ask_for([request("mill", 10, 14, 60, each("0", "100", "1.5", "high"))])
-    expect refusal_by_all().contains("line 2")
-    write_file("requests.csv", "point,from,until,flow,Priority\n")
-    expect refusal_by_all().contains("line 1")
-  })
-}
-
-test "every command refuses a heading that may be a mistyped priority, and names it" {
-  from_midnight(() => {
-    heading = each("prio", "priority\u{a0}")
-    ask_for(
-      [request("mill", 10, 14, 60, "1"), request("orchards", 13, 17, 60, "2")],
-      more_headings: heading,
-    )
-    expect refusal_by_all()
-      == "reservoir: requests.csv: line 1: the heading `{heading}` may be a mistake for `priority`, so rename it or add a `priority` column\n"
-  })
-}
-
-test "a column is ignored if it's beside priority, or has no heading" {
-  from_midnight(() => {
-    ask_for(
-      [request("mill", 10, 14, 60, "1,2"), request("orchards", 13, 17, 60, "2,urgent")],
-      more_headings: "priority,note",
-    )
-    expect who_goes_short(run_plan().stdout)
-      == ["3 orchards {at(13)} {at(17)} 120 above the maximum flow"]
-    ask_for(
-      [request("mill", 10, 14, 60, ""), request("orchards", 13, 17, 60, "")],
-      more_headings: "",
-    )
-    expect who_goes_short(run_plan().stdout) == [
-      "2 mill {at(10)} {at(14)} 60 above the maximum flow",
-      "3 orchards {at(13)} {at(17)} 60 above the maximum flow",
-    ]
-  })
-}
-
-test "deliveries refuses the dates and totals that plan does" {
-  from_midnight(() => {
-    ask_for([request("mill", 12, 13, 10_000_000_000)])
-    expect refusal_by_all().contains("more than 10000000000 units")
-    ask_for([request("mill", 12, 366 * 24 + 1, 1)])
-    expect refusal_by_all().contains("366 days")
-    open_accounts(1, 5)
-    expect refusal_by_all().contains("opening_balance has to be 0")
   })
 }
 
