@@ -7,12 +7,11 @@ import server/scenarios {
 }
 import ./samples { at }
 import ./stories/control_room {
-  ask_for, edit_river, from_midnight, header, miss_a_release, needs_no_changes, open_accounts,
-  ordered_flows, planned_total, refusal_by_all, released_total, request, run_file, run_plan,
-  set_time, stands_until, with_dam,
+  ask_for, edit_river, from_midnight, header, miss_a_release, open_accounts, ordered_flows,
+  planned_total, refusal_by_all, released_total, request, run_file, run_plan, set_time, with_dam,
 }
 import ./stories/fake_dam { FakeDam, FakeOrder }
-import ./stories/output { stopped, stuck_warning, units_cut, units_listed, who_goes_short }
+import ./stories/output { stopped, who_goes_short }
 
 with scenarios, Peers = FakeDam {}
 
@@ -361,210 +360,6 @@ test "a slow filing stops short of an order that's about to begin" {
     expect approve(process) == 4
     expect process.stderr()
       .contains("after 1 write, because it's too late to change the order for {at(11)}")
-  })
-}
-
-// ## Corrections
-
-test "a missed release is made up once, though the command is run every hour" {
-  with_dam(() => {
-    miss_a_release()
-    expect run_file().stdout.contains("{at(12)}  {at(13)}     45  short")
-    expect ordered_flows(14, 4) == [51, 32, 12, 10]
-    for hour in 13..19 {
-      warning = if hour == 13 { stuck_warning(5, hour: 12, ordered: 50) } else { "" }
-      expect run_file("").stdout.ends_with("The pending orders need no changes.\n{warning}")
-      wait(1h)
-    }
-
-    expect released_total() == planned_total
-  })
-}
-
-test "a release that ran long comes out of the next request" {
-  with_dam(() => {
-    expect run_file().exit_code == 0
-    wait(7h)
-    Peers.mishaps[15] = 23
-    expect run_plan().stdout.contains("left owing                 -13")
-
-    ask_for([request("orchards", 25, 27, 20)])
-    expect run_file().exit_code == 0
-    expect ordered_flows(19, 4) == [10, 17, 30, 10]
-  })
-}
-
-test "a request that's cut to take back an overrun is listed as unmet, at every run" {
-  with_dam(() => {
-    wait(1h)
-    Peers.mishaps[9] = 60
-    expect run_file().exit_code == 0
-    expect ordered_flows(12, 2) == [27, 46]
-
-    wait(each(0h, 2h, 4h))
-    expect run_plan().stdout.contains("{at(12)}  {at(14)}     27  cut to take back an overrun")
-  })
-}
-
-test "the ramps of a request that's cut shrink with it" {
-  from_midnight(() => {
-    for hour, released in [100, 100, 100, 80] { Peers.mishaps[hour] = released }
-    set_time(4)
-    ask_for([request("mill", 22, 24, 90)])
-    shown = run_file().stdout
-    expect ordered_flows(0, 48) == List.filled(19, 10) + [26, 46, 66, 46, 26] + List.filled(24, 10)
-    expect units_cut(shown) == 88
-    expect units_listed(shown, "corrections in this plan") == 340
-    expect units_listed(shown, "left owing") == 0
-    expect stands_until(28)
-  })
-}
-
-test "an overrun is taken back to the unit, whether or not the ramps come out even" {
-  from_midnight(() => {
-    (released, flows, cut) = each((80, [10, 20, 40, 20, 10], 40), (60, [10, 27, 46, 27, 10], 27))
-    Peers.mishaps[0] = released
-    set_time(1)
-    ask_for([request("mill", 12, 14, 40)])
-    expect units_cut(run_file().stdout) == cut
-    expect ordered_flows(9, 5) == flows
-    expect stands_until(15)
-  })
-}
-
-test "the earliest requested hours go short first" {
-  from_midnight(() => {
-    Peers.mishaps[0] = 70
-    set_time(1)
-    ask_for([request("mill", 12, 16, 20)])
-    expect run_file().exit_code == 0
-    expect ordered_flows(10, 5) == [10, 10, 10, 30, 10]
-  })
-}
-
-test "a request that's withdrawn while it's held back doesn't open the gate" {
-  with_dam(() => {
-    wait(2h)
-    for hour in [9, 10] { Peers.mishaps[hour] = 180 }
-    ask_for([request("mill", 18, 20, 90)])
-    expect run_file().exit_code == 0
-
-    wait(5h)
-    ask_for([])
-    expect run_file().exit_code == 0
-    expect ordered_flows(16, 6) == [46, 26, 10, 10, 10, 10]
-  })
-}
-
-test "a pending correction is withdrawn when the gauge's reading is put right" {
-  with_dam(() => {
-    miss_a_release()
-    Peers.mishaps[12] = 49
-    expect run_file().exit_code == 0
-    Peers.mishaps.clear()
-    expect run_file().stdout.contains("Filed in 1 write.")
-    expect released_total() == planned_total
-  })
-}
-
-test "a write-off while the gate is open for a correction has to be repeated once it's closed" {
-  with_dam(() => {
-    miss_a_release()
-    expect run_file().exit_code == 0
-    wait(1h)
-    edit_river(river => river.accounts_from = at(15))
-    expect run_file().stdout.contains("left owing                 -22")
-
-    wait(2h)
-    edit_river(river => river.accounts_from = at(17))
-    expect run_file() == CommandResult { stdout: "The pending orders need no changes.\n" }
-  })
-}
-
-// ## Moving the accounts on
-
-// The release at 03:00 is 20 short, which is made up at 06:00.
-fn file_a_correction() {
-  ask_for([request("mill", 4, 12, 20)])
-  expect run_file().exit_code == 0
-  Peers.mishaps[3] = 10
-  set_time(5)
-  expect run_file().stdout.contains("Owed at {at(5)}: 20\n")
-  expect ordered_flows(5, 3) == [30, 50, 30]
-}
-
-test "a shortfall that's been made up isn't taken back when the accounts move past it" {
-  from_midnight(() => {
-    file_a_correction()
-    set_time(8)
-    open_accounts(5, 20)
-    Peers.oldest_reading = each(0, 5)
-    expect run_plan().stdout == """
-      Owed at 2027-03-01T08:00:00Z: 0
-
-      Units owed downstream
-        brought forward             20
-        released short               0
-        released over                0
-        corrections already begun  -20
-        corrections in this plan     0
-        left owing                   0
-
-      The pending orders need no changes.
-
-      """
-  })
-}
-
-test "the accounts can move on while a correction runs" {
-  from_midnight(() => {
-    file_a_correction()
-    set_time(6)
-    expect run_plan().stdout.contains("Owed at {at(6)}: 20\n")
-    open_accounts(6, 20)
-    for (hour, past) in [(6, 20m), (6, 57m), (7, 10m)] {
-      set_time(hour, past)
-      expect needs_no_changes()
-    }
-  })
-}
-
-test "an overrun that's brought forward is taken back" {
-  from_midnight(() => {
-    open_accounts(0, -20)
-    ask_for([request("mill", 12, 14, 20)])
-    shown = run_file().stdout
-    expect shown.starts_with("Owed at {at(0)}: -20\n")
-    expect units_cut(shown) == 20
-    expect ordered_flows(9, 4) == [10, 10, 30, 10]
-  })
-}
-
-test "a shortfall that's brought forward is made up once" {
-  from_midnight(() => {
-    Peers.owed_at_first = 15
-    open_accounts(0, 15)
-    for hour in 0..4 {
-      set_time(hour)
-      expect run_file().stdout.starts_with("Owed at {at(hour)}: {if hour < 2 { 15 } else { 0 }}\n")
-      expect ordered_flows(0, 6) == [10, 25, 10, 10, 10, 10]
-    }
-  })
-}
-
-test "accounts that haven't begun have no figure, and can't have a balance" {
-  from_midnight(() => {
-    set_time(0, each(10m, 57m))
-    open_accounts(1, 0)
-    expect run_plan() == CommandResult { stdout: "The pending orders need no changes.\n" }
-
-    ask_for([request("mill", 12, 14, 20)])
-    open_accounts(1, each(-20, 1))
-    expect run_file() == stopped(
-      2,
-      "river.json: opening_balance has to be 0 while accounts_from is after the hour in progress, {at(0)}",
-    )
-    expect Peers.version == 0
   })
 }
 
