@@ -5,8 +5,8 @@ import server/scenarios {
 }
 import ./samples { at }
 import ./stories/control_room {
-  ask_for, edit_river, from_midnight, header, open_accounts, ordered_flows, refusal_by_all, request,
-  run_file, run_plan, set_time, with_dam,
+  add_to_river, ask_for, edit_river, file_for_mill, from_midnight, gauge_reads, header,
+  open_accounts, ordered_flows, refusal_by_all, request, run_file, run_plan, set_time, with_dam,
 }
 import ./stories/fake_dam { FakeDam, FakeOrder }
 import ./stories/output { stopped, who_goes_short }
@@ -71,6 +71,23 @@ test "orders that were filed more than 366 days ahead can be canceled" {
 }
 
 // ## Mistakes in the inputs
+
+test "every command names the first address that isn't set" {
+  unset: List<Str> = each(["SCHEDULER_URL"], ["SCHEDULER_URL", "GAUGE_URL"], ["GAUGE_URL"])
+  with_dam(unset, () => {
+    expect refusal_by_all() == "reservoir: {unset[0]} isn't set\n"
+  })
+}
+
+test "every command refuses a mistyped field in the river file, and names it" {
+  from_midnight(() => {
+    ask_for([request("mill", 6, 14, 20)])
+    add_to_river("tolerence", "5")
+    message = refusal_by_all()
+    expect message.starts_with("reservoir: river.json: ") and message.contains("tolerence")
+    expect Peers.version == 0
+  })
+}
 
 test "a mistake in a file is named" {
   with_dam(() => {
@@ -240,6 +257,30 @@ test "a schedule that's already unsafe doesn't hide the shortfalls" {
         2027-03-01T00:00:00Z  2027-03-01T01:00:00Z      6  short
 
       Owed at 2027-03-01T01:00:00Z: 6
+
+
+      """
+  })
+}
+
+test "an unsafe schedule's bad readings are listed, but there's no warning of a stuck gate" {
+  from_midnight(() => {
+    file_for_mill()
+    gauge_reads(9999, hour: 3)
+    gauge_reads(0, hour: 4)
+    Peers.orders[20] = FakeOrder { flow: 31 }
+
+    version = Peers.version
+    ended = run_file()
+    expect ended.exit_code == 1 and ended.stderr.contains("breaks the limits at {at(20)}")
+    expect Peers.version == version
+    expect ended.stdout == """
+      Releases against orders
+        from                  until                 units
+        2027-03-01T03:00:00Z  2027-03-01T04:00:00Z     10  bad reading, taken as released
+        2027-03-01T04:00:00Z  2027-03-01T05:00:00Z     30  short
+
+      Owed at 2027-03-01T05:00:00Z: 30
 
 
       """

@@ -13,8 +13,8 @@ with scenarios, Peers = FakeDam {}
 // ## Beginning a story
 
 // The story begins at 09:00, which is `at(9)`, and so do the accounts. The one sample request needs
-// a flow of 50 at the gate from 12:00 until 14:00.
-pub fn with_dam(story: fn()) {
+// a flow of 50 at the gate from 12:00 until 14:00. `unset` names variables to leave out.
+pub fn with_dam(unset: [Str] = [], story: fn()) {
   variables: [Str] = [
     "SCHEDULER_URL={peer_address("scheduler")}",
     "GAUGE_URL={peer_address("gauge")}",
@@ -24,7 +24,7 @@ pub fn with_dam(story: fn()) {
   scenarios.run(
     main.main,
     autostart: false,
-    settings: variables,
+    settings: variables.filter(variable => not unset.has(variable.cut('=').0)),
     files: [("river.json", river_json), ("requests.csv", wanted)],
     story,
   )
@@ -115,7 +115,7 @@ pub fn run_deliveries() -> CommandResult {
   ended
 }
 
-// Returns the message with which all three commands refuse the files.
+// Returns the message with which all three commands refuse their inputs.
 pub fn refusal_by_all() -> Text {
   ended = run_plan()
   expect ended.exit_code == 2 and ended.stdout == ""

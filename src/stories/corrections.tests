@@ -2,11 +2,12 @@
 import server/scenarios { CommandResult, Peers, wait }
 import /src/samples { at }
 import ./control_room {
-  ask_for, edit_river, from_midnight, miss_a_release, ordered_flows, planned_total, released_total,
-  request, run_file, run_plan, set_time, stands_until, with_dam,
+  ask_for, edit_river, from_midnight, gauge_reads, miss_a_release, needs_no_changes, open_accounts,
+  ordered_flows, planned_total, released_total, request, run_file, run_plan, set_time, stands_until,
+  with_dam,
 }
-import ./fake_dam { FakeDam }
-import ./output { stuck_warning, units_cut, units_listed }
+import ./fake_dam { FakeDam, FakeOrder }
+import ./output { changes, stuck_warning, units_cut, units_listed, who_goes_short }
 
 with scenarios, Peers = FakeDam {}
 
@@ -122,5 +123,61 @@ test "a write-off while the gate is open for a correction has to be repeated onc
     wait(2h)
     edit_river(river => river.accounts_from = at(17))
     expect run_file() == CommandResult { stdout: "The pending orders need no changes.\n" }
+  })
+}
+
+// ## Edits that README.md warns of
+
+test "a corrected flow that's lowered by hand counts as made up, unless its correction is too" {
+  from_midnight(() => {
+    gauge_reads(0, hour: 0)
+    expect run_file().exit_code == 0
+    expect Peers.orders.map((hour, order) => (hour, order.flow, order.correction)).sorted()
+      == [(2, 20, 10), (3, 10, 0)]
+
+    Peers.orders[2] = FakeOrder { flow: 10, correction: 10 }
+    set_time(4)
+    expect run_plan().stdout.contains("Owed at {at(4)}: 0\n") and needs_no_changes()
+
+    Peers.orders[2] = FakeOrder { flow: 10 }
+    shown = run_file().stdout
+    expect shown.contains("Owed at {at(4)}: 10\n") and changes(shown) == [(5, 20, 10)]
+    expect Peers.orders.get(6) == FakeOrder { flow: 10 }
+  })
+}
+
+test "changing a travel time while its request runs orders the water again" {
+  from_midnight(() => {
+    ask_for([request("orchards", 9, 12, 20)])
+    expect run_file().exit_code == 0 and ordered_flows(3, 5) == [10, 30, 30, 30, 10]
+
+    set_time(6)
+    edit_river(river => river.travel_hours["orchards"] = 2)
+    shown = run_file().stdout
+    expect shown.starts_with("Owed at {at(6)}: 0\n") and changes(shown) == [(7, 30, 0)]
+    expect ordered_flows(3, 8) == [10, 30, 30, 30, 30, 30, 30, 10]
+    expect Peers.orders.get(10) == FakeOrder { flow: 10 }
+  })
+}
+
+test "removing a cut request before its ramp is over cuts a later one instead" {
+  from_midnight(() => {
+    open_accounts(0, -180)
+    orchards = request("orchards", 33, 37, 20)
+    ask_for([request("mill", 6, 7, 60), orchards])
+    expect who_goes_short(run_file().stdout)
+      == ["2 mill {at(6)} {at(7)} 60 cut to take back an overrun"]
+    for i, correction in [-20, -40, -60, -40, -20] {
+      expect Peers.orders.get(2 + i) == FakeOrder { flow: 10, correction }
+    }
+
+    set_time(5)
+    expect needs_no_changes()
+    ask_for([orchards])
+    expect who_goes_short(run_plan().stdout)
+      == ["2 orchards {at(33)} {at(34)} 20 cut to take back an overrun"]
+
+    set_time(6)
+    expect needs_no_changes() and who_goes_short(run_plan().stdout) == []
   })
 }

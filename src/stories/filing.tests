@@ -6,7 +6,8 @@ import server/scenarios {
 }
 import /src/samples { at }
 import ./control_room {
-  ask_for, miss_a_release, ordered_flows, planned_total, released_total, run_file, with_dam,
+  ask_for, from_midnight, miss_a_release, ordered_flows, planned_total, released_total, request,
+  run_file, with_dam,
 }
 import ./fake_dam { FakeDam, FakeOrder }
 
@@ -34,6 +35,18 @@ test "approved orders are filed, and a second run has nothing to do" {
     expect run_file("") == CommandResult {
       stdout: "Owed at {at(9 + later)}: 0\n\nThe pending orders need no changes.\n",
     }
+  })
+}
+
+test "a yes counts in any case, and with spaces around it" {
+  from_midnight(() => {
+    ask_for([request("mill", 6, 14, 20)])
+    ended = run_file("  YES \n")
+    expect ended.exit_code == 0 and ended.stdout.ends_with("Filed in 2 writes.\n")
+
+    // The fake lists its orders as they were written.
+    expect Peers.orders.map((hour, order) => (hour, order.flow)) == [(12, 10), (4, 30)]
+    expect Peers.version == 2
   })
 }
 
