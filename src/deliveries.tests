@@ -1,11 +1,4 @@
-import ./samples { SmallFlow, SmallPriority, at }
-
-data SmallRelease { start: SmallFlow, length: SmallFlow, flow: SmallFlow, rank: SmallPriority }
-
-fn SmallRelease.release(self) -> Release {
-  from = at(@start / 4)
-  Release { from, until: from.plus(1 + @length / 4), flow: @flow, priority: @rank.priority }
-}
+import ./samples { SmallFlow, SmallRelease, at }
 
 // An order has its flow and its correction.
 data SmallHour { order: (u8, i8)?, reading: u8? }
@@ -16,7 +9,7 @@ test "each request's delivery is what a plain model finds for it, hour by hour" 
   minimum_flow: SmallFlow,
   now: SmallFlow,
 ) {
-  releases = wanted.map(small => small.release())
+  releases = wanted.map(small => small.for_one_morning())
   var schedule = Schedule { from: at(0), opening_flow: 30, orders: Map() }
   var readings = Map<Hour, Flow>()
   var water = List<Int>(), flow = 30

@@ -1,11 +1,19 @@
-import ./river { Balance, FlowChange, max_units }
-import ./samples { SmallFlow, SmallLimits, SmallPriority, at, sample_river }
+import ./river { FlowChange, max_units }
+import ./samples { SmallFlow, SmallLimits, SmallRelease, at, sample_river, write }
 
 fn release(from: Int, until: Int, flow: Flow) -> Release {
   Release { from: at(from), until: at(until), flow }
 }
 
 fn empty_schedule() -> Schedule { Schedule { from: at(0), opening_flow: 10, orders: Map() } }
+
+fn small_river(small: SmallLimits, tolerance: Tolerance = 0) -> River {
+  River { ..sample_river(), limits: small.limits(), accounts_from: at(0), tolerance }
+}
+
+fn Proposal.net_correction(self) -> Int { @filing.target.sum(setting => setting.correction) }
+
+fn Proposal.left_owing(self) -> Int { @account.owed - @net_correction() }
 
 // Proposes during the hour `now`, and makes all of the proposal's writes.
 fn file(
@@ -16,12 +24,8 @@ fn file(
 ) -> Proposal {
   by_hour = Map.of(readings, ((hour, flow)) => (at(hour), flow))
   proposal = propose(sample_river(), releases, schedule, by_hour, at(now + 1))
-  var steps = copy proposal.filing
-  while steps.next_order() is some(order) {
-    expect order.hour > at(now)
-    schedule.orders[order.hour] = order.setting
-  }
-
+  expect proposal.filing.pending.from > at(now)
+  write(edit schedule, proposal.filing)
   proposal
 }
 
@@ -81,7 +85,7 @@ test "a shortfall that's too large for one plan doesn't grow the plan at each ru
   _ = file(edit schedule, [], 400, readings)
   again = file(edit schedule, [], 400, readings)
   expect again.filing.current == again.filing.target
-  expect 0 < again.filing.target.sum(setting => setting.correction) < again.account.owed
+  expect 0 < again.net_correction() < again.account.owed
 }
 
 test "a pending schedule that breaks the limits is refused, but a past one isn't" {
@@ -98,63 +102,48 @@ test "a plan can't run off the end of the calendar" {
   expect file(edit schedule, [endless], 9) fails Refusal.past_calendar
 }
 
-fn write(edit schedule: Schedule, take steps: Filing, max_writes: Int = Int.max_value()) {
-  for _ in 0..max_writes {
-    order = steps.next_order() else break
-    schedule.orders[order.hour] = order.setting
-  }
-}
+// In a rough hour, a filing is cut off after some writes, and the gate may pass the wrong amount.
+data RoughHour { writes: SmallFlow, released: SmallFlow? }
 
-// In each bad hour, a filing is cut off after some writes, and the gate may pass the wrong amount.
-data BadHour { writes: SmallFlow, released: SmallFlow? }
-
-test "however filings are cut off, the water that's released comes to the plan's" (
-  bad_hours: [BadHour; 10],
+test "however filings are cut off, what's released and what's left owing come to the plan's water" (
+  rough_hours: [RoughHour; 10],
+  drawn_tolerance: SmallFlow,
 ) {
-  releases = [release(11, 14, 40), release(17, 18, 55), release(30, 36, 70)]
-  var schedule = empty_schedule(), readings = Map<Hour, Flow>()
-  _ = file(edit schedule, releases, 8)
-  planned = schedule.hourly(80).sum(setting => setting.flow)
+  for tolerance in [0, drawn_tolerance] {
+    river = River { ..sample_river(), tolerance }
+    releases = [release(11, 14, 40), release(17, 18, 55), release(30, 36, 70)]
+    var schedule = empty_schedule(), readings = Map<Hour, Flow>()
+    _ = file(edit schedule, releases, 8)
+    planned = schedule.hourly(80).sum(setting => setting.flow)
 
-  for i, bad_hour in bad_hours {
-    steps = propose(sample_river(), releases, schedule, readings, at(10 + i)).filing
-    write(edit schedule, steps, bad_hour.writes)
-    if bad_hour.released is some(units) { readings[at(9 + i)] = units }
+    for i, rough_hour in rough_hours {
+      steps = propose(river, releases, schedule, readings, at(10 + i)).filing
+      write(edit schedule, steps, rough_hour.writes)
+      if rough_hour.released is some(units) { readings[at(9 + i)] = units }
+    }
+
+    last = propose(river, releases, schedule, readings, at(20))
+    write(edit schedule, last.filing)
+    settings = schedule.hourly(80)
+    released = List.filled_by(80, i => readings.get(at(i)) else settings[i].flow).sum()
+    expect released + last.left_owing() == planned and last.left_owing().abs() <= tolerance
   }
-
-  _ = file(edit schedule, releases, 19, readings.map((hour, units) => (hour.since(at(0)), units)))
-  settings = schedule.hourly(80)
-  expect List.filled_by(80, i => readings.get(at(i)) else settings[i].flow).sum() == planned
-}
-
-data SmallRelease { start: SmallFlow, length: SmallFlow, flow: SmallFlow, rank: SmallPriority }
-
-fn SmallRelease.release(self) -> Release {
-  Release { ..release(@start, @start + 1 + @length / 4, @flow), priority: @rank.priority }
-}
-
-fn small_river(small: SmallLimits, tolerance: Tolerance) -> River {
-  River { ..sample_river(), limits: small.limits(), accounts_from: at(0), tolerance }
-}
-
-fn Proposal.left_owing(self) -> Int {
-  @account.owed - @filing.target.sum(setting => setting.correction)
 }
 
 test "whatever came before, a plan that's filed stands until there's news" (
   small: SmallLimits,
-  history: [([SmallRelease?; 2]?, BadHour); 12],
+  history: [([SmallRelease?; 2]?, RoughHour); 12],
   hours_later: SmallFlow,
   tolerance: SmallFlow?,
 ) {
   river = small_river(small, tolerance else 0)
   var schedule = Schedule { ..empty_schedule(), opening_flow: small.minimum }
   var releases = List<Release>(), readings = Map<Hour, Flow>()
-  for now, (wanted, bad_hour) in history {
-    if wanted is some(rows) { releases = rows.filter_map(row => row?.release()) }
+  for now, (wanted, rough_hour) in history {
+    if wanted is some(rows) { releases = rows.filter_map(row => row?.for_small_river()) }
     steps = propose(river, releases, schedule, readings, at(now + 1)).filing
-    write(edit schedule, steps, bad_hour.writes)
-    if bad_hour.released is some(units) { readings[at(now)] = units }
+    write(edit schedule, steps, rough_hour.writes)
+    if rough_hour.released is some(units) { readings[at(now)] = units }
   }
 
   filed = propose(river, releases, schedule, readings, at(13))
@@ -172,9 +161,9 @@ test "tolerated noise changes no filed plan, unless that would make up more than
   tolerance: SmallFlow,
   noise: [SmallFlow; 40],
 ) {
-  var river = River { ..small_river(small, 0), opening_balance: balance }
+  var river = River { ..small_river(small), opening_balance: balance }
   var schedule = Schedule { ..empty_schedule(), opening_flow: small.minimum }
-  releases = wanted.map(row => row.release())
+  releases = wanted.map(row => row.for_small_river())
   first = propose(river, releases, schedule, Map(), at(1))
   write(edit schedule, first.filing)
 
@@ -242,7 +231,7 @@ test "a plan for a gate that's catching up stands, whatever overrun is tolerated
   cut: SmallFlow,
   overrun: SmallFlow,
 ) {
-  releases = wanted.map(row => row.release())
+  releases = wanted.map(row => row.for_small_river())
   first_open = max(releases[0].from, at(1))
   (before, filed) = held_back_too_long(small_river(small, 24), releases, first_open, -cut)
 
@@ -260,37 +249,14 @@ test "a plan for a gate that's catching up stands, whatever overrun is tolerated
   }
 }
 
-test "with a tolerance, the water that's released and what's left owing come to the plan's" (
-  bad_hours: [BadHour; 10],
-  tolerance: SmallFlow,
-) {
-  river = River { ..sample_river(), tolerance }
-  releases = [release(11, 14, 40), release(17, 18, 55), release(30, 36, 70)]
-  var schedule = empty_schedule(), readings = Map<Hour, Flow>()
-  _ = file(edit schedule, releases, 8)
-  planned = schedule.hourly(80).sum(setting => setting.flow)
-
-  for i, bad_hour in bad_hours {
-    steps = propose(river, releases, schedule, readings, at(10 + i)).filing
-    write(edit schedule, steps, bad_hour.writes)
-    if bad_hour.released is some(units) { readings[at(9 + i)] = units }
-  }
-
-  last = propose(river, releases, schedule, readings, at(20))
-  write(edit schedule, last.filing)
-  settings = schedule.hourly(80)
-  released = List.filled_by(80, i => readings.get(at(i)) else settings[i].flow).sum()
-  expect released + last.left_owing() == planned and last.left_owing().abs() <= tolerance
-}
-
 test "a plan that cuts requests stands in every later hour" (
   small: SmallLimits,
   wanted: [SmallRelease; 3],
   overrun: u8,
 ) {
-  river = River { ..sample_river(), limits: small.limits(), accounts_from: at(0) }
+  river = small_river(small)
   var schedule = Schedule { ..empty_schedule(), opening_flow: small.minimum }
-  releases = wanted.map(row => row.release())
+  releases = wanted.map(row => row.for_small_river())
   readings = Map.of_pairs([(at(0), Flow(small.minimum + overrun))])
   write(edit schedule, propose(river, releases, schedule, readings, at(2)).filing)
   for first_open in 2..60 {
@@ -347,15 +313,9 @@ test "no priority gets less than it would without its juniors, even if one is ad
   balance: i8,
   hours_later: SmallFlow,
 ) {
-  river = River {
-    ..sample_river(),
-    limits: small.limits(),
-    accounts_from: at(0),
-    opening_balance: balance,
-  }
-
+  river = River { ..small_river(small), opening_balance: balance }
   var schedule = Schedule { ..empty_schedule(), opening_flow: small.minimum }
-  releases = wanted.map(row => row.release())
+  releases = wanted.map(row => row.for_small_river())
   expect juniors_cost_nothing(river, releases, schedule, at(1))
 
   write(edit schedule, propose(river, releases[..3], schedule, Map(), at(1)).filing)
@@ -394,12 +354,12 @@ test "a maximum that the gate never gets near doesn't change a plan that ends in
   schedule.orders[at(9)] = Setting { flow: missed }
   schedule.orders[at(10)] = Setting { flow, correction: flow - planned }
   readings = Map.of_pairs([(at(9), Flow(0))])
-  releases = wanted.filter_map(row => row?.release())
+  releases = wanted.filter_map(row => row?.for_small_river())
 
   limits = Limits { ..small.limits(), maximum_flow }
   var river = River { ..sample_river(), limits: Limits { ..limits, maximum_flow: max_units } }
   unlimited = propose(river, releases, schedule, readings, at(11))
-  expect unlimited.filing.target.sum(setting => setting.correction) >= unlimited.account.owed
+  expect unlimited.net_correction() >= unlimited.account.owed
 
   // The maximum also sets how long corrections may go on for, which the next test covers.
   requested = releases.map(asked => max(asked.until.since(at(11)), 0)).max() else 0
@@ -419,18 +379,13 @@ test "what can't be made up within a day and one full ramp is left owing" {
   proposed = propose(River { ..sample_river(), limits }, [], schedule, readings, at(11))
 
   // That's 24 + 166 hours, so the gate opens for 95 and closes for 95.
-  expect proposed.filing.target.sum(setting => setting.correction) == 95 * 95 * 6
-}
-
-fn left_owing(max_hourly_change: FlowChange, opening_balance: Balance) -> Int {
-  limits = Limits { minimum_flow: 10, maximum_flow: max_units, max_hourly_change }
-  river = River { ..sample_river(), limits, opening_balance }
-  proposed = propose(river, [], empty_schedule(), Map(), at(10))
-  proposed.account.owed - proposed.filing.target.sum(setting => setting.correction)
+  expect proposed.net_correction() == 95 * 95 * 6
 }
 
 test "a gate with no maximum makes up the largest opening balance" {
-  expect left_owing(20, max_units) == 0
+  limits = Limits { minimum_flow: 10, maximum_flow: max_units, max_hourly_change: 20 }
+  river = River { ..sample_river(), limits, opening_balance: max_units }
+  expect propose(river, [], empty_schedule(), Map(), at(10)).left_owing() == 0
 }
 
 test "a plan has time to make up a debt, and its length only grows as the debt's square root" (
@@ -452,5 +407,5 @@ test "a slow gate that's held far below its plan has time to catch up" {
   limits = Limits { minimum_flow: 10, maximum_flow: max_units, max_hourly_change: 1 }
   river = River { ..sample_river(), limits }
   proposed = propose(river, [release(8, 9, 1000)], schedule, Map(), at(9))
-  expect proposed.filing.target.sum(setting => setting.correction) == 0
+  expect proposed.net_correction() == 0
 }

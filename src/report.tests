@@ -1,7 +1,7 @@
 import json
 import ./requests { Release }
 import ./river { Flow, River }
-import ./samples { SmallFlow, SmallPriority, at, edited_river, river_json, sample_river }
+import ./samples { SmallFlow, SmallRelease, at, edited_river, river_json, sample_river, write }
 import ./schedule { Schedule, Setting }
 
 fn report_at_14(releases: [Release], readings: Map<Hour, Flow>) -> Text {
@@ -58,22 +58,6 @@ test "a bad day has every section" {
     """
 }
 
-data SmallRelease {
-  start: SmallFlow,
-  length: SmallFlow,
-  quarter_flow: SmallFlow,
-  rank: SmallPriority,
-}
-
-fn SmallRelease.release(self) -> Release {
-  Release {
-    from: at(9 + @start),
-    until: at(10 + @start + @length),
-    flow: @quarter_flow * 4,
-    priority: @rank.priority,
-  }
-}
-
 // Reads the table of proposed orders as the operator would, or returns none if there's no table.
 fn orders_shown(report: Str) -> Map<Hour, Setting>? {
   rows = try report.cut_text("Proposed orders (* is a change)\n").1
@@ -93,14 +77,11 @@ test "the orders that are shown are the ones that end up pending" (
 ) {
   var schedule = Schedule { from: at(9), opening_flow: 10, orders: Map() }
   for (wanted, released) in runs {
-    releases = wanted.map(small => small.release())
+    releases = wanted.map(small => small.for_sample_river())
     readings = Map.of_pairs([(at(9), Flow(released))])
-    var proposed = proposal.propose(sample_river(), releases, schedule, readings, at(15))
+    proposed = proposal.propose(sample_river(), releases, schedule, readings, at(15))
     shown = orders_shown(describe(proposed, releases, Set(), at(14))) else copy schedule.orders
-    while proposed.filing.next_order() is some(order) {
-      schedule.orders[order.hour] = order.setting
-    }
-
+    write(edit schedule, proposed.filing)
     expect schedule.orders == shown
   }
 }
@@ -117,7 +98,7 @@ test "the units that are listed by request are those that are listed by hour" (
   wanted: List<SmallRelease>,
   released: u16,
 ) {
-  releases = wanted.map(small => small.release())
+  releases = wanted.map(small => small.for_sample_river())
   idle = Schedule { from: at(9), opening_flow: 10, orders: Map() }
   readings = Map.of_pairs([(at(9), Flow(released))])
   unmet = proposal.propose(sample_river(), releases, idle, readings, at(15)).unmet
@@ -175,21 +156,17 @@ test "moving the accounts on makes no difference to the orders, then or later" (
   for i, shift in shifts {
     now = 9 + i
     first_open = now + if shift.is_late { 2 } else { 1 }
-    if shift.wanted is some(rows) { releases = rows.filter_map(row => row?.release()) }
+    if shift.wanted is some(rows) { releases = rows.filter_map(row => row?.for_sample_river()) }
     if shift.moves_accounts {
       before = propose_at(now, first_open, moved, releases, schedule, readings)
       moved = moved_on(describe(before, releases, Set(), at(now)), river.tolerance)
     }
 
-    var steps = propose_at(now, first_open, moved, releases, schedule, readings).filing
+    steps = propose_at(now, first_open, moved, releases, schedule, readings).filing
     unmoved = propose_at(now, first_open, river, releases, schedule, readings).filing
     expect steps.hours == unmoved.hours and steps.target == unmoved.target
 
-    for _ in 0..shift.writes {
-      order = steps.next_order() else break
-      schedule.orders[order.hour] = order.setting
-    }
-
+    write(edit schedule, steps, shift.writes)
     if shift.released is some(units) { readings[at(now)] = units }
   }
 }

@@ -1,8 +1,10 @@
-// Values that the tests of several modules share.
+// Values and helpers that the tests of several modules share.
 import json { Json }
+import ./filing { Filing }
 import ./hours { Hour }
-import ./requests { Priority }
+import ./requests { Priority, Release }
 import ./river { Limits, River }
+import ./schedule { Schedule }
 
 // Counts from midnight on 2027-03-01. A scenario's clock begins at 09:00 on that day.
 pub fn at(hour: Int) -> Hour {
@@ -54,6 +56,15 @@ pub fn with_field(object: Str, name: Str, value: Str) -> Text {
   "\{{json.quote(name)}: {value}, {fields}"
 }
 
+// Makes a filing's writes as the scheduler would, unless it's cut off after `max_writes`.
+pub fn write(edit schedule: Schedule, take steps: Filing, max_writes: Int = Int.max_value()) {
+  for _ in 0..max_writes {
+    order = steps.next_order() else break
+    expect order.hour >= steps.pending.from
+    schedule.orders[order.hour] = order.setting
+  }
+}
+
 // Generated values are small, so that they often meet the limits and each other.
 pub type SmallFlow = Int where 0 <= it <= 24
 type SmallMinimum = Int where 0 <= it <= 4
@@ -70,4 +81,25 @@ pub data SmallLimits { minimum: SmallMinimum, headroom: SmallFlow, change: Small
 
 pub fn SmallLimits.limits(self) -> Limits {
   Limits { minimum_flow: @minimum, maximum_flow: @minimum + @headroom, max_hourly_change: @change }
+}
+
+// A generated request. It has to be scaled to suit the river and the hours that a test looks at.
+pub data SmallRelease { start: SmallFlow, length: SmallFlow, flow: SmallFlow, rank: SmallPriority }
+
+// This suits SmallLimits. It lasts for 7 hours at most, which leaves room for ramps between
+// requests.
+pub fn SmallRelease.for_small_river(self) -> Release {
+  from = at(@start)
+  Release { from, until: from.plus(1 + @length / 4), flow: @flow, priority: @rank.priority }
+}
+
+// This is over by 13:00, so that requests often share an hour, and a short history covers them.
+pub fn SmallRelease.for_one_morning(self) -> Release {
+  SmallRelease { ..self, start: @start / 4 }.for_small_river()
+}
+
+// The sample river's accounts begin at 09:00, and it takes a larger flow to reach its maximum.
+pub fn SmallRelease.for_sample_river(self) -> Release {
+  from = at(9 + @start)
+  Release { from, until: from.plus(1 + @length), flow: @flow * 4, priority: @rank.priority }
 }
