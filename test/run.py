@@ -9,110 +9,138 @@ import pathlib
 import random
 import subprocess
 import sys
+import tempfile
+import unittest
 
-demo = pathlib.Path(__file__).resolve().parent.parent / "demo"
+DEMO = pathlib.Path(__file__).resolve().parent.parent / "demo"
+DEMO_RIVER = json.loads((DEMO / "river.json").read_text())
+DEMO_REQUESTS = (DEMO / "requests.csv").read_text()
+MAX_UNITS = 10**10
+
 sys.dont_write_bytecode = True
-sys.path.insert(0, str(demo))
+sys.path.insert(0, str(DEMO))
 from dam import Dam
-
-dam = Dam(int(os.environ["PORT"]))
-url = f"http://127.0.0.1:{dam.server_port}"
-os.environ.update(SCHEDULER_URL=url, GAUGE_URL=url, SCHEDULER_TOKEN="placeholder-token")
 
 
 def at(hour):
+    """Counts from midnight on 2027-03-01. The dam's clock stands at at(9)."""
     return (datetime.datetime(2027, 3, 1) + datetime.timedelta(hours=hour)).strftime("%Y-%m-%dT%H:%M:%SZ")
 
 
-def file(requests):
-    command = [os.environ["PROGRAM"], "file", demo / "river.json", requests]
-    return subprocess.run(command, input="yes\n", stdout=subprocess.PIPE, text=True, check=True, timeout=120).stdout
+def requests_file(wanted, header="point,from,until,flow"):
+    rows = [",".join([point, at(start), at(end), *map(str, rest)]) for point, start, end, *rest in wanted]
+    return "\n".join([header, *rows]) + "\n"
 
 
-def hourly_flows(count):
-    flows, flow = [], 10
-    for hour in range(count):
-        flow = dam.orders.get(at(hour), {"flow": flow})["flow"]
-        flows.append(flow)
-    return flows
+def large_river(maximum_flow, max_hourly_change, **more):
+    limits = {"minimum_flow": 10, "maximum_flow": maximum_flow, "max_hourly_change": max_hourly_change}
+    return {"limits": limits, "travel_hours": {"mill": 2}, "accounts_from": at(9), **more}
 
 
-assert "6  short" in file(demo / "requests.csv")
-assert hourly_flows(20)[9:] == [10, 16, 15, 35, 45, 65, 45, 40, 40, 20, 10], hourly_flows(20)
-assert "need no changes" in file(demo / "requests.csv")
+class BuiltProgram(unittest.TestCase):
+    def setUp(self):
+        self.dam = Dam(int(os.environ["PORT"]))
+        self.addCleanup(self.dam.server_close)
+        self.addCleanup(self.dam.shutdown)
 
-random.seed(1)
-demand = [10] * 9000
-with open("year.csv", "w") as year:
-    print("point,from,until,flow", file=year)
-    for _ in range(3000):
-        point, travel = random.choice([("mill", 2), ("orchards", 5)])
-        start, length, flow = random.randrange(30, 8760), random.randint(1, 12), random.randint(1, 25)
-        print(point, at(start), at(start + length), flow, sep=",", file=year)
-        for hour in range(start - travel, start - travel + length):
-            demand[hour] += flow
+    def reservoir(self, command, river, requests):
+        """Runs a command that has to succeed, approves any plan, and returns what it printed."""
+        url = f"http://127.0.0.1:{self.dam.server_port}"
+        with tempfile.TemporaryDirectory() as folder:
+            river_path, requests_path = pathlib.Path(folder, "river.json"), pathlib.Path(folder, "requests.csv")
+            river_path.write_text(json.dumps(river))
+            requests_path.write_text(requests)
+            return subprocess.check_output(
+                [os.environ["PROGRAM"], command, river_path, requests_path],
+                env={**os.environ, "SCHEDULER_URL": url, "GAUGE_URL": url, "SCHEDULER_TOKEN": "placeholder-token"},
+                input="yes\n",
+                text=True,
+                timeout=120,
+            )
 
-# Each hour needs its own demand, and whatever it takes to ramp to or from another's.
-expected = [
-    max(min(demand[other], 100) - 20 * abs(other - hour) for other in range(max(hour - 5, 0), hour + 6))
-    for hour in range(8900)
-]
-expected[10] += 6
-file("year.csv")
-assert hourly_flows(8900) == expected
-assert "need no changes" in file("year.csv")
+    def hourly_flows(self, count):
+        flows, flow = [], 10
+        for hour in range(count):
+            flow = self.dam.orders.get(at(hour), {"flow": flow})["flow"]
+            flows.append(flow)
+        return flows
 
-# The slowest gate with no maximum settles the largest balance, beside the longest request.
-dam.orders.clear()
-pathlib.Path("longest.csv").write_text(f"point,from,until,flow\nmill,{at(12)},{at(9 + 366 * 24)},{10**10 - 10}\n")
-for balance in [10**10, -(10**7)]:
-    limits = {"minimum_flow": 10, "maximum_flow": 10**10, "max_hourly_change": 1}
-    river = {"limits": limits, "travel_hours": {"mill": 2}, "accounts_from": at(9), "opening_balance": balance}
-    pathlib.Path("largest.json").write_text(json.dumps(river))
-    command = [os.environ["PROGRAM"], "plan", "largest.json", "longest.csv"]
-    report = subprocess.run(command, stdout=subprocess.PIPE, text=True, check=True, timeout=120).stdout
-    assert f"brought forward {balance} " in " ".join(report.split()) and "left owing 0 " in " ".join(report.split())
+    def plan_the_longest_request(self, **accounts):
+        """Plans for the slowest gate with no maximum, and returns the report with one space between words."""
+        river = large_river(MAX_UNITS, max_hourly_change=1, **accounts)
+        requests = requests_file([("mill", 12, 9 + 366 * 24, MAX_UNITS - 10)])
+        return " ".join(self.reservoir("plan", river, requests).split())
 
-# The largest tolerance leaves the largest balance owing.
-river.update(opening_balance=10**10, tolerance=10**10)
-pathlib.Path("largest.json").write_text(json.dumps(river))
-report = subprocess.run(command, stdout=subprocess.PIPE, text=True, check=True, timeout=120).stdout
-assert f"corrections in this plan 0 left owing {10**10} " in " ".join(report.split())
-del river["tolerance"]
+    def test_the_demo_is_filed_once(self):
+        self.assertIn("6  short", self.reservoir("file", DEMO_RIVER, DEMO_REQUESTS))
+        self.assertEqual(self.hourly_flows(20)[9:], [10, 16, 15, 35, 45, 65, 45, 40, 40, 20, 10])
+        self.assertIn("need no changes", self.reservoir("file", DEMO_RIVER, DEMO_REQUESTS))
 
-# Thousands of year-long requests, of every priority, share too little water after an overrun.
-wanted = [(random.randrange(20, 100), random.randrange(8600, 8700), random.randint(1, 10**6)) for _ in range(3000)]
-rows = [f"mill,{at(start)},{at(end)},{flow},{1 + i % 99}\n" for i, (start, end, flow) in enumerate(wanted)]
-pathlib.Path("ranked.csv").write_text("point,from,until,flow,priority\n" + "".join(rows))
-river["limits"] = {"minimum_flow": 10, "maximum_flow": 10**9, "max_hourly_change": 10**9}
-river["opening_balance"] = -(10**10)
-pathlib.Path("ranked.json").write_text(json.dumps(river))
+    def test_a_year_of_requests_gets_just_the_flows_that_it_needs(self):
+        rng, wanted, demand = random.Random(1), [], [10] * 9000
+        for _ in range(3000):
+            point, travel = rng.choice([("mill", 2), ("orchards", 5)])
+            start, length, flow = rng.randrange(30, 8760), rng.randint(1, 12), rng.randint(1, 25)
+            wanted.append((point, start, start + length, flow))
+            for hour in range(start - travel, start - travel + length):
+                demand[hour] += flow
+
+        # Each hour needs its own demand, and whatever it takes to ramp to or from another's.
+        expected = [
+            max(min(demand[other], 100) - 20 * abs(other - hour) for other in range(max(hour - 5, 0), hour + 6))
+            for hour in range(8900)
+        ]
+        expected[10] += 6  # The dam's shortfall is made up at once.
+
+        # The year's plan has to cancel the demo's orders, but keep their correction.
+        self.reservoir("file", DEMO_RIVER, DEMO_REQUESTS)
+        self.reservoir("file", DEMO_RIVER, requests_file(wanted))
+        self.assertEqual(self.hourly_flows(8900), expected)
+        self.assertIn("need no changes", self.reservoir("file", DEMO_RIVER, requests_file(wanted)))
+
+    def test_the_slowest_gate_settles_the_largest_balance(self):
+        for balance in [MAX_UNITS, -(10**7)]:
+            report = self.plan_the_longest_request(opening_balance=balance)
+            self.assertIn(f"brought forward {balance} ", report)
+            self.assertIn("left owing 0 ", report)
+
+    def test_the_largest_tolerance_leaves_the_largest_balance_owing(self):
+        report = self.plan_the_longest_request(opening_balance=MAX_UNITS, tolerance=MAX_UNITS)
+        self.assertIn(f"corrections in this plan 0 left owing {MAX_UNITS} ", report)
+
+    def test_thousands_of_long_requests_of_every_priority_share_too_little_water(self):
+        rng = random.Random(1)
+        wanted = [
+            ("mill", rng.randrange(20, 100), rng.randrange(8600, 8700), rng.randint(1, 10**6), 1 + i % 99)
+            for i in range(3000)
+        ]
+        river = large_river(10**9, max_hourly_change=10**9, opening_balance=-MAX_UNITS)
+        requests = requests_file(wanted, header="point,from,until,flow,priority")
+
+        report, short = self.reservoir("file", river, requests), collections.Counter()
+        for row in report.split("Who goes short")[1].split("\n\n")[0].splitlines()[2:]:
+            short[row.split()[0]] += int(row.split()[4])
+
+        # What the report says that each goes short of is what its statement then has as not ordered.
+        statement = list(csv.DictReader(self.reservoir("deliveries", river, requests).splitlines()))
+        self.assertEqual(len(statement), len(wanted))
+        for row, (_, start, end, flow, priority) in zip(statement, wanted):
+            not_ordered = int(row["not_ordered"])
+            self.assertEqual(not_ordered, short[row["line"]], row)
+            self.assertEqual(not_ordered, flow * (end - start) - int(row["to_come"]), row)
+            if priority == 1:
+                self.assertEqual(not_ordered, 0, row)
+
+    def test_one_good_reading_is_warned_of_after_ten_years_of_bad_ones(self):
+        first, bad_values = -87_600, [211, -1, 4.5, None, "ERR", MAX_UNITS + 1]
+        self.dam.readings = {at(hour): bad_values[hour % 6] for hour in range(first, 9)}
+        self.dam.readings[at(first)] = 31
+
+        report = self.reservoir("plan", {**DEMO_RIVER, "accounts_from": at(first)}, DEMO_REQUESTS)
+        self.assertIn(f"{at(first + 1)}  {at(9)}  {10 * (8 - first)}  bad reading, taken as released", report)
+        self.assertIn(f"Owed at {at(9)}: -21\n", report)
+        self.assertTrue(report.endswith(f"The gauge read 31 for {at(first)}, but 10 was ordered.\n"), report)
 
 
-def run_ranked(name):
-    command = [os.environ["PROGRAM"], name, "ranked.json", "ranked.csv"]
-    return subprocess.run(command, input="yes\n", stdout=subprocess.PIPE, text=True, check=True, timeout=120).stdout
-
-
-# What the report says that each goes short of is what its statement then has as not ordered.
-short = collections.Counter()
-for row in run_ranked("file").split("Who goes short")[1].split("\n\n")[0].splitlines()[2:]:
-    short[row.split()[0]] += int(row.split()[4])
-statement = list(csv.DictReader(run_ranked("deliveries").splitlines()))
-assert len(statement) == len(wanted)
-for row, (start, end, flow) in zip(statement, wanted):
-    assert int(row["not_ordered"]) == short[row["line"]] == flow * (end - start) - int(row["to_come"]), row
-    assert row["priority"] != "1" or row["not_ordered"] == "0", row
-
-# Ten years of readings are all bad, apart from the very first, which is still warned of.
-dam.orders.clear()
-first = -87_600
-dam.readings = {at(hour): [211, -1, 4.5, None, "ERR", 10**10 + 1][hour % 6] for hour in range(first, 9)}
-dam.readings[at(first)] = 31
-river = {**json.loads((demo / "river.json").read_text()), "accounts_from": at(first)}
-pathlib.Path("decade.json").write_text(json.dumps(river))
-command = [os.environ["PROGRAM"], "plan", "decade.json", demo / "requests.csv"]
-report = subprocess.run(command, stdout=subprocess.PIPE, text=True, check=True, timeout=120).stdout
-assert f"{at(first + 1)}  {at(9)}  {10 * (8 - first)}  bad reading, taken as released" in report
-assert f"Owed at {at(9)}: -21\n" in report
-assert report.endswith(f"The gauge read 31 for {at(first)}, but 10 was ordered.\n")
+if __name__ == "__main__":
+    unittest.main()
