@@ -1,5 +1,7 @@
 // Adds an exact amount of water to the smoothed demand, or takes it out, as early as the limits
 // allow.
+part proofs/corrections
+
 import ./river { Flow, Limits, max_units }
 import ./smoothing { Reach }
 
@@ -49,20 +51,6 @@ pub spec fn serve_demand(flows: [Flow], demand: [Flow], reach: Reach) -> Bool {
         and flows[i] + reach.limits.max_hourly_change * (i - j).abs() <= min(demand[j], met + 1)
     }
   }
-}
-
-proof fn cut_serves_demand(
-  reach: Reach,
-  demand: [Flow],
-  cut: [Flow],
-  upper: [Flow],
-  flows: [Flow],
-) {
-  require demand.size == cut.size == upper.size == flows.size == reach.count
-  require reach.covers(upper, cut), reach.wastes_none(upper, cut)
-  require every i in 0..flows.size { cut[i] <= demand[i] and flows[i] <= upper[i] <= flows[i] + 1 }
-
-  claim serve_demand(flows, demand, reach)
 }
 
 // Smooths the demand and adds `amount`, which takes water out if it's negative. None is taken from

@@ -4,6 +4,8 @@
 // An order can only move as far as its neighbors allow, so a large change takes several writes of
 // it. Everything is lowered before anything is raised, so a correction that moves to another hour
 // is never in both.
+part proofs/filing
+
 import ./hours { Hour }
 import ./river { Flow, Limits }
 import ./schedule { Order, Schedule, Setting, is_safe, total_correction }
@@ -230,15 +232,4 @@ fn partway(from: Setting, to: Setting, flow: Flow) -> Setting {
     max(from.planned(), to.planned()),
   )
   Setting { flow, correction: flow - planned }
-}
-
-proof fn smaller_total(low: [Setting], high: [Setting]) {
-  claim if low.size == high.size
-      and (every i in 0..low.size { low[i].correction <= high[i].correction }) {
-    total_correction(low) <= total_correction(high)
-  }
-
-  if low.size == high.size and low.size > 0 {
-    smaller_total(low[..low.size - 1], high[..high.size - 1])
-  }
 }

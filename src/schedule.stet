@@ -1,4 +1,6 @@
 // The orders that the scheduler holds, and what they have the gate do in each hour.
+part proofs/schedule
+
 import ./hours { Hour }
 import ./river { Flow, Limits, max_units }
 
@@ -56,17 +58,6 @@ pub fn Schedule.last_change(self) -> Hour {
 pub spec fn Schedule.is_rest_of(self, whole: Schedule) -> Bool {
   @opening_flow == whole.flow_before(@from) and every hour: Hour {
     @orders.get(hour) == if hour >= @from { whole.orders.get(hour) } else { none }
-  }
-}
-
-pub proof fn same_flow_as_whole(rest: Schedule, whole: Schedule, hour: Hour) {
-  require rest.is_rest_of(whole), whole.from <= rest.from <= hour
-  decreases hour.number
-
-  claim rest.flow_before(hour) == whole.flow_before(hour)
-
-  if hour > rest.from {
-    same_flow_as_whole(rest, whole, Hour { number: hour.number - 1 })
   }
 }
 

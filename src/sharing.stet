@@ -1,4 +1,6 @@
 // Divides one hour's water among the requests that leave the gate in it.
+part proofs/sharing
+
 import ./requests { Priority, most_junior }
 import ./river { Flow }
 
@@ -60,17 +62,6 @@ fn Shortage.rounded_share(self, ask: Ask) -> Flow {
 
 // Whether rounding down leaves this short, though some of the water is for its priority.
 fn Shortage.rounds(self, ask: Ask) -> Bool { ask.priority == @priority and ask.units > 0 }
-
-// Rounding down loses less than a unit of each share.
-proof fn rounding_loses_little(shortage: Shortage, asks: [Ask]) {
-  spec senior = asked(asks, shortage.priority - 1)
-  spec given = asks.sum(ask => shortage.least_share(ask)) - senior
-  claim given * shortage.wanted
-    <= (asked(asks, shortage.priority) - senior) * shortage.left
-    <= (given + asks.count(ask => shortage.rounds(ask))) * shortage.wanted
-
-  if asks.size > 0 { rounding_loses_little(shortage, asks[..asks.size - 1]) }
-}
 
 // Returns a share for each of `asks`, which are in line order.
 pub fn share(water: Flow, asks: [Ask]) -> List<Flow> {
