@@ -1,7 +1,9 @@
 // Compares what was released with what was ordered, in the hours that can no longer be changed.
+part proofs/ledger
+
 import ./hours { Hour }
-import ./river { Balance, Flow }
-import ./schedule { Setting }
+import ./river { Balance, Flow, River }
+import ./schedule { Schedule, Setting }
 
 // `released` is none if the hour isn't over, or the gauge has no reading for it, or a bad one.
 pub data Entry { hour: Hour, setting: Setting, released: Flow? }
@@ -32,6 +34,41 @@ pub fn account(entries: [Entry], opening_balance: Balance = 0) -> Account {
 // `opening_balance` was owed when the hour `from` began, and there's an entry for each hour since.
 pub data Ledger { from: Hour, opening_balance: Balance, entries: List<Entry> }
 
+// `begun` has the gate's setting in each hour of the schedule that can no longer be changed.
+pub fn Ledger.new(
+  river: River,
+  schedule: Schedule,
+  begun: [Setting],
+  readings: Map<Hour, Flow>,
+) -> Ledger {
+  proved require schedule.runs_as(begun) and schedule.from <= river.accounts_from
+  proved require schedule.from.number + begun.size <= hours.last_number
+
+  spec until = schedule.from.plus(begun.size)
+  claim result.is_true(river, schedule, readings, until)
+  claim result.opening_balance == river.opening_balance
+  claim total_undelivered(result.entries) == owed(schedule, readings, river.accounts_from, until)
+
+  from = river.accounts_from
+  var entries = List<Entry>()
+  for i in min(from.since(schedule.from), begun.size)..begun.size {
+    invariant entries.size == max(i - from.since(schedule.from), 0)
+    invariant total_undelivered(entries) == owed(schedule, readings, from, schedule.from.plus(i))
+
+    // The books are true at every earlier hour too, which the "Owed at" line relies on.
+    invariant every earlier: Hour {
+      if 0 <= earlier.since(from) < entries.size {
+        total_undelivered(entries[..earlier.since(from)]) == owed(schedule, readings, from, earlier)
+      }
+    }
+
+    hour = schedule.from.plus(i)
+    entries.push(Entry { hour, setting: begun[i], released: readings.get(hour) })
+  }
+
+  Ledger { from, opening_balance: river.opening_balance, entries }
+}
+
 // Returns what was owed when this hour began, or none if the accounts begin later. The hour's own
 // correction isn't in it, so it can be the opening balance of accounts that begin with that hour.
 pub fn Ledger.owed_at(self, hour: Hour) -> Int? {
@@ -44,6 +81,40 @@ pub fn Ledger.owed_at(self, hour: Hour) -> Int? {
 
   if hour < @from { return none }
   account(@entries[..hour.since(@from)], @opening_balance).owed
+}
+
+// ## Terms for claims
+
+// The water that was planned for the hours from `from` up to `until`, less what was released in
+// them. An hour with no reading counts as ordered.
+pub spec fn owed(schedule: Schedule, readings: Map<Hour, Flow>, from: Hour, until: Hour) -> Int {
+  decreases until.number
+
+  if until <= from { return 0 }
+  hour = Hour { number: until.number - 1 }
+  setting = schedule.setting_at(hour)
+  released = readings.get(hour) else setting.flow
+  owed(schedule, readings, from, hour) + setting.flow - setting.correction - released
+}
+
+// Whether the books say what was owed at the start of each hour that's before `until`.
+pub spec fn Ledger.is_true(
+  self,
+  river: River,
+  schedule: Schedule,
+  readings: Map<Hour, Flow>,
+  until: Hour,
+) -> Bool {
+  opaque
+
+  @from == river.accounts_from
+    and @opening_balance == river.opening_balance
+    and @entries.size == max(until.since(@from), 0)
+    and every hour: Hour {
+      if @from <= hour and hour < until {
+        total_undelivered(@entries[..hour.since(@from)]) == owed(schedule, readings, @from, hour)
+      }
+    }
 }
 
 pub spec fn total_undelivered(entries: [Entry]) -> Int { entries.sum(entry => entry.undelivered()) }

@@ -3,7 +3,7 @@
 import ./corrections
 import ./filing { Filing }
 import ./hours { Hour }
-import ./ledger { Account, Entry, Ledger }
+import ./ledger { Account, Ledger }
 import ./planner
 import ./ranking { Ranking, priorities_differ }
 import ./requests { Cutoff, Release, most_junior }
@@ -34,49 +34,6 @@ pub fn first_hour_needed(river: River, releases: [Release], this_hour: Hour) -> 
   first
 }
 
-// The water that was planned for the hours from `from` up to `until`, less what was released in
-// them. An hour with no reading counts as ordered.
-spec fn owed(schedule: Schedule, readings: Map<Hour, Flow>, from: Hour, until: Hour) -> Int {
-  decreases until.number
-
-  if until <= from { return 0 }
-  hour = Hour { number: until.number - 1 }
-  setting = schedule.setting_at(hour)
-  released = readings.get(hour) else setting.flow
-  owed(schedule, readings, from, hour) + setting.flow - setting.correction - released
-}
-
-// What's owed is the same if the accounts begin at a later hour, `middle`, with what was owed then.
-// The orders and readings from before that hour aren't needed any more.
-pub proof fn balance_carries_forward(
-  schedule: Schedule,
-  readings: Map<Hour, Flow>,
-  later_schedule: Schedule,
-  later_readings: Map<Hour, Flow>,
-  from: Hour,
-  middle: Hour,
-  until: Hour,
-) {
-  require from <= middle and middle <= until
-  require every hour: Hour {
-    if hour >= middle {
-      later_schedule.setting_at(hour) == schedule.setting_at(hour)
-        and later_readings.get(hour) == readings.get(hour)
-    }
-  }
-
-  decreases until.number
-
-  claim owed(schedule, readings, from, until)
-    == owed(schedule, readings, from, middle) + owed(later_schedule, later_readings, middle, until)
-
-  if middle < until {
-    balance_carries_forward(schedule, readings, later_schedule, later_readings, from, middle, Hour {
-      number: until.number - 1,
-    })
-  }
-}
-
 // The net correction in the orders for this hour and later ones.
 spec fn correction_from(schedule: Schedule, from: Hour) -> Int {
   opaque
@@ -91,27 +48,6 @@ spec fn units_due(debt: Int, filed: Int, tolerance: Int) -> Int {
   opaque
 
   if debt - tolerance <= filed <= debt + tolerance { min(filed, max(debt, 0)) } else { debt }
-}
-
-// Whether the books say what was owed at the start of each hour that's before `until`.
-spec fn are_true(
-  books: Ledger,
-  river: River,
-  schedule: Schedule,
-  readings: Map<Hour, Flow>,
-  until: Hour,
-) -> Bool {
-  opaque
-
-  books.from == river.accounts_from
-    and books.opening_balance == river.opening_balance
-    and books.entries.size == max(until.since(books.from), 0)
-    and every hour: Hour {
-      if books.from <= hour and hour < until {
-        ledger.total_undelivered(books.entries[..hour.since(books.from)])
-          == owed(schedule, readings, books.from, hour)
-      }
-    }
 }
 
 // How much of what's requested in this hour the gate isn't told to pass, on top of the minimum flow
@@ -228,16 +164,15 @@ pub fn propose(
   }
 
   // The books are true, even if the schedule is refused.
-  claim if succeeds {
-    are_true(result.books, river, schedule, readings, first_open)
-  }
+  claim if succeeds { result.books.is_true(river, schedule, readings, first_open) }
 
   claim if fails Refusal.already_unsafe(_, books) {
-    are_true(books, river, schedule, readings, first_open)
+    books.is_true(river, schedule, readings, first_open)
   }
 
   // The account has every unit that's owed, whatever the tolerance.
-  spec debt = river.opening_balance + owed(schedule, readings, river.accounts_from, first_open)
+  spec debt =
+    river.opening_balance + ledger.owed(schedule, readings, river.accounts_from, first_open)
   claim if succeeds { result.account.owed == debt }
 
   // Whatever the tolerance, no more is made up than is owed, unless the gate is already open for a
@@ -331,7 +266,7 @@ pub fn propose(
   limits = river.limits
   begun = schedule.hourly(first_open.since(schedule.from))
   previous = begun[begun.size - 1]
-  books = ledger_of(river, schedule, begun, readings)
+  books = Ledger.new(river, schedule, begun, readings)
   account = ledger.account(books.entries, books.opening_balance)
 
   to_correct = units_to_correct(account.owed, schedule, first_open, river.tolerance)
@@ -482,43 +417,6 @@ fn hours_to_plan(
   count = open_hours + planner.closing_hours(limits, most_planned + most_correction)
   if first_open.checked_plus(count) is none { fail Refusal.past_calendar }
   count
-}
-
-fn ledger_of(
-  river: River,
-  schedule: Schedule,
-  begun: [Setting],
-  readings: Map<Hour, Flow>,
-) -> Ledger {
-  proved require schedule.runs_as(begun) and schedule.from <= river.accounts_from
-  proved require schedule.from.number + begun.size <= hours.last_number
-
-  spec until = schedule.from.plus(begun.size)
-  claim are_true(result, river, schedule, readings, until)
-  claim result.opening_balance == river.opening_balance
-  claim ledger.total_undelivered(result.entries)
-    == owed(schedule, readings, river.accounts_from, until)
-
-  from = river.accounts_from
-  var entries = List<Entry>()
-  for i in min(from.since(schedule.from), begun.size)..begun.size {
-    invariant entries.size == max(i - from.since(schedule.from), 0)
-    invariant ledger.total_undelivered(entries)
-      == owed(schedule, readings, from, schedule.from.plus(i))
-
-    // The books are true at every earlier hour too, which the "Owed at" line relies on.
-    invariant every earlier: Hour {
-      if 0 <= earlier.since(from) < entries.size {
-        ledger.total_undelivered(entries[..earlier.since(from)])
-          == owed(schedule, readings, from, earlier)
-      }
-    }
-
-    hour = schedule.from.plus(i)
-    entries.push(Entry { hour, setting: begun[i], released: readings.get(hour) })
-  }
-
-  Ledger { from, opening_balance: river.opening_balance, entries }
 }
 
 spec fn lists_gaps(
