@@ -2,6 +2,7 @@
 // approve. Nothing here or below it calls another server.
 import ./corrections
 import ./filing { Filing }
+import ./horizon { has_time_to_close }
 import ./hours { Hour }
 import ./ledger { Account, Ledger }
 import ./planner
@@ -10,14 +11,7 @@ import ./requests { Cutoff, Release, most_junior }
 import ./river { Flow, Limits, River, Tolerance }
 import ./schedule { Schedule, Setting, first_breach, same_flow_as_whole, total_correction }
 import ./smoothing { Reach }
-
-// Corrections may go on for this long after the last request. What doesn't fit stays owed.
-const catch_up_hours = 24
-
-pub type Obstacle = too_late | too_soon | too_large | held_back
-
-// Requested water that the gate isn't told to pass.
-pub data Unmet { hour: Hour, units: Int, obstacle: Obstacle }
+import ./unmet { Unmet, is_listed_truly }
 
 pub data Proposal { books: Ledger, account: Account, unmet: List<Unmet>, filing: Filing }
 
@@ -57,21 +51,6 @@ spec fn unordered(limits: Limits, releases: [Release], hour: Hour, setting: Sett
     - max(setting.flow - max(setting.correction, 0) - limits.minimum_flow, 0)
 }
 
-// Whether the hour is listed just if some units are missing, and with no other amount.
-spec fn is_listed_truly(unmet: [Unmet], hour: Hour, units: Int) -> Bool {
-  (units <= 0 or any gap in unmet { gap.hour == hour })
-    and every gap in unmet { gap.hour != hour or (units > 0 and gap.units == units) }
-}
-
-// The most and the least that the gate can get to from `flow` in this many hours.
-spec fn most_flow(limits: Limits, flow: Flow, count: Int) -> Int {
-  min(flow + limits.max_hourly_change * count, limits.maximum_flow)
-}
-
-spec fn least_flow(limits: Limits, flow: Int, count: Int) -> Int {
-  max(flow - limits.max_hourly_change * count, limits.minimum_flow)
-}
-
 // Whether this hour needs all of `flow` for a request, or to ramp to or from another hour's.
 spec fn is_needed(limits: Limits, releases: [Release], hour: Hour, flow: Int) -> Bool {
   any other: Int {
@@ -108,7 +87,7 @@ spec fn cuts_a_request(releases: [Release], cutoff: Int, filing: Filing) -> Bool
     wanted = filing.limits.minimum_flow + requests.requested_down_to(releases, hour.number, cutoff)
     ahead > 0
       and filing.target_at(hour).flow
-        < min(wanted, most_flow(filing.limits, filing.pending.opening_flow, ahead))
+        < min(wanted, filing.limits.most_flow(filing.pending.opening_flow, ahead))
   }
 }
 
@@ -121,7 +100,7 @@ spec fn only_serves_requests(releases: [Release], cutoff: Int, filing: Filing, s
     ahead = hour.since(filing.pending.from) + 1
     if ahead > 0 {
       filing.target_at(hour).flow
-          <= least_flow(filing.limits, filing.pending.opening_flow + spare, ahead)
+          <= filing.limits.least_flow(filing.pending.opening_flow + spare, ahead)
         or serves_a_request(releases, cutoff, filing, hour)
     }
   }
@@ -193,7 +172,7 @@ pub fn propose(
     every hour: Hour {
       ahead = hour.since(first_open) + 1
       if ahead > 0 {
-        result.filing.target_at(hour).flow == least_flow(river.limits, latest.flow, ahead)
+        result.filing.target_at(hour).flow == river.limits.least_flow(latest.flow, ahead)
       }
     }
   }
@@ -205,7 +184,7 @@ pub fn propose(
     every hour: Hour {
       ahead = hour.since(first_open) + 1
       if 0 < ahead <= 24 {
-        result.filing.target_at(hour).flow == most_flow(river.limits, latest.flow, ahead)
+        result.filing.target_at(hour).flow == river.limits.most_flow(latest.flow, ahead)
       }
     }
   }
@@ -230,7 +209,7 @@ pub fn propose(
       (ahead, requested) = (hour.since(first_open) + 1, requests.requested(releases, hour.number))
       if ahead > 0 and requested > 0 {
         result.filing.target_at(hour).planned()
-          >= min(river.limits.minimum_flow + requested, most_flow(river.limits, latest.flow, ahead))
+          >= min(river.limits.minimum_flow + requested, river.limits.most_flow(latest.flow, ahead))
       }
     }
   }
@@ -242,7 +221,7 @@ pub fn propose(
       (ahead, planned) = (hour.since(first_open) + 1, result.filing.target_at(hour).planned())
       if ahead > 0 {
         is_needed(river.limits, releases, hour, planned)
-          or planned <= least_flow(river.limits, min(latest.flow, latest.planned()), ahead)
+          or planned <= river.limits.least_flow(min(latest.flow, latest.planned()), ahead)
       }
     }
   }
@@ -270,7 +249,9 @@ pub fn propose(
   account = ledger.account(books.entries, books.opening_balance)
 
   to_correct = units_to_correct(account.owed, schedule, first_open, river.tolerance)
-  count = hours_to_plan(limits, releases, first_open, previous, to_correct)
+  count = horizon.hours_to_plan(limits, releases, first_open, previous, to_correct)
+  if first_open.checked_plus(count) is none { fail Refusal.past_calendar }
+
   pending = schedule.rest(first_open, previous.flow)
   filed = pending.hourly(max(count, pending.last_change().since(first_open) + 1))
   if first_breach(limits, previous.flow, filed) is some(i) {
@@ -298,13 +279,13 @@ pub fn propose(
     to_correct,
     tolerated_overrun,
   )
-  unmet = unmet_demand(limits, schedule.from, demand, begun, wanted)
+  gaps = unmet.find(limits, schedule.from, demand, begun, wanted)
 
   spec plan = wanted
 
   // This makes the proof that no less is made up quicker.
   prove if total_correction(plan) < least_due {
-    every i in 0..24 { plan[i].flow == most_flow(limits, latest.flow, i + 1) }
+    every i in 0..24 { plan[i].flow == limits.most_flow(latest.flow, i + 1) }
   }
 
   // This cancels any orders that are later than the plan's end.
@@ -327,7 +308,7 @@ pub fn propose(
     }
   }
 
-  Proposal { books, account, unmet, filing }
+  Proposal { books, account, unmet: gaps, filing }
 }
 
 // No gauge is exact, so the corrections that are filed stand while they're near enough, unless they
@@ -372,100 +353,4 @@ proof fn cuts_by_hour(
   claim if ranking.only_serves(flows, gate, cutoff) {
     only_serves_requests(releases, cutoff, filing, spare)
   }
-}
-
-// Whether a gate that opens from `flow` for `open_hours` can be closed again by the end of `count`.
-spec fn has_time_to_close(limits: Limits, flow: Flow, open_hours: Int, count: Int) -> Bool {
-  open_hours <= count
-    and most_flow(limits, flow, open_hours)
-      <= limits.minimum_flow + limits.max_hourly_change * (count - open_hours)
-}
-
-// A plan ends once the gate has had time to close from the highest flow that it could need. That
-// can be far below its maximum.
-fn hours_to_plan(
-  limits: Limits,
-  releases: [Release],
-  first_open: Hour,
-  previous: Setting,
-  debt: Int,
-) -> Size {
-  claim if succeeds {
-    has_time_to_close(limits, previous.flow, catch_up_hours, result)
-  }
-
-  claim if succeeds {
-    every release in releases {
-      has_time_to_close(limits, previous.flow, release.until.since(first_open), result)
-    }
-  }
-
-  var requested = 0
-  for i, release in releases {
-    invariant every earlier in releases[..i] { earlier.until.since(first_open) <= requested }
-
-    requested = max(requested, release.until.since(first_open))
-  }
-
-  open_hours = requested + catch_up_hours
-  most_planned = max(previous.flow, previous.planned()) + limits.max_hourly_change * open_hours
-
-  // With 2n more hours, the gate can open for n of them and so pass n * n times the hourly change.
-  // One that's held back also has to make up what it misses while it opens.
-  extra_hours = 2 * ((max(debt, 0) / limits.max_hourly_change).isqrt() + 1)
-  most_correction = limits.max_hourly_change * extra_hours + max(-previous.correction, 0)
-  count = open_hours + planner.closing_hours(limits, most_planned + most_correction)
-  if first_open.checked_plus(count) is none { fail Refusal.past_calendar }
-  count
-}
-
-spec fn lists_gaps(
-  unmet: [Unmet],
-  limits: Limits,
-  from: Hour,
-  demand: [Flow],
-  settings: [Setting],
-) -> Bool {
-  every hour: Hour {
-    if demand.get(hour.since(from)) is some(flow)
-        and settings.get(hour.since(from)) is some(setting) {
-      units = flow - max(min(setting.flow, setting.planned()), limits.minimum_flow)
-      is_listed_truly(unmet, hour, units)
-    }
-  }
-}
-
-fn unmet_demand(
-  limits: Limits,
-  from: Hour,
-  demand: [Flow],
-  begun: [Setting],
-  wanted: [Setting],
-) -> List<Unmet> {
-  proved require demand.size == begun.size + wanted.size
-
-  claim lists_gaps(result, limits, from, demand, begun + wanted)
-  claim every gap in result { 0 <= gap.hour.since(from) < demand.size }
-
-  var unmet = List<Unmet>()
-  for i, flow in demand {
-    has_begun = i < begun.size
-    setting = if has_begun { begun[i] } else { wanted[i - begun.size] }
-
-    // An old order may be below today's minimum flow, which doesn't make it an unmet request.
-    units = flow - max(min(setting.flow, setting.planned()), limits.minimum_flow)
-    obstacle: Obstacle = if setting.correction < 0 {
-      :held_back
-    } else if has_begun {
-      :too_late
-    } else if setting.planned() == limits.maximum_flow {
-      :too_large
-    } else {
-      :too_soon
-    }
-
-    if units > 0 { unmet.push(Unmet { hour: from.plus(i), units, obstacle }) }
-  }
-
-  unmet
 }

@@ -1,4 +1,4 @@
-import ./river { FlowChange, max_units }
+import ./river { max_units }
 import ./samples { SmallFlow, SmallLimits, SmallRelease, at, sample_river, write }
 
 fn release(from: Int, until: Int, flow: Flow) -> Release {
@@ -386,19 +386,6 @@ test "a gate with no maximum makes up the largest opening balance" {
   limits = Limits { minimum_flow: 10, maximum_flow: max_units, max_hourly_change: 20 }
   river = River { ..sample_river(), limits, opening_balance: max_units }
   expect propose(river, [], empty_schedule(), Map(), at(10)).left_owing() == 0
-}
-
-test "a plan has time to make up a debt, and its length only grows as the debt's square root" (
-  max_hourly_change: FlowChange,
-  debt: Flow,
-) {
-  limits = Limits { minimum_flow: 0, maximum_flow: max_units, max_hourly_change }
-  count = hours_to_plan(limits, [], at(10), Setting { flow: 0 }, debt)
-
-  // A gate that opens for this many hours and then closes passes their square, times the change.
-  opening = count / 2
-  expect opening * opening >= debt.ceil_div(max_hourly_change)
-  expect max(opening - 48, 0).pow(2) <= debt / max_hourly_change
 }
 
 test "a slow gate that's held far below its plan has time to catch up" {

@@ -3,11 +3,12 @@ import unicode { Align }
 import ./filing { Filing }
 import ./hours { Hour }
 import ./ledger { Account, Entry, Ledger }
-import ./proposal { Obstacle, Proposal, Unmet }
+import ./proposal { Proposal }
 import ./requests { Release }
 import ./river { Limits }
 import ./roster { Roster }
 import ./sharing
+import ./unmet { Obstacle, Unmet }
 
 // Something that's true of each hour from `from` up to `until`, and the total water involved.
 data Finding { from: Hour, until: Hour, units: Int, label: Text }

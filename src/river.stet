@@ -30,6 +30,15 @@ pub spec fn Limits.allow(self, flows: [Flow]) -> Bool {
     and every i in 1..flows.size { @is_gradual(flows[i - 1], flows[i]) }
 }
 
+// The most and the least that the gate can get to from `flow` in this many hours.
+pub spec fn Limits.most_flow(self, flow: Flow, count: Int) -> Int {
+  min(flow + @max_hourly_change * count, @maximum_flow)
+}
+
+pub spec fn Limits.least_flow(self, flow: Int, count: Int) -> Int {
+  max(flow - @max_hourly_change * count, @minimum_flow)
+}
+
 pub data River {
   limits: Limits,
   travel_hours: Map<Text, Size>,
