@@ -15,7 +15,7 @@ pub fn hours_to_plan(
   releases: [Release],
   first_open: Hour,
   previous: Setting,
-  debt: Int,
+  due: Int,
 ) -> Size {
   claim has_time_to_close(limits, previous.flow, catch_up_hours, result)
   claim every release in releases {
@@ -34,7 +34,7 @@ pub fn hours_to_plan(
 
   // With 2n more hours, the gate can open for n of them and so pass n * n times the hourly change.
   // One that's held back also has to make up what it misses while it opens.
-  extra_hours = 2 * ((max(debt, 0) / limits.max_hourly_change).isqrt() + 1)
+  extra_hours = 2 * ((max(due, 0) / limits.max_hourly_change).isqrt() + 1)
   most_correction = limits.max_hourly_change * extra_hours + max(-previous.correction, 0)
   open_hours + planner.closing_hours(limits, most_planned + most_correction)
 }

@@ -1,5 +1,5 @@
 // Chooses the setting for each pending hour: the smoothed demand, and corrections on top of it.
-import ./corrections
+import ./hours
 import ./ranking { Ranking }
 import ./requests { most_junior }
 import ./river { Flow, Limits, max_units }
@@ -12,109 +12,97 @@ pub fn closing_hours(limits: Limits, flow: Int) -> Size {
   opening.ceil_div(limits.max_hourly_change)
 }
 
-// `previous` is the setting in the hour before the first of `demand`, and `was_needed` is the flow
-// that the requests up to then needed in that hour. The pending orders play no part in the total,
-// so corrections that were filed earlier are replaced and never added to. A
-// `tolerated_overrun` is one that `owed` leaves out.
-pub fn settings(
+// All that a plan depends on, apart from the correction that's due.
+pub data Planner {
   limits: Limits,
+  // The flow that's wanted in each pending hour.
   demand: [Flow],
   ranking: Ranking,
+  // The setting in the last begun hour, and the flow that the requests up to then needed in it.
   previous: Setting,
   was_needed: Flow,
-  owed: Int,
-  tolerated_overrun: Int = 0,
-) -> List<Setting> {
-  proved require demand.size > closing_hours(limits, previous.flow)
-  proved require previous.flow >= limits.minimum_flow - limits.max_hourly_change
-  proved require previous.flow <= limits.maximum_flow + limits.max_hourly_change
-  proved require every i in 0..demand.size { demand[i] == ranking.wanted(limits, i, most_junior) }
-  proved require ranking.odd_unit is none or previous.correction < 0
+}
 
-  spec gate = Reach { limits, low: previous.flow, high: previous.flow, count: demand.size }
-  proved require ranking.suits(gate)
+fn Planner.reach(self) -> Reach {
+  Reach { limits: @limits, low: @previous.flow, high: @previous.flow, count: @demand.size }
+}
 
-  claim result.size == demand.size
-  claim is_safe(limits, previous.flow, result)
+// The pending orders play no part in the total, so corrections that were filed earlier are replaced
+// and never added to.
+pub fn Planner.settings(self, due: Int) -> List<Setting> {
+  proved require @is_consistent()
+
+  spec gate = @reach()
+  claim result.size == @demand.size
+  claim is_safe(@limits, @previous.flow, result)
 
   // The gate holds its last setting for ever, so it mustn't be left open.
-  claim result.last() == Setting { flow: limits.minimum_flow }
+  claim result.last() == Setting { flow: @limits.minimum_flow }
 
-  // The corrections come to exactly what's owed, unless the gate can't go any further in any hour.
-  claim if total_correction(result) > owed {
+  // The corrections come to exactly what's due, unless the gate can't go any further in any hour.
+  claim if total_correction(result) > due {
     every i in 0..result.size {
-      result[i].flow == max(limits.minimum_flow, previous.flow - limits.max_hourly_change * (i + 1))
+      result[i].flow
+        == max(@limits.minimum_flow, @previous.flow - @limits.max_hourly_change * (i + 1))
     }
   }
 
-  // A gate that's held back may also take back the tolerated overrun.
-  spec least = if previous.correction < 0 { min(owed, owed - tolerated_overrun) } else { owed }
-  claim if total_correction(result) < least {
+  claim if total_correction(result) < due {
     every i in 0..result.size { result[i].flow == gate.highest(i) }
   }
 
-  // So only a correction that's already under way can lead to more being made up than is owed.
-  claim if previous.correction <= 0 { total_correction(result) <= max(owed, 0) }
+  // So only a correction that's already under way can lead to more being made up than is due.
+  claim if @previous.correction <= 0 { total_correction(result) <= max(due, 0) }
 
   // Nothing is held back, unless there's an overrun or a correction under way.
-  claim if owed >= 0 and previous.correction == 0 {
+  claim if due >= 0 and @previous.correction == 0 {
     every setting in result { setting.correction >= 0 }
   }
 
   // Whatever is asked for, and within the gate's reach, is planned.
-  claim every i in 0..result.size { result[i].planned() >= min(demand[i], gate.highest(i)) }
+  claim every i in 0..result.size { result[i].planned() >= min(@demand[i], gate.highest(i)) }
 
   // Nothing else is, apart from ramps.
-  spec closing_from = max(min(previous.flow, previous.planned()), was_needed)
+  spec closing_from = max(min(@previous.flow, @previous.planned()), @was_needed)
   claim every i in 0..result.size {
     result[i].planned()
-        <= max(limits.minimum_flow, closing_from - limits.max_hourly_change * (i + 1))
-      or smoothing.is_demanded(limits, demand, i, result[i].planned())
+        <= max(@limits.minimum_flow, closing_from - @limits.max_hourly_change * (i + 1))
+      or smoothing.is_demanded(@limits, @demand, i, result[i].planned())
   }
 
   // An overrun leaves no more of a ramp than the rest needs.
-  claim if owed < 0 and previous.correction >= 0 {
-    ranking.only_serves(result.map(setting => setting.flow), gate, most_junior)
+  claim if due < 0 and @previous.correction >= 0 {
+    @ranking.only_serves(result.map(setting => setting.flow), gate, most_junior)
   }
 
   // Nor does anything else that cuts a request, and then the gate doesn't open for its juniors.
-  claim ranking.spares_seniors(result.map(setting => setting.flow), gate)
+  claim @ranking.spares_seniors(result.map(setting => setting.flow), gate)
 
-  reach = Reach { limits, low: previous.flow, high: previous.flow, count: demand.size }
+  reach = @reach()
 
   // The plan carries on from what was planned, and not from where the gate is. So the water that
   // passes while the gate closes after a correction counts as part of that correction. The clamp
   // only matters for an order that was edited by hand.
-  was_planned = previous.planned().clamp(0, max_units)
+  was_planned = @previous.planned().clamp(0, max_units)
   plan_reach = Reach {
     ..reach,
     // A request that was held back and then withdrawn leaves nothing to close from.
-    low: min(was_planned, max(previous.flow, was_needed)),
-    high: max(was_planned, previous.flow),
+    low: min(was_planned, max(@previous.flow, @was_needed)),
+    high: max(was_planned, @previous.flow),
   }
 
-  planned = smoothing.smooth(demand, plan_reach)
-  uncut = smoothing.smooth(demand, reach)
-  proof if previous.correction >= 0 { smoothing.are_least(plan_reach, planned, demand, uncut, 0) }
-  prove if previous.correction >= 0 { planned.sum() <= uncut.sum() }
+  planned = smoothing.smooth(@demand, plan_reach)
+  uncut = smoothing.smooth(@demand, reach)
+  proof if @previous.correction >= 0 { smoothing.are_least(plan_reach, planned, @demand, uncut, 0) }
+  prove if @previous.correction >= 0 { planned.sum() <= uncut.sum() }
 
-  var amount = planned.sum() + owed - uncut.sum()
-
-  // A gate that's held back may miss water and then catch up, so even a net cut can end by making
-  // water up. A later run would take a tolerated overrun out of that part. It's done now instead,
-  // so that the plan stands.
-  if previous.correction < 0 and tolerated_overrun > 0 {
-    draft = with_corrections(ranking.amend(demand, reach, amount), planned)
-    amount -= min(draft.sum(setting => max(setting.correction, 0)), tolerated_overrun)
-  }
-
-  flows = ranking.amend(demand, reach, amount)
+  flows = @ranking.amend(@demand, reach, planned.sum() + due - uncut.sum())
   corrected = with_corrections(flows, planned)
-  prove if previous.correction <= 0 and flows.sum() > planned.sum() + owed {
+  prove if @previous.correction <= 0 and flows.sum() > planned.sum() + due {
     every i in 0..flows.size { flows[i] <= planned[i] }
   }
 
-  prove if previous.correction <= 0 and flows.sum() > planned.sum() + owed {
+  prove if @previous.correction <= 0 and flows.sum() > planned.sum() + due {
     flows.sum() <= planned.sum()
   }
 
@@ -137,4 +125,17 @@ fn with_corrections(flows: [Flow], planned: [Flow]) -> List<Setting> {
   }
 
   corrected
+}
+
+// ## Terms for claims
+
+// Whether the gate can get within the limits at once and close in time, and the ranking is for this
+// demand and this gate.
+pub spec fn Planner.is_consistent(self) -> Bool {
+  closing_hours(@limits, @previous.flow) < @demand.size <= hours.last_number
+    and @previous.flow >= @limits.minimum_flow - @limits.max_hourly_change
+    and @previous.flow <= @limits.maximum_flow + @limits.max_hourly_change
+    and (every i in 0..@demand.size { @demand[i] == @ranking.wanted(@limits, i, most_junior) })
+    and (@ranking.odd_unit is none or @previous.correction < 0)
+    and @ranking.suits(@reach())
 }

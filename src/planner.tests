@@ -8,7 +8,7 @@ fn unranked_settings(
   demand: [Flow],
   previous: Setting,
   was_needed: Flow,
-  owed: Int,
+  due: Int,
 ) -> List<Setting> {
   from = at(0)
   releases = List.filled_by(demand.size, i => Release {
@@ -17,13 +17,15 @@ fn unranked_settings(
     flow: demand[i] - limits.minimum_flow,
   })
 
-  settings(limits, demand, Ranking { releases, from }, previous, was_needed, owed)
+  Planner { limits, demand, ranking: Ranking { releases, from }, previous, was_needed }.settings(
+    due
+  )
 }
 
 // Returns the flow and the correction in the first four hours.
-fn outline(wanted: [Flow], previous: Setting, owed: Int) -> List<(Int, Int)> {
+fn outline(wanted: [Flow], previous: Setting, due: Int) -> List<(Int, Int)> {
   demand = wanted + List.filled(8, Flow(10))
-  unranked_settings(sample_limits, demand, previous, was_needed: 10, owed)[..4]
+  unranked_settings(sample_limits, demand, previous, was_needed: 10, due)[..4]
     .map(each_hour => (Int(each_hour.flow), Int(each_hour.correction)))
 }
 
@@ -94,7 +96,7 @@ test "an overrun is taken from the earliest requested hours, and from their ramp
   }
 
   model = least_flows(limits, previous.flow, kept)
-  plan = unranked_settings(limits, demand, previous, was_needed: previous.flow, owed: -Int(overrun))
+  plan = unranked_settings(limits, demand, previous, was_needed: previous.flow, due: -Int(overrun))
   expect plan.sum(setting => setting.flow) == max(total, model.sum())
   for i, setting in plan { expect model[i] <= setting.flow <= model[i] + 1 }
 }
@@ -127,7 +129,8 @@ test "an overrun is taken from the most junior priority first, and then from its
 
   model = least_within_reach(limits, previous.flow, kept)
   ranking = Ranking { releases, from: at(0) }
-  plan = settings(limits, demand, ranking, previous, was_needed: previous.flow, owed: -Int(overrun))
+  planner = Planner { limits, demand, ranking, previous, was_needed: previous.flow }
+  plan = planner.settings(due: -Int(overrun))
   expect plan.sum(setting => setting.flow) == max(total, model.sum())
   for i, setting in plan { expect model[i] <= setting.flow <= model[i] + 1 }
 }
@@ -148,7 +151,7 @@ test "planning again every hour delivers the first plan's water exactly, whateve
   quiet = List.filled(mishaps.size * 5 + 80, limits.minimum_flow)
   demand = mishaps.map(mishap => Flow(limits.minimum_flow + mishap.wanted)) + quiet
   var setting = Setting { flow: limits.minimum_flow }, entries = List<ledger.Entry>()
-  first_plan = unranked_settings(limits, demand, setting, was_needed: setting.flow, owed: 0)
+  first_plan = unranked_settings(limits, demand, setting, was_needed: setting.flow, due: 0)
 
   for hour in 0..demand.size - 25 {
     was_needed = smoothing.least_after(limits, demand[..hour])

@@ -5,12 +5,13 @@ import ./filing { Filing }
 import ./horizon { has_time_to_close }
 import ./hours { Hour }
 import ./ledger { Account, Ledger }
-import ./planner
+import ./planner { Planner }
 import ./ranking { Ranking, priorities_differ }
 import ./requests { Cutoff, Release, most_junior }
 import ./river { Flow, Limits, River, Tolerance }
 import ./schedule { Schedule, Setting, first_breach, same_flow_as_whole, total_correction }
 import ./smoothing { Reach }
+import ./tolerance { Debt }
 import ./unmet { Unmet, is_listed_truly }
 
 pub data Proposal { books: Ledger, account: Account, unmet: List<Unmet>, filing: Filing }
@@ -26,22 +27,6 @@ pub fn first_hour_needed(river: River, releases: [Release], this_hour: Hour) -> 
   var first = min(river.accounts_from, this_hour)
   for release in releases { first = min(first, release.from) }
   first
-}
-
-// The net correction in the orders for this hour and later ones.
-spec fn correction_from(schedule: Schedule, from: Hour) -> Int {
-  opaque
-
-  schedule.orders.entry_list()
-    .sum(order => if order.key >= from { order.value.correction } else { 0 })
-}
-
-// What a plan has to correct. If what's filed is within the tolerance of the debt, it's that, less
-// any water that it would make up beyond the debt. Otherwise it's the whole debt.
-spec fn units_due(debt: Int, filed: Int, tolerance: Int) -> Int {
-  opaque
-
-  if debt - tolerance <= filed <= debt + tolerance { min(filed, max(debt, 0)) } else { debt }
 }
 
 // How much of what's requested in this hour the gate isn't told to pass, on top of the minimum flow
@@ -150,19 +135,20 @@ pub fn propose(
   }
 
   // The account has every unit that's owed, whatever the tolerance.
-  spec debt =
+  spec owed =
     river.opening_balance + ledger.owed(schedule, readings, river.accounts_from, first_open)
-  claim if succeeds { result.account.owed == debt }
+  claim if succeeds { result.account.owed == owed }
 
   // Whatever the tolerance, no more is made up than is owed, unless the gate is already open for a
   // correction.
   spec latest = schedule.setting_at(first_open.plus(-1))
   claim if succeeds and latest.correction <= 0 {
-    total_correction(result.filing.target) <= max(debt, 0)
+    total_correction(result.filing.target) <= max(owed, 0)
   }
 
   // Nor is more made up than is due, with the same exception.
-  spec due = units_due(debt, correction_from(schedule, first_open), river.tolerance)
+  spec due =
+    tolerance.units_due(owed, tolerance.correction_from(schedule, first_open), river.tolerance)
   claim if succeeds and latest.correction <= 0 {
     total_correction(result.filing.target) <= max(due, 0)
   }
@@ -179,7 +165,7 @@ pub fn propose(
 
   // Less is only made up if the gate is as far open as it can get for a whole day. But one that's
   // held back may also take back a tolerated overrun.
-  spec least_due = if latest.correction < 0 { min(due, debt) } else { due }
+  spec least_due = if latest.correction < 0 { min(due, owed) } else { due }
   claim if succeeds and total_correction(result.filing.target) < least_due {
     every hour: Hour {
       ahead = hour.since(first_open) + 1
@@ -248,8 +234,8 @@ pub fn propose(
   books = Ledger.new(river, schedule, begun, readings)
   account = ledger.account(books.entries, books.opening_balance)
 
-  to_correct = units_to_correct(account.owed, schedule, first_open, river.tolerance)
-  count = horizon.hours_to_plan(limits, releases, first_open, previous, to_correct)
+  debt = Debt.new(account.owed, schedule, first_open, river.tolerance)
+  count = horizon.hours_to_plan(limits, releases, first_open, previous, debt.due)
   if first_open.checked_plus(count) is none { fail Refusal.past_calendar }
 
   pending = schedule.rest(first_open, previous.flow)
@@ -269,16 +255,8 @@ pub fn propose(
   }
 
   ranking = Ranking.new(limits, releases, first_open, begun, filed)
-  tolerated_overrun = max(to_correct - account.owed, 0)
-  var wanted = planner.settings(
-    limits,
-    demand[begun.size..],
-    ranking,
-    previous,
-    was_needed,
-    to_correct,
-    tolerated_overrun,
-  )
+  planner = Planner { limits, demand: demand[begun.size..], ranking, previous, was_needed }
+  var wanted = debt.plan(planner)
   gaps = unmet.find(limits, schedule.from, demand, begun, wanted)
 
   spec plan = wanted
@@ -309,20 +287,6 @@ pub fn propose(
   }
 
   Proposal { books, account, unmet: gaps, filing }
-}
-
-// No gauge is exact, so the corrections that are filed stand while they're near enough, unless they
-// make up water that isn't owed. The difference stays in the account, and counts toward the
-// tolerance at the next run.
-fn units_to_correct(owed: Int, schedule: Schedule, first_open: Hour, tolerance: Tolerance) -> Int {
-  claim result == units_due(owed, correction_from(schedule, first_open), tolerance)
-
-  var filed = 0
-  for hour, setting in schedule.orders {
-    if hour >= first_open { filed += setting.correction }
-  }
-
-  if (owed - filed).abs() <= tolerance { min(filed, max(owed, 0)) } else { owed }
 }
 
 // Puts what the planner claims of a cut in terms of hours and requests.

@@ -193,17 +193,17 @@ test "tolerated noise changes no filed plan, unless that would make up more than
 }
 
 // An overrun cuts every request to nothing, until a reading is put right just before `first_open`.
-// That leaves `debt` for the pending hours, and a plan for it is filed.
+// Then `owed` is left for the pending hours, and a plan for it is filed.
 fn held_back_too_long(
   take river: River,
   releases: [Release],
   first_open: Hour,
-  debt: Int,
+  owed: Int,
 ) -> (River, Schedule) {
   var schedule = Schedule { ..empty_schedule(), opening_flow: river.limits.minimum_flow }
   river.opening_balance = -10_000
   write(edit schedule, propose(river, releases, schedule, Map(), at(1)).filing)
-  river.opening_balance += debt - propose(river, releases, schedule, Map(), first_open).account.owed
+  river.opening_balance += owed - propose(river, releases, schedule, Map(), first_open).account.owed
   exact = River { ..river, tolerance: 0 }
   write(edit schedule, propose(exact, releases, schedule, Map(), first_open).filing)
   (river, schedule)
