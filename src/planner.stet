@@ -23,7 +23,7 @@ pub data Planner {
   was_needed: Flow,
 }
 
-fn Planner.reach(self) -> Reach {
+pub fn Planner.reach(self) -> Reach {
   Reach { limits: @limits, low: @previous.flow, high: @previous.flow, count: @demand.size }
 }
 
@@ -32,7 +32,6 @@ fn Planner.reach(self) -> Reach {
 pub fn Planner.settings(self, due: Int) -> List<Setting> {
   proved require @is_consistent()
 
-  spec gate = @reach()
   claim result.size == @demand.size
   claim is_safe(@limits, @previous.flow, result)
 
@@ -40,16 +39,8 @@ pub fn Planner.settings(self, due: Int) -> List<Setting> {
   claim result.last() == Setting { flow: @limits.minimum_flow }
 
   // The corrections come to exactly what's due, unless the gate can't go any further in any hour.
-  claim if total_correction(result) > due {
-    every i in 0..result.size {
-      result[i].flow
-        == max(@limits.minimum_flow, @previous.flow - @limits.max_hourly_change * (i + 1))
-    }
-  }
-
-  claim if total_correction(result) < due {
-    every i in 0..result.size { result[i].flow == gate.highest(i) }
-  }
+  claim if total_correction(result) > due { @is_most_closed(result) }
+  claim if total_correction(result) < due { @is_most_open(result) }
 
   // So only a correction that's already under way can lead to more being made up than is due.
   claim if @previous.correction <= 0 { total_correction(result) <= max(due, 0) }
@@ -59,24 +50,16 @@ pub fn Planner.settings(self, due: Int) -> List<Setting> {
     every setting in result { setting.correction >= 0 }
   }
 
-  // Whatever is asked for, and within the gate's reach, is planned.
-  claim every i in 0..result.size { result[i].planned() >= min(@demand[i], gate.highest(i)) }
-
-  // Nothing else is, apart from ramps.
-  spec closing_from = max(min(@previous.flow, @previous.planned()), @was_needed)
-  claim every i in 0..result.size {
-    result[i].planned()
-        <= max(@limits.minimum_flow, closing_from - @limits.max_hourly_change * (i + 1))
-      or smoothing.is_demanded(@limits, @demand, i, result[i].planned())
-  }
+  claim @plans_the_demand(result)
+  claim @plans_only_the_demand(result)
 
   // An overrun leaves no more of a ramp than the rest needs.
   claim if due < 0 and @previous.correction >= 0 {
-    @ranking.only_serves(result.map(setting => setting.flow), gate, most_junior)
+    @ranking.only_serves(result.map(setting => setting.flow), @reach(), most_junior)
   }
 
   // Nor does anything else that cuts a request, and then the gate doesn't open for its juniors.
-  claim @ranking.spares_seniors(result.map(setting => setting.flow), gate)
+  claim @ranking.spares_seniors(result.map(setting => setting.flow), @reach())
 
   reach = @reach()
 
@@ -138,4 +121,26 @@ pub spec fn Planner.is_consistent(self) -> Bool {
     and (every i in 0..@demand.size { @demand[i] == @ranking.wanted(@limits, i, most_junior) })
     and (@ranking.odd_unit is none or @previous.correction < 0)
     and @ranking.suits(@reach())
+}
+
+pub spec fn Planner.is_most_closed(self, plan: [Setting]) -> Bool {
+  every i in 0..plan.size { plan[i].flow == @limits.least_flow(@previous.flow, i + 1) }
+}
+
+pub spec fn Planner.is_most_open(self, plan: [Setting]) -> Bool {
+  every i in 0..plan.size { plan[i].flow == @reach().highest(i) }
+}
+
+// Whether all that's asked for, and within the gate's reach, is planned.
+pub spec fn Planner.plans_the_demand(self, plan: [Setting]) -> Bool {
+  every i in 0..plan.size { plan[i].planned() >= min(@demand[i], @reach().highest(i)) }
+}
+
+// Whether nothing else is, apart from ramps.
+pub spec fn Planner.plans_only_the_demand(self, plan: [Setting]) -> Bool {
+  closing_from = max(min(@previous.flow, @previous.planned()), @was_needed)
+  every i in 0..plan.size {
+    plan[i].planned() <= @limits.least_flow(closing_from, i + 1)
+      or smoothing.is_demanded(@limits, @demand, i, plan[i].planned())
+  }
 }

@@ -1,4 +1,4 @@
-import ./river { max_units }
+import ./river { Limits, Tolerance, max_units }
 import ./samples { SmallFlow, SmallLimits, SmallRelease, at, sample_river, write }
 
 fn release(from: Int, until: Int, flow: Flow) -> Release {

@@ -2,7 +2,7 @@
 import ./hours { Hour }
 import ./planner { Planner }
 import ./river { Tolerance }
-import ./schedule { Schedule, Setting }
+import ./schedule { Schedule, Setting, total_correction }
 
 // `owed` is the account's whole balance, and `due` is what this plan has to correct. The difference
 // stays in the account, and counts toward the tolerance at the next run.
@@ -29,11 +29,17 @@ pub fn Debt.new(owed: Int, schedule: Schedule, first_open: Hour, tolerance: Tole
 pub fn Debt.plan(self, planner: Planner) -> List<Setting> {
   proved require planner.is_consistent()
 
+  spec least = if planner.previous.correction < 0 { min(@due, @owed) } else { @due }
+  claim if total_correction(result) > @due { planner.is_most_closed(result) }
+  claim if total_correction(result) < least { planner.is_most_open(result) }
+  claim if planner.previous.correction <= 0 { total_correction(result) <= max(@due, 0) }
+
   plan = planner.settings(@due)
   tolerated_overrun = @due - @owed
   if planner.previous.correction >= 0 or tolerated_overrun <= 0 { return plan }
 
   catching_up = plan.sum(setting => max(setting.correction, 0))
+  prove catching_up >= 0
   planner.settings(@due - min(tolerated_overrun, catching_up))
 }
 
