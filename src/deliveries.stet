@@ -85,10 +85,10 @@ spec fn total_ordered(minimum_flow: Flow, schedule: Schedule, count: Int) -> Int
 }
 
 // What the gauge read above the minimum flow, in `count` hours.
-spec fn total_gauged(minimum_flow: Flow, readings: Map<Hour, Flow>, from: Hour, count: Int) -> Int {
+spec fn total_gauged(minimum_flow: Flow, believed: Map<Hour, Flow>, from: Hour, count: Int) -> Int {
   if count <= 0 or from.number + count > hours.last_number { return 0 }
-  reading = readings.get(Hour { number: from.number + count - 1 }) else 0
-  total_gauged(minimum_flow, readings, from, count - 1) + max(reading - minimum_flow, 0)
+  reading = believed.get(Hour { number: from.number + count - 1 }) else 0
+  total_gauged(minimum_flow, believed, from, count - 1) + max(reading - minimum_flow, 0)
 }
 
 spec fn requested_before(release: Release, hour: Int) -> Int {
@@ -133,12 +133,12 @@ fn hours_covered(releases: [Release], from: Hour) -> Size {
   count
 }
 
-// Returns a delivery for each request. `readings` has none from before `accounts_from`.
+// Returns a delivery for each request. `believed` has none from before `accounts_from`.
 pub fn tally(
   minimum_flow: Flow,
   releases: [Release],
   schedule: Schedule,
-  readings: Map<Hour, Flow>,
+  believed: Map<Hour, Flow>,
   this_hour: Hour,
 ) -> List<Delivery> {
   proved require every release in releases { schedule.from <= release.from }
@@ -157,7 +157,7 @@ pub fn tally(
   }
 
   claim if succeeds {
-    result.sum(part => part.released) <= total_gauged(minimum_flow, readings, schedule.from, span)
+    result.sum(part => part.released) <= total_gauged(minimum_flow, believed, schedule.from, span)
   }
 
   count = hours_covered(releases, schedule.from)
@@ -173,12 +173,12 @@ pub fn tally(
 
     invariant totals.sum(part => part.ordered()) <= total_ordered(minimum_flow, schedule, i)
     invariant totals.sum(part => part.released)
-      <= total_gauged(minimum_flow, readings, schedule.from, i)
+      <= total_gauged(minimum_flow, believed, schedule.from, i)
 
     hour = schedule.from.plus(i)
     outcome: Outcome = if hour >= this_hour {
       :to_come
-    } else if readings.get(hour) is some(reading) {
+    } else if believed.get(hour) is some(reading) {
       :gauged(max(reading - minimum_flow, 0))
     } else {
       :unread

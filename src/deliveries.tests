@@ -11,7 +11,7 @@ test "each request's delivery is what a plain model finds for it, hour by hour" 
 ) {
   releases = wanted.map(small => small.for_one_morning())
   var schedule = Schedule { from: at(0), opening_flow: 30, orders: Map() }
-  var readings = Map<Hour, Flow>()
+  var believed = Map<Hour, Flow>()
   var water = List<Int>(), flow = 30
   for hour, past in history {
     if past.order is some((ordered, correction)) {
@@ -22,10 +22,10 @@ test "each request's delivery is what a plain model finds for it, hour by hour" 
       water.push(max(flow - minimum_flow, 0))
     }
 
-    if past.reading is some(units) { readings[at(hour)] = units / 4 }
+    if past.reading is some(units) { believed[at(hour)] = units / 4 }
   }
 
-  for i, total in tally(minimum_flow, releases, schedule, readings, at(now)) {
+  for i, total in tally(minimum_flow, releases, schedule, believed, at(now)) {
     var model = Delivery {}
     for hour in releases[i].from.since(at(0))..releases[i].until.since(at(0)) {
       var asks = releases.map(other => Ask {
@@ -37,7 +37,7 @@ test "each request's delivery is what a plain model finds for it, hour by hour" 
       model.not_ordered += releases[i].flow - ordered[i]
       if hour >= now {
         model.to_come += ordered[i]
-      } else if readings.get(at(hour)) is some(reading) {
+      } else if believed.get(at(hour)) is some(reading) {
         for k, units in ordered { asks[k].units = units }
         released = sharing.share(max(reading - minimum_flow, 0), asks)[i]
         model.released += released

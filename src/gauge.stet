@@ -14,7 +14,7 @@ pub fn at(url: Url) -> Gauge {
 
 // `released` has to be there, but may be any value, so that one garbled hour can't stop the run.
 data Row { hour: Hour, released: RawJson }
-data Readings is Json { readings: List<Row> }
+data ReleasesReply is Json { readings: List<Row> }
 
 fn Row.reading(self) -> Reading {
   sent = json.parse(@released.text()) catch _ { return :garbled }
@@ -25,11 +25,11 @@ fn Row.reading(self) -> Reading {
 }
 
 // Whether these are all of the readings that were sent for the period, and no others.
-spec fn has_just(released: Map<Hour, Reading>, sent: [Row], from: Hour, until: Hour) -> Bool {
+spec fn has_just(readings: Map<Hour, Reading>, sent: [Row], from: Hour, until: Hour) -> Bool {
   (every row in sent {
-    if from <= row.hour and row.hour < until { released.get(row.hour) == row.reading() }
+    if from <= row.hour and row.hour < until { readings.get(row.hour) == row.reading() }
   })
-    and every hour, _ in released {
+    and every hour, _ in readings {
       from <= hour and hour < until and any row in sent { row.hour == hour }
     }
 }
@@ -38,25 +38,25 @@ spec fn has_just(released: Map<Hour, Reading>, sent: [Row], from: Hour, until: H
 // like a shortfall.
 pub fn Gauge.readings(self, from: Hour, until: Hour) -> Map<Hour, Reading> {
   // A real gauge may refuse an empty period.
-  claim if until <= from { succeeds and web.Client.get_json<Readings> never called }
+  claim if until <= from { succeeds and web.Client.get_json<ReleasesReply> never called }
   claim if succeeds and until <= from { result.is_empty() }
   claim if succeeds and from < until {
-    any web.Client.get_json<Readings>(_, _) returned sent {
+    any web.Client.get_json<ReleasesReply>(_, _) returned sent {
       has_just(result, sent.readings, from, until)
     }
   }
 
-  var released = Map<Hour, Reading>()
-  if until <= from { return released }
+  var readings = Map<Hour, Reading>()
+  if until <= from { return readings }
 
-  reply = @api.get_json<Readings>("/releases?from={from}&until={until}")
+  reply = @api.get_json<ReleasesReply>("/releases?from={from}&until={until}")
   for i, row in reply.readings {
-    invariant has_just(released, reply.readings[..i], from, until)
+    invariant has_just(readings, reply.readings[..i], from, until)
 
     if row.hour < from or row.hour >= until { continue }
-    if released.has(row.hour) { fail error.other("it has two readings for {row.hour}") }
-    released[row.hour] = row.reading()
+    if readings.has(row.hour) { fail error.other("it has two readings for {row.hour}") }
+    readings[row.hour] = row.reading()
   }
 
-  released
+  readings
 }

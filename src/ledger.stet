@@ -4,13 +4,15 @@ part proofs/ledger
 import ./hours { Hour }
 import ./river { Balance, Flow, River }
 import ./schedule { Schedule, Setting }
+import ./screening { Screened, Verdict }
 
-// `released` is none if the hour isn't over, or the gauge has no reading for it, or a bad one.
-pub data Entry { hour: Hour, setting: Setting, released: Flow? }
+pub data Entry { hour: Hour, setting: Setting, verdict: Verdict }
 
-// An hour with no reading is taken to have run as ordered. Taking it as missed would release its
-// water a second time.
-pub fn Entry.shortfall(self) -> Int { @setting.flow - (@released else @setting.flow) }
+// An hour with no believed reading is taken to have run as ordered. Taking it as missed would
+// release its water a second time.
+pub fn Entry.shortfall(self) -> Int {
+  if @verdict is :believed(released) { @setting.flow - released } else { 0 }
+}
 
 // `corrected` is the net correction in orders that have begun. `owed` is what's left for the
 // pending orders to make up, or to hold back if it's negative.
@@ -39,31 +41,34 @@ pub fn Ledger.new(
   river: River,
   schedule: Schedule,
   begun: [Setting],
-  readings: Map<Hour, Flow>,
+  screened: Screened,
 ) -> Ledger {
   proved require schedule.runs_as(begun) and schedule.from <= river.accounts_from
   proved require schedule.from.number + begun.size <= hours.last_number
 
   spec until = schedule.from.plus(begun.size)
-  claim result.is_true(river, schedule, readings, until)
+  claim result.is_true(river, schedule, screened.believed, until)
   claim result.opening_balance == river.opening_balance
-  claim total_undelivered(result.entries) == owed(schedule, readings, river.accounts_from, until)
+  claim total_undelivered(result.entries)
+    == owed(schedule, screened.believed, river.accounts_from, until)
 
   from = river.accounts_from
   var entries = List<Entry>()
   for i in min(from.since(schedule.from), begun.size)..begun.size {
     invariant entries.size == max(i - from.since(schedule.from), 0)
-    invariant total_undelivered(entries) == owed(schedule, readings, from, schedule.from.plus(i))
+    invariant total_undelivered(entries)
+      == owed(schedule, screened.believed, from, schedule.from.plus(i))
 
     // The books are true at every earlier hour too, which the "Owed at" line relies on.
     invariant every earlier: Hour {
       if 0 <= earlier.since(from) < entries.size {
-        total_undelivered(entries[..earlier.since(from)]) == owed(schedule, readings, from, earlier)
+        total_undelivered(entries[..earlier.since(from)])
+          == owed(schedule, screened.believed, from, earlier)
       }
     }
 
     hour = schedule.from.plus(i)
-    entries.push(Entry { hour, setting: begun[i], released: readings.get(hour) })
+    entries.push(Entry { hour, setting: begun[i], verdict: screened.verdict(hour) })
   }
 
   Ledger { from, opening_balance: river.opening_balance, entries }
@@ -86,15 +91,15 @@ pub fn Ledger.owed_at(self, hour: Hour) -> Int? {
 // ## Terms for claims
 
 // The water that was planned for the hours from `from` up to `until`, less what was released in
-// them. An hour with no reading counts as ordered.
-pub spec fn owed(schedule: Schedule, readings: Map<Hour, Flow>, from: Hour, until: Hour) -> Int {
+// them. An hour with no believed reading counts as ordered.
+pub spec fn owed(schedule: Schedule, believed: Map<Hour, Flow>, from: Hour, until: Hour) -> Int {
   decreases until.number
 
   if until <= from { return 0 }
   hour = Hour { number: until.number - 1 }
   setting = schedule.setting_at(hour)
-  released = readings.get(hour) else setting.flow
-  owed(schedule, readings, from, hour) + setting.flow - setting.correction - released
+  released = believed.get(hour) else setting.flow
+  owed(schedule, believed, from, hour) + setting.flow - setting.correction - released
 }
 
 // Whether the books say what was owed at the start of each hour that's before `until`.
@@ -102,7 +107,7 @@ pub spec fn Ledger.is_true(
   self,
   river: River,
   schedule: Schedule,
-  readings: Map<Hour, Flow>,
+  believed: Map<Hour, Flow>,
   until: Hour,
 ) -> Bool {
   opaque
@@ -112,7 +117,7 @@ pub spec fn Ledger.is_true(
     and @entries.size == max(until.since(@from), 0)
     and every hour: Hour {
       if @from <= hour and hour < until {
-        total_undelivered(@entries[..hour.since(@from)]) == owed(schedule, readings, @from, hour)
+        total_undelivered(@entries[..hour.since(@from)]) == owed(schedule, believed, @from, hour)
       }
     }
 }
@@ -120,8 +125,8 @@ pub spec fn Ledger.is_true(
 pub spec fn total_undelivered(entries: [Entry]) -> Int { entries.sum(entry => entry.undelivered()) }
 
 spec fn Entry.undelivered(self) -> Int {
-  match @released {
-    some(units) => @setting.flow - @setting.correction - units
-    none => -@setting.correction
+  match @verdict {
+    :believed(released) => @setting.flow - @setting.correction - released
+    :bad | :missing => -@setting.correction
   }
 }

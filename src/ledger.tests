@@ -2,7 +2,8 @@ import ./samples { at }
 import ./schedule { Correction }
 
 fn entry(flow: Flow, released: Flow?, correction: Correction = 0) -> Entry {
-  Entry { hour: at(0), setting: Setting { flow, correction }, released }
+  verdict: Verdict = if released is some(units) { :believed(units) } else { :missing }
+  Entry { hour: at(0), setting: Setting { flow, correction }, verdict }
 }
 
 test "a release that ran long is set against one that was missed" {
@@ -11,6 +12,10 @@ test "a release that ran long is set against one that was missed" {
 }
 
 test "an hour with no reading isn't a shortfall" { expect account([entry(30, none)]).owed == 0 }
+
+test "an hour with a bad reading isn't a shortfall" {
+  expect account([Entry { ..entry(30, none), verdict: :bad }]).owed == 0
+}
 
 test "a correction settles the debt as soon as it begins" {
   released: Flow? = each(none, 30)

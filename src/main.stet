@@ -30,12 +30,12 @@ claim before is_approved() { last report.describe returned text and show(text) r
 
 // The steps that are taken lead to the orders in that report, and no report follows the question.
 claim before Filing.next_order(filing) {
-  last report.describe(shown, _, _, _) returned _
+  last report.describe(shown, _, _) returned _
     and filing.hours == shown.filing.hours
     and filing.target == shown.filing.target
 }
 
-claim before report.describe(_, _, _, _) { is_approved never called }
+claim before report.describe(_, _, _) { is_approved never called }
 
 // What's written is the step that a Filing has just taken, which keeps the schedule safe.
 claim before Scheduler.write(_, order, _) { last Filing.next_order returned step and step == order }
@@ -46,7 +46,7 @@ claim before Filing.next_order(filing) {
   if Filing.next_order called {
     last Filing.next_order(stepped) returned _ and identical(filing, stepped)
   } else {
-    last report.describe(shown, _, _, _) returned _ and identical(filing, shown.filing)
+    last report.describe(shown, _, _) returned _ and identical(filing, shown.filing)
   }
 }
 
@@ -82,13 +82,13 @@ claim before screening.screen(readings, schedule, maximum_flow) {
     and maximum_flow == inputs.river.limits.maximum_flow
 }
 
-// The proposal is made from what was read, less the bad readings, and is the one that's reported.
-claim before proposal.propose(river, releases, schedule, readings, _) {
+// The proposal is made from what was read and screened.
+claim before proposal.propose(river, releases, schedule, given, _) {
   last read_inputs returned inputs
     and last Scheduler.snapshot returned snapshot
     and last Gauge.readings(_, river.accounts_from, _) returned sent
     and last screening.screen(sent, _, _) returned screened
-    and identical((river, schedule, readings), (inputs.river, snapshot.schedule, screened.believed))
+    and identical((river, schedule, given), (inputs.river, snapshot.schedule, screened))
     and releases == inputs.releases
 }
 
@@ -117,13 +117,13 @@ claim before proposal.propose(river, _, _, _, _) {
 }
 
 // The report's balance is for the hour in progress.
-claim before report.describe_past(_, _, hour) {
+claim before report.describe_past(_, hour) {
   last Scheduler.clock returned clock
     and hour.start() <= clock.told
     and clock.told < hour.start() + 1h
 }
 
-claim before report.describe(shown, named, _, _) {
+claim before report.describe(shown, named, _) {
   last proposal.propose(_, releases, _, _, _) returned proposed
     and identical(shown, proposed)
     and named == releases
@@ -131,12 +131,12 @@ claim before report.describe(shown, named, _, _) {
 
 // Deliveries are worked out from the orders as they're filed, and the readings since
 // `accounts_from` that aren't bad.
-claim before deliveries.tally(minimum_flow, releases, schedule, readings, this_hour) {
+claim before deliveries.tally(minimum_flow, releases, schedule, believed, this_hour) {
   last read_inputs returned inputs
     and last Scheduler.snapshot returned snapshot
     and last Gauge.readings(_, inputs.river.accounts_from, this_hour) returned sent
     and last screening.screen(sent, _, _) returned screened
-    and identical((schedule, readings), (snapshot.schedule, screened.believed))
+    and identical((schedule, believed), (snapshot.schedule, screened.believed))
     and minimum_flow == inputs.river.limits.minimum_flow
     and releases == inputs.releases
 }
@@ -229,7 +229,7 @@ table explain(refusal: Refusal) -> Failure {
   :past_calendar           => Stop.bad_input.because("the plan would run past the year 9999")
 }
 
-data Survey { clock: GateClock, this_hour: Hour, snapshot: Snapshot, readings: Screened }
+data Survey { clock: GateClock, this_hour: Hour, snapshot: Snapshot, screened: Screened }
 
 // Asks the services how things stand.
 fn survey(services: Services, inputs: Inputs) -> Survey {
@@ -245,18 +245,18 @@ fn survey(services: Services, inputs: Inputs) -> Survey {
     fail Stop.unavailable.because("can't read the scheduler: {e.operator_message()}")
   }
 
-  sent = services.gauge.readings(inputs.river.accounts_from, this_hour) catch e {
+  readings = services.gauge.readings(inputs.river.accounts_from, this_hour) catch e {
     fail Stop.unavailable.because("can't read the gauge: {e.operator_message()}")
   }
 
-  readings = screening.screen(sent, snapshot.schedule, inputs.river.limits.maximum_flow)
-  Survey { clock, this_hour, snapshot, readings }
+  screened = screening.screen(readings, snapshot.schedule, inputs.river.limits.maximum_flow)
+  Survey { clock, this_hour, snapshot, screened }
 }
 
 fn state_deliveries(services: Services, inputs: Inputs) {
-  Survey { this_hour, snapshot, readings, .. } = survey(services, inputs)
+  Survey { this_hour, snapshot, screened, .. } = survey(services, inputs)
   totals = deliveries.tally(
-    inputs.river.limits.minimum_flow, inputs.releases, snapshot.schedule, readings.believed,
+    inputs.river.limits.minimum_flow, inputs.releases, snapshot.schedule, screened.believed,
     this_hour,
   ) catch excess {
     fail Stop.bad_input.because("{excess}")
@@ -270,14 +270,12 @@ data Review { filing: Filing, version: Int, clock: GateClock, first_open: Hour }
 
 // Shows the operator how things stand, and what should change.
 fn review(services: Services, inputs: Inputs) -> Review {
-  Survey { clock, this_hour, snapshot, readings } = survey(services, inputs)
+  Survey { clock, this_hour, snapshot, screened } = survey(services, inputs)
   first_open = hour_containing(clock.told + planning_lead + 1h)
   proposed = proposal.propose(
-    inputs.river, inputs.releases, snapshot.schedule, readings.believed, first_open,
+    inputs.river, inputs.releases, snapshot.schedule, screened, first_open,
   ) catch e {
-    if e is Refusal(:already_unsafe(_, books)) {
-      show(report.describe_past(books, readings.bad_hours, this_hour))
-    }
+    if e is Refusal(:already_unsafe(_, books)) { show(report.describe_past(books, this_hour)) }
 
     fail match e {
       Refusal(refusal) => explain(refusal)
@@ -285,7 +283,7 @@ fn review(services: Services, inputs: Inputs) -> Review {
     }
   }
 
-  show(report.describe(proposed, inputs.releases, readings.bad_hours, this_hour))
+  show(report.describe(proposed, inputs.releases, this_hour))
   Review { filing: proposed.filing, version: snapshot.version, clock, first_open }
 }
 

@@ -151,6 +151,7 @@ test "planning again every hour delivers the first plan's water exactly, whateve
   quiet = List.filled(mishaps.size * 5 + 80, limits.minimum_flow)
   demand = mishaps.map(mishap => Flow(limits.minimum_flow + mishap.wanted)) + quiet
   var setting = Setting { flow: limits.minimum_flow }, entries = List<ledger.Entry>()
+  var total_released = 0
   first_plan = unranked_settings(limits, demand, setting, was_needed: setting.flow, due: 0)
 
   for hour in 0..demand.size - 25 {
@@ -163,17 +164,14 @@ test "planning again every hour delivers the first plan's water exactly, whateve
       ledger.account(entries).owed,
     )[0]
     is_missed = hour < mishaps.size and mishaps[hour].is_missed
-    entries.push(ledger.Entry {
-      hour: at(hour),
-      setting,
-      released: if is_missed { 0 } else { setting.flow },
-    })
+    released: Flow = if is_missed { 0 } else { setting.flow }
+    total_released += released
+    entries.push(ledger.Entry { hour: at(hour), setting, verdict: :believed(released) })
   }
 
   // A gate with no room above the minimum flow can't make anything up, so that all stays owed.
   missed = mishaps.count(mishap => mishap.is_missed)
   still_owed = if small.headroom == 0 { missed * limits.minimum_flow } else { 0 }
   expect ledger.account(entries).owed == still_owed
-  expect entries.filter_map(entry => entry.released).sum() + still_owed
-    == first_plan[..entries.size].sum(planned => planned.flow)
+  expect total_released + still_owed == first_plan[..entries.size].sum(planned => planned.flow)
 }

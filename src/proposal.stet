@@ -12,6 +12,7 @@ import ./ranking { Ranking, priorities_differ }
 import ./requests { Cutoff, Release, most_junior }
 import ./river { Flow, River }
 import ./schedule { Schedule, Setting, first_breach, same_flow_as_whole, total_correction }
+import ./screening { Screened }
 import ./smoothing { Reach }
 import ./tolerance { Debt }
 import ./unmet { Unmet }
@@ -36,7 +37,7 @@ pub fn propose(
   river: River,
   releases: [Release],
   schedule: Schedule,
-  readings: Map<Hour, Flow>,
+  screened: Screened,
   first_open: Hour,
 ) -> Proposal {
   require schedule.from < first_open and schedule.from <= river.accounts_from
@@ -55,15 +56,17 @@ pub fn propose(
   }
 
   // The books are true, even if the schedule is refused.
-  claim if succeeds { result.books.is_true(river, schedule, readings, first_open) }
+  claim if succeeds {
+    result.books.is_true(river, schedule, screened.believed, first_open)
+  }
 
   claim if fails Refusal.already_unsafe(_, books) {
-    books.is_true(river, schedule, readings, first_open)
+    books.is_true(river, schedule, screened.believed, first_open)
   }
 
   // The account has every unit that's owed, whatever the tolerance.
-  spec owed =
-    river.opening_balance + ledger.owed(schedule, readings, river.accounts_from, first_open)
+  spec owed = river.opening_balance
+    + ledger.owed(schedule, screened.believed, river.accounts_from, first_open)
   claim if succeeds { result.account.owed == owed }
 
   // Whatever the tolerance, no more is made up than is owed, unless the gate is already open for a
@@ -122,7 +125,7 @@ pub fn propose(
   limits = river.limits
   begun = schedule.hourly(first_open.since(schedule.from))
   previous = begun[begun.size - 1]
-  books = Ledger.new(river, schedule, begun, readings)
+  books = Ledger.new(river, schedule, begun, screened)
   account = ledger.account(books.entries, books.opening_balance)
   debt = Debt.new(account.owed, schedule, first_open, river.tolerance)
 

@@ -1,5 +1,5 @@
 import ./river { Limits, Tolerance, max_units }
-import ./samples { SmallFlow, SmallLimits, SmallRelease, at, sample_river, write }
+import ./samples { SmallFlow, SmallLimits, SmallRelease, at, believing, sample_river, write }
 
 fn release(from: Int, until: Int, flow: Flow) -> Release {
   Release { from: at(from), until: at(until), flow }
@@ -22,8 +22,7 @@ fn file(
   now: Int,
   readings: [(Int, Flow)] = [],
 ) -> Proposal {
-  by_hour = Map.of(readings, ((hour, flow)) => (at(hour), flow))
-  proposal = propose(sample_river(), releases, schedule, by_hour, at(now + 1))
+  proposal = propose(sample_river(), releases, schedule, believing(readings), at(now + 1))
   expect proposal.filing.pending.from > at(now)
   write(edit schedule, proposal.filing)
   proposal
@@ -58,7 +57,7 @@ test "a shortfall before accounts_from is written off" {
 
 test "nothing is owed until accounts_from has come" {
   river = River { ..sample_river(), accounts_from: at(each(12, 13, 1_000_000)) }
-  proposal = propose(river, [], empty_schedule(), Map.of_pairs([(at(10), Flow(0))]), at(12))
+  proposal = propose(river, [], empty_schedule(), believing([(10, 0)]), at(12))
   expect proposal.account.owed == 0 and proposal.filing.is_finished()
 }
 
@@ -112,20 +111,20 @@ test "however filings are cut off, what's released and what's left owing come to
   for tolerance in [0, drawn_tolerance] {
     river = River { ..sample_river(), tolerance }
     releases = [release(11, 14, 40), release(17, 18, 55), release(30, 36, 70)]
-    var schedule = empty_schedule(), readings = Map<Hour, Flow>()
+    var schedule = empty_schedule(), screened = Screened {}
     _ = file(edit schedule, releases, 8)
     planned = schedule.hourly(80).sum(setting => setting.flow)
 
     for i, rough_hour in rough_hours {
-      steps = propose(river, releases, schedule, readings, at(10 + i)).filing
+      steps = propose(river, releases, schedule, screened, at(10 + i)).filing
       write(edit schedule, steps, rough_hour.writes)
-      if rough_hour.released is some(units) { readings[at(9 + i)] = units }
+      if rough_hour.released is some(units) { screened.believed[at(9 + i)] = units }
     }
 
-    last = propose(river, releases, schedule, readings, at(20))
+    last = propose(river, releases, schedule, screened, at(20))
     write(edit schedule, last.filing)
     settings = schedule.hourly(80)
-    released = List.filled_by(80, i => readings.get(at(i)) else settings[i].flow).sum()
+    released = List.filled_by(80, i => screened.believed.get(at(i)) else settings[i].flow).sum()
     expect released + last.left_owing() == planned and last.left_owing().abs() <= tolerance
   }
 }
@@ -138,19 +137,19 @@ test "whatever came before, a plan that's filed stands until there's news" (
 ) {
   river = small_river(small, tolerance else 0)
   var schedule = Schedule { ..empty_schedule(), opening_flow: small.minimum }
-  var releases = List<Release>(), readings = Map<Hour, Flow>()
+  var releases = List<Release>(), screened = Screened {}
   for now, (wanted, rough_hour) in history {
     if wanted is some(rows) { releases = rows.filter_map(row => row?.for_small_river()) }
-    steps = propose(river, releases, schedule, readings, at(now + 1)).filing
+    steps = propose(river, releases, schedule, screened, at(now + 1)).filing
     write(edit schedule, steps, rough_hour.writes)
-    if rough_hour.released is some(units) { readings[at(now)] = units }
+    if rough_hour.released is some(units) { screened.believed[at(now)] = units }
   }
 
-  filed = propose(river, releases, schedule, readings, at(13))
+  filed = propose(river, releases, schedule, screened, at(13))
   write(edit schedule, filed.filing)
 
   // A shortfall that didn't fit is the one thing that a later plan may add.
-  expect propose(river, releases, schedule, readings, at(13 + hours_later)).filing.is_finished()
+  expect propose(river, releases, schedule, screened, at(13 + hours_later)).filing.is_finished()
     or filed.left_owing() > river.tolerance
 }
 
@@ -164,20 +163,20 @@ test "tolerated noise changes no filed plan, unless that would make up more than
   var river = River { ..small_river(small), opening_balance: balance }
   var schedule = Schedule { ..empty_schedule(), opening_flow: small.minimum }
   releases = wanted.map(row => row.for_small_river())
-  first = propose(river, releases, schedule, Map(), at(1))
+  first = propose(river, releases, schedule, Screened {}, at(1))
   write(edit schedule, first.filing)
 
   // What didn't fit in the first plan is written off, so that only the noise is left owing.
   river.opening_balance -= first.left_owing()
   river.tolerance = tolerance
-  var readings = Map<Hour, Flow>(), left = 0
+  var screened = Screened {}, left = 0
   for now, setting in schedule.hourly(40) {
     aim = noise[now] % (2 * tolerance + 1) - tolerance
     released = max(setting.flow + left - aim, 0)
-    readings[at(now)] = released
+    screened.believed[at(now)] = released
     left += setting.flow - released
 
-    later = propose(river, releases, schedule, readings, at(now + 2))
+    later = propose(river, releases, schedule, screened, at(now + 2))
     pending = later.filing.current.sum(order => order.correction)
     expect later.account.owed == pending + left
     if left >= 0 or pending <= 0 {
@@ -186,7 +185,7 @@ test "tolerated noise changes no filed plan, unless that would make up more than
       // The plan is the one with no tolerance, and with any overrun written off.
       opening_balance = river.opening_balance - min(later.account.owed, 0)
       exact = River { ..river, opening_balance, tolerance: 0 }
-      expected = propose(exact, releases, schedule, readings, at(now + 2)).filing
+      expected = propose(exact, releases, schedule, screened, at(now + 2)).filing
       expect later.filing.hours == expected.hours and later.filing.target == expected.target
     }
   }
@@ -202,10 +201,11 @@ fn held_back_too_long(
 ) -> (River, Schedule) {
   var schedule = Schedule { ..empty_schedule(), opening_flow: river.limits.minimum_flow }
   river.opening_balance = -10_000
-  write(edit schedule, propose(river, releases, schedule, Map(), at(1)).filing)
-  river.opening_balance += owed - propose(river, releases, schedule, Map(), first_open).account.owed
+  write(edit schedule, propose(river, releases, schedule, Screened {}, at(1)).filing)
+  river.opening_balance += owed
+    - propose(river, releases, schedule, Screened {}, first_open).account.owed
   exact = River { ..river, tolerance: 0 }
-  write(edit schedule, propose(exact, releases, schedule, Map(), first_open).filing)
+  write(edit schedule, propose(exact, releases, schedule, Screened {}, first_open).filing)
   (river, schedule)
 }
 
@@ -217,9 +217,9 @@ test "a gate that's catching up doesn't make up a tolerated overrun, though the 
 
   river = River { ..before, opening_balance: before.opening_balance - 3 }
   var schedule = filed
-  write(edit schedule, propose(river, releases, schedule, Map(), at(10)).filing)
+  write(edit schedule, propose(river, releases, schedule, Screened {}, at(10)).filing)
   for first_open in 10..17 {
-    expect propose(river, releases, schedule, Map(), at(first_open)).filing.is_finished()
+    expect propose(river, releases, schedule, Screened {}, at(first_open)).filing.is_finished()
   }
 
   expect schedule.hourly(16)[10..].map(order => order.correction) == [-40, -20, 14, 14, 14, 0]
@@ -237,10 +237,11 @@ test "a plan for a gate that's catching up stands, whatever overrun is tolerated
 
   river = River { ..before, opening_balance: before.opening_balance - overrun }
   var schedule = filed
-  steps = propose(river, releases, schedule, Map(), first_open).filing
+  steps = propose(river, releases, schedule, Screened {}, first_open).filing
   write(edit schedule, steps)
   for later in 0..30 {
-    expect propose(river, releases, schedule, Map(), first_open.plus(later)).filing.is_finished()
+    expect propose(river, releases, schedule, Screened {}, first_open.plus(later)).filing
+      .is_finished()
   }
 
   // The overrun only comes out of water that was to be made up.
@@ -257,10 +258,10 @@ test "a plan that cuts requests stands in every later hour" (
   river = small_river(small)
   var schedule = Schedule { ..empty_schedule(), opening_flow: small.minimum }
   releases = wanted.map(row => row.for_small_river())
-  readings = Map.of_pairs([(at(0), Flow(small.minimum + overrun))])
-  write(edit schedule, propose(river, releases, schedule, readings, at(2)).filing)
+  screened = believing([(0, small.minimum + overrun)])
+  write(edit schedule, propose(river, releases, schedule, screened, at(2)).filing)
   for first_open in 2..60 {
-    expect propose(river, releases, schedule, readings, at(first_open)).filing.is_finished()
+    expect propose(river, releases, schedule, screened, at(first_open)).filing.is_finished()
   }
 }
 
@@ -290,14 +291,14 @@ fn juniors_cost_nothing(
   schedule: Schedule,
   first_open: Hour,
 ) -> Bool {
-  with_juniors = propose(river, releases, schedule, Map(), first_open)
+  with_juniors = propose(river, releases, schedule, Screened {}, first_open)
   for cutoff in releases.map(asked => asked.priority) {
     seniors = releases.filter(asked => asked.priority <= cutoff)
     alone = water_down_to(
       cutoff,
       releases,
       schedule,
-      propose(river, seniors, schedule, Map(), first_open),
+      propose(river, seniors, schedule, Screened {}, first_open),
     )
     for i, units in water_down_to(cutoff, releases, schedule, with_juniors) {
       if units < alone[i] { return false }
@@ -318,7 +319,7 @@ test "no priority gets less than it would without its juniors, even if one is ad
   releases = wanted.map(row => row.for_small_river())
   expect juniors_cost_nothing(river, releases, schedule, at(1))
 
-  write(edit schedule, propose(river, releases[..3], schedule, Map(), at(1)).filing)
+  write(edit schedule, propose(river, releases[..3], schedule, Screened {}, at(1)).filing)
   expect juniors_cost_nothing(river, releases, schedule, at(1 + hours_later))
 }
 
@@ -332,9 +333,9 @@ test "odd units stay on a senior's closing ramp, and a junior that's added then 
   for overrun in 30..=100 {
     river = River { ..sample_river(), accounts_from: at(0), opening_balance: -overrun }
     var schedule = empty_schedule()
-    write(edit schedule, propose(river, releases, schedule, Map(), at(1)).filing)
+    write(edit schedule, propose(river, releases, schedule, Screened {}, at(1)).filing)
     for first_open in 9..16 {
-      expect propose(river, releases, schedule, Map(), at(first_open)).filing.is_finished()
+      expect propose(river, releases, schedule, Screened {}, at(first_open)).filing.is_finished()
       expect juniors_cost_nothing(river, with_another, schedule, at(first_open))
     }
   }
@@ -353,19 +354,19 @@ test "a maximum that the gate never gets near doesn't change a plan that ends in
   (flow, planned) = (small.minimum + previous.0, small.minimum + previous.1)
   schedule.orders[at(9)] = Setting { flow: missed }
   schedule.orders[at(10)] = Setting { flow, correction: flow - planned }
-  readings = Map.of_pairs([(at(9), Flow(0))])
+  screened = believing([(9, 0)])
   releases = wanted.filter_map(row => row?.for_small_river())
 
   limits = Limits { ..small.limits(), maximum_flow }
   var river = River { ..sample_river(), limits: Limits { ..limits, maximum_flow: max_units } }
-  unlimited = propose(river, releases, schedule, readings, at(11))
+  unlimited = propose(river, releases, schedule, screened, at(11))
   expect unlimited.net_correction() >= unlimited.account.owed
 
   // The maximum also sets how long corrections may go on for, which the next test covers.
   requested = releases.map(asked => max(asked.until.since(at(11)), 0)).max() else 0
   ramp = (maximum_flow - small.minimum).ceil_div(small.change)
   river.limits = limits
-  limited = propose(river, releases, schedule, readings, at(11))
+  limited = propose(river, releases, schedule, screened, at(11))
   expect (limited.filing.target == unlimited.filing.target)
     == unlimited.filing.hours.all(hour => hour.since(at(11)) < requested + 24 + ramp)
 }
@@ -375,8 +376,8 @@ test "what can't be made up within a day and one full ramp is left owing" {
   schedule.orders[at(9)] = Setting { flow: 54_151 }
   schedule.orders[at(10)] = Setting { flow: 4 }
   limits = Limits { minimum_flow: 4, maximum_flow: 1000, max_hourly_change: 6 }
-  readings = Map.of_pairs([(at(9), Flow(0))])
-  proposed = propose(River { ..sample_river(), limits }, [], schedule, readings, at(11))
+  screened = believing([(9, 0)])
+  proposed = propose(River { ..sample_river(), limits }, [], schedule, screened, at(11))
 
   // That's 24 + 166 hours, so the gate opens for 95 and closes for 95.
   expect proposed.net_correction() == 95 * 95 * 6
@@ -385,7 +386,7 @@ test "what can't be made up within a day and one full ramp is left owing" {
 test "a gate with no maximum makes up the largest opening balance" {
   limits = Limits { minimum_flow: 10, maximum_flow: max_units, max_hourly_change: 20 }
   river = River { ..sample_river(), limits, opening_balance: max_units }
-  expect propose(river, [], empty_schedule(), Map(), at(10)).left_owing() == 0
+  expect propose(river, [], empty_schedule(), Screened {}, at(10)).left_owing() == 0
 }
 
 test "a slow gate that's held far below its plan has time to catch up" {
@@ -393,6 +394,6 @@ test "a slow gate that's held far below its plan has time to catch up" {
   schedule.orders[at(8)] = Setting { flow: 10, correction: -1000 }
   limits = Limits { minimum_flow: 10, maximum_flow: max_units, max_hourly_change: 1 }
   river = River { ..sample_river(), limits }
-  proposed = propose(river, [release(8, 9, 1000)], schedule, Map(), at(9))
+  proposed = propose(river, [release(8, 9, 1000)], schedule, Screened {}, at(9))
   expect proposed.net_correction() == 0
 }

@@ -38,14 +38,14 @@ fn findings_section(title: Str, findings: [Finding]) -> Text {
   section(title, rows, [:left, :left, :right])
 }
 
-fn releases_section(entries: [Entry], bad_hours: Set<Hour>, this_hour: Hour) -> Text {
+fn releases_section(entries: [Entry], this_hour: Hour) -> Text {
   var findings = List<Finding>()
   for entry in entries {
     shortfall = entry.shortfall()
     if shortfall > 0 { note(edit findings, entry.hour, shortfall, "short") }
     if shortfall < 0 { note(edit findings, entry.hour, -shortfall, "over") }
-    if entry.released is none and entry.hour < this_hour {
-      reason = if bad_hours.has(entry.hour) { "bad reading" } else { "no reading" }
+    if entry.verdict is :bad | :missing and entry.hour < this_hour {
+      reason = if entry.verdict is :bad { "bad reading" } else { "no reading" }
       note(edit findings, entry.hour, entry.setting.flow, "{reason}, taken as released")
     }
   }
@@ -135,7 +135,7 @@ fn changes_section(filing: Filing) -> Text {
 // If a gate that's stuck this far from its order comes free, the river changes faster than it may.
 fn stuck_warning(entries: [Entry], limits: Limits) -> Text {
   for entry in reverse entries {
-    released = entry.released else continue
+    :believed(released) = entry.verdict else continue
     if entry.shortfall().abs() <= limits.max_hourly_change { break }
     return "Warning: the gate or the gauge may be stuck. "
       + "The gauge read {released} for {entry.hour}, but {entry.setting.flow} was ordered.\n"
@@ -145,17 +145,12 @@ fn stuck_warning(entries: [Entry], limits: Limits) -> Text {
 }
 
 // The part of the report that can be given even if nothing can be proposed.
-pub fn describe_past(books: Ledger, bad_hours: Set<Hour>, this_hour: Hour) -> Text {
-  releases_section(books.entries, bad_hours, this_hour) + balance_line(books, this_hour)
+pub fn describe_past(books: Ledger, this_hour: Hour) -> Text {
+  releases_section(books.entries, this_hour) + balance_line(books, this_hour)
 }
 
-pub fn describe(
-  proposal: Proposal,
-  releases: [Release],
-  bad_hours: Set<Hour>,
-  this_hour: Hour,
-) -> Text {
-  describe_past(proposal.books, bad_hours, this_hour)
+pub fn describe(proposal: Proposal, releases: [Release], this_hour: Hour) -> Text {
+  describe_past(proposal.books, this_hour)
     + account_section(proposal.books.opening_balance, proposal.account, proposal.filing)
     + unmet_section(proposal.unmet)
     + shortages_section(proposal.unmet, releases)

@@ -1,28 +1,26 @@
 import json
 import ./requests { Release }
-import ./river { Flow, River }
-import ./samples { SmallFlow, SmallRelease, at, edited_river, river_json, sample_river, write }
+import ./river { River }
+import ./samples {
+  SmallFlow, SmallRelease, at, believing, edited_river, river_json, sample_river, write,
+}
 import ./schedule { Schedule, Setting }
+import ./screening { Screened }
 
-fn report_at_14(releases: [Release], readings: Map<Hour, Flow>) -> Text {
+fn report_at_14(releases: [Release], screened: Screened) -> Text {
   idle = Schedule { from: at(9), opening_flow: 10, orders: Map() }
-  describe(
-    proposal.propose(sample_river(), releases, idle, readings, at(15)),
-    releases,
-    Set(),
-    at(14),
-  )
+  describe(proposal.propose(sample_river(), releases, idle, screened, at(15)), releases, at(14))
 }
 
 test "a quiet day takes two lines" {
-  expect report_at_14([], Map.of([9, 10, 11, 12, 13], hour => (at(hour), Flow(10))))
+  expect report_at_14([], believing([(9, 10), (10, 10), (11, 10), (12, 10), (13, 10)]))
     == "Owed at {at(14)}: 0\n\nThe pending orders need no changes.\n"
 }
 
 test "a bad day has every section" {
-  readings: Map<Hour, Flow> = Map.of_pairs([(at(9), 4), (at(10), 0), (at(11), 13)])
+  screened = believing([(9, 4), (10, 0), (11, 13)])
   late = Release { from: at(13), until: at(16), flow: 25, point: "mill", travel_hours: 2, line: 2 }
-  expect report_at_14([late], readings) == """
+  expect report_at_14([late], screened) == """
     Releases against orders
       from                  until                 units
       2027-03-01T09:00:00Z  2027-03-01T11:00:00Z     16  short
@@ -78,9 +76,9 @@ test "the orders that are shown are the ones that end up pending" (
   var schedule = Schedule { from: at(9), opening_flow: 10, orders: Map() }
   for (wanted, released) in runs {
     releases = wanted.map(small => small.for_sample_river())
-    readings = Map.of_pairs([(at(9), Flow(released))])
-    proposed = proposal.propose(sample_river(), releases, schedule, readings, at(15))
-    shown = orders_shown(describe(proposed, releases, Set(), at(14))) else copy schedule.orders
+    screened = believing([(9, released)])
+    proposed = proposal.propose(sample_river(), releases, schedule, screened, at(15))
+    shown = orders_shown(describe(proposed, releases, at(14))) else copy schedule.orders
     write(edit schedule, proposed.filing)
     expect schedule.orders == shown
   }
@@ -100,8 +98,8 @@ test "the units that are listed by request are those that are listed by hour" (
 ) {
   releases = wanted.map(small => small.for_sample_river())
   idle = Schedule { from: at(9), opening_flow: 10, orders: Map() }
-  readings = Map.of_pairs([(at(9), Flow(released))])
-  unmet = proposal.propose(sample_river(), releases, idle, readings, at(15)).unmet
+  screened = believing([(9, released)])
+  unmet = proposal.propose(sample_river(), releases, idle, screened, at(15)).unmet
   expect units_by_reason(shortages_section(unmet, releases))
     == units_by_reason(unmet_section(unmet))
 }
@@ -126,13 +124,13 @@ fn propose_at(
   river: River,
   releases: [Release],
   schedule: Schedule,
-  readings: Map<Hour, Flow>,
+  screened: Screened,
 ) -> Proposal {
   from = proposal.first_hour_needed(river, releases, at(now))
   flow_before = schedule.hourly(from.since(schedule.from)).last()?.flow else schedule.opening_flow
-  var orders = copy schedule.orders, kept = copy readings
+  var orders = copy schedule.orders, kept = copy screened
   orders.retain((hour, _) => hour >= from)
-  kept.retain((hour, _) => hour >= river.accounts_from)
+  kept.believed.retain((hour, _) => hour >= river.accounts_from)
   sent = Schedule { from, opening_flow: flow_before, orders }
   proposal.propose(river, releases, sent, kept, at(first_open))
 }
@@ -152,21 +150,21 @@ test "moving the accounts on makes no difference to the orders, then or later" (
 ) {
   river = River { ..sample_river(), tolerance: tolerance else 0 }
   var schedule = Schedule { from: at(9), opening_flow: 10, orders: Map() }
-  var moved = river, releases = List<Release>(), readings = Map<Hour, Flow>()
+  var moved = river, releases = List<Release>(), screened = Screened {}
   for i, shift in shifts {
     now = 9 + i
     first_open = now + if shift.is_late { 2 } else { 1 }
     if shift.wanted is some(rows) { releases = rows.filter_map(row => row?.for_sample_river()) }
     if shift.moves_accounts {
-      before = propose_at(now, first_open, moved, releases, schedule, readings)
-      moved = moved_on(describe(before, releases, Set(), at(now)), river.tolerance)
+      before = propose_at(now, first_open, moved, releases, schedule, screened)
+      moved = moved_on(describe(before, releases, at(now)), river.tolerance)
     }
 
-    steps = propose_at(now, first_open, moved, releases, schedule, readings).filing
-    unmoved = propose_at(now, first_open, river, releases, schedule, readings).filing
+    steps = propose_at(now, first_open, moved, releases, schedule, screened).filing
+    unmoved = propose_at(now, first_open, river, releases, schedule, screened).filing
     expect steps.hours == unmoved.hours and steps.target == unmoved.target
 
     write(edit schedule, steps, shift.writes)
-    if shift.released is some(units) { readings[at(now)] = units }
+    if shift.released is some(units) { screened.believed[at(now)] = units }
   }
 }

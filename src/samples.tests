@@ -3,8 +3,9 @@ import json { Json }
 import ./filing { Filing }
 import ./hours { Hour }
 import ./requests { Priority, Release }
-import ./river { Limits, River }
+import ./river { Flow, Limits, River }
 import ./schedule { Schedule }
+import ./screening { Screened }
 
 // Counts from midnight on 2027-03-01. A scenario's clock begins at 09:00 on that day.
 pub fn at(hour: Int) -> Hour {
@@ -54,6 +55,11 @@ pub fn edited_river(text: Str, change: fn(edit RiverFile)) -> Text {
 pub fn with_field(object: Str, name: Str, value: Str) -> Text {
   fields = object.trim().strip_prefix("\{") else panic("that isn't an object")
   "\{{json.quote(name)}: {value}, {fields}"
+}
+
+// Takes the hour and the units of each reading, none of which is bad.
+pub fn believing(readings: [(Int, Flow)]) -> Screened {
+  Screened { believed: Map.of(readings, ((hour, released)) => (at(hour), released)) }
 }
 
 // Makes a filing's writes as the scheduler would, unless it's cut off after `max_writes`.

@@ -5,9 +5,9 @@ part of ledger
 // The orders and readings from before that hour aren't needed any more.
 pub proof fn balance_carries_forward(
   schedule: Schedule,
-  readings: Map<Hour, Flow>,
+  believed: Map<Hour, Flow>,
   later_schedule: Schedule,
-  later_readings: Map<Hour, Flow>,
+  later_believed: Map<Hour, Flow>,
   from: Hour,
   middle: Hour,
   until: Hour,
@@ -16,17 +16,17 @@ pub proof fn balance_carries_forward(
   require every hour: Hour {
     if hour >= middle {
       later_schedule.setting_at(hour) == schedule.setting_at(hour)
-        and later_readings.get(hour) == readings.get(hour)
+        and later_believed.get(hour) == believed.get(hour)
     }
   }
 
   decreases until.number
 
-  claim owed(schedule, readings, from, until)
-    == owed(schedule, readings, from, middle) + owed(later_schedule, later_readings, middle, until)
+  claim owed(schedule, believed, from, until)
+    == owed(schedule, believed, from, middle) + owed(later_schedule, later_believed, middle, until)
 
   if middle < until {
-    balance_carries_forward(schedule, readings, later_schedule, later_readings, from, middle, Hour {
+    balance_carries_forward(schedule, believed, later_schedule, later_believed, from, middle, Hour {
       number: until.number - 1,
     })
   }

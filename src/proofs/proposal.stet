@@ -1,6 +1,32 @@
-// The lemmas behind the claims of `propose`. The planner speaks of positions in a list, and these
-// put that in terms of hours and requests.
+// The lemmas about `propose`.
 part of proposal
+
+// `propose` is only told which hours had bad readings so that the books can label them.
+pub proof fn bad_hours_change_no_plan(
+  river: River,
+  releases: [Release],
+  schedule: Schedule,
+  screened: Screened,
+  other: Screened,
+  first_open: Hour,
+) {
+  require schedule.from < first_open and schedule.from <= river.accounts_from
+  require every release in releases { schedule.from <= release.from }
+  require identical(screened.believed, other.believed)
+
+  claim if propose(river, releases, schedule, screened, first_open) returns one
+      and propose(river, releases, schedule, other, first_open) returns another {
+    identical(one.filing, another.filing) and one.unmet == another.unmet
+  }
+
+  // Nor do they decide whether there's a plan at all.
+  claim if propose(river, releases, schedule, screened, first_open) returns _
+      and propose(river, releases, schedule, other, first_open) fails _ {
+    false
+  }
+}
+
+// ## The planner speaks of positions in a list. These put that in terms of hours and requests.
 
 // Whether the filing's target is this plan, and then the minimum flow for ever.
 spec fn follows(filing: Filing, plan: [Setting]) -> Bool {
