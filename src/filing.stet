@@ -200,15 +200,15 @@ fn Filing.skip_finished(edit self) {
   }
 }
 
-// A slot that can't move is held back by the next, which then has to move the same way. So this
+// A slot that can't move is blocked by the next, which then has to move the same way. So this
 // always finds one.
 fn Filing.first_movable(self) -> Size {
   var slot = @done
-  while @is_held_back(slot) { slot += 1 }
+  while @is_blocked(slot) { slot += 1 }
   slot
 }
 
-fn Filing.is_held_back(self, slot: Size) -> Bool {
+fn Filing.is_blocked(self, slot: Size) -> Bool {
   flow = @current[slot].flow
   flow != @goal_of(slot).flow and flow == @furthest_flow(slot)
 }

@@ -22,55 +22,24 @@ import ./river { River }
 import ./scheduler { GateClock, Scheduler, Snapshot }
 import ./screening { Screened }
 
-// Nothing is filed without the operator's approval.
-claim before Scheduler.write(_, _, _) { last is_approved returned true }
+// ## Claims about reading the services
 
-// The operator is only asked once the report has been written out.
-claim before is_approved() { last report.describe returned text and show(text) returned _ }
+// There's no other way to reach the services.
+claim never uses web.Http except [
+  Scheduler.clock,
+  Scheduler.snapshot,
+  Scheduler.write,
+  Gauge.readings,
+]
 
-// The steps that are taken lead to the orders in that report, and no report follows the question.
-claim before Filing.next_order(filing) {
-  last report.describe(shown, _, _) returned _
-    and filing.hours == shown.filing.hours
-    and filing.target == shown.filing.target
-}
+// A second look at the schedule would give a version that the proposal wasn't made for.
+claim before Scheduler.snapshot(_, _) { proposal.propose never called }
 
-claim before report.describe(_, _, _) { is_approved never called }
-
-// What's written is the step that a Filing has just taken, which keeps the schedule safe.
-claim before Scheduler.write(_, order, _) { last Filing.next_order returned step and step == order }
-
-// The filing's schedule stays in step with the scheduler's. It begins as the one that was shown, is
-// only changed by its own steps, and takes no step until the one before has been confirmed.
-claim before Filing.next_order(filing) {
-  if Filing.next_order called {
-    last Filing.next_order(stepped) returned _ and identical(filing, stepped)
-  } else {
-    last report.describe(shown, _, _) returned _ and identical(filing, shown.filing)
-  }
-}
-
-claim before Filing.next_order(_) {
-  Scheduler.write.calls.size == Filing.next_order.calls.size and Scheduler.write never failed
-}
-
-// Each write is conditional on the version that the one before it left, or else that was read.
-claim before Scheduler.write(_, _, version) {
-  if Scheduler.write called {
-    last Scheduler.write returned latest and version == latest
-  } else {
-    last Scheduler.snapshot returned snapshot and version == snapshot.version
-  }
-}
-
-// Each order is checked against the clock before it's written.
-claim before Scheduler.write(_, order, _) { last GateClock.is_open(_, order.hour) returned true }
-
-claim before GateClock.is_open(clock, _) { last Scheduler.clock returned told and clock == told }
-
-// Whatever this machine's clocks say, no order is edited that had begun when the run did.
-claim before Scheduler.write(_, order, _) {
-  last Scheduler.clock returned clock and order.hour.start() > clock.told + 5m
+// The gauge is read for just the hours that are over.
+claim before Gauge.readings(_, _, until) {
+  last Scheduler.clock returned clock
+    and until.start() <= clock.told
+    and clock.told < until.start() + 1h
 }
 
 // The readings since `accounts_from` are judged by the filed orders and the river's maximum flow.
@@ -82,6 +51,8 @@ claim before screening.screen(readings, schedule, maximum_flow) {
     and maximum_flow == inputs.river.limits.maximum_flow
 }
 
+// ## Claims about what's planned and reported
+
 // The proposal is made from what was read and screened.
 claim before proposal.propose(river, releases, schedule, given, _) {
   last read_inputs returned inputs
@@ -92,14 +63,7 @@ claim before proposal.propose(river, releases, schedule, given, _) {
     and releases == inputs.releases
 }
 
-// The gauge is read for just the hours that are over, and no more hours are left alone than those
-// that begin within 5 minutes.
-claim before Gauge.readings(_, _, until) {
-  last Scheduler.clock returned clock
-    and until.start() <= clock.told
-    and clock.told < until.start() + 1h
-}
-
+// No more hours are left alone than those that begin within 5 minutes.
 claim before proposal.propose(_, _, _, _, first_open) {
   last Scheduler.clock returned clock and first_open.start() <= clock.told + 5m + 1h
 }
@@ -116,17 +80,18 @@ claim before proposal.propose(river, _, _, _, _) {
     and (river.opening_balance == 0 or river.accounts_from.start() <= clock.told)
 }
 
+// The report is of that proposal, and of the same requests.
+claim before report.describe(shown, named, _) {
+  last proposal.propose(_, releases, _, _, _) returned proposed
+    and identical(shown, proposed)
+    and named == releases
+}
+
 // The report's balance is for the hour in progress.
 claim before report.describe_past(_, hour) {
   last Scheduler.clock returned clock
     and hour.start() <= clock.told
     and clock.told < hour.start() + 1h
-}
-
-claim before report.describe(shown, named, _) {
-  last proposal.propose(_, releases, _, _, _) returned proposed
-    and identical(shown, proposed)
-    and named == releases
 }
 
 // Deliveries are worked out from the orders as they're filed, and the readings since
@@ -141,16 +106,67 @@ claim before deliveries.tally(minimum_flow, releases, schedule, believed, this_h
     and releases == inputs.releases
 }
 
-// A second look at the schedule would give a version that the proposal wasn't made for.
-claim before Scheduler.snapshot(_, _) { proposal.propose never called }
+// ## Claims about approval
 
-// There's no other way to reach the services.
-claim never uses web.Http except [
-  Scheduler.clock,
-  Scheduler.snapshot,
-  Scheduler.write,
-  Gauge.readings,
-]
+// Nothing is filed without the operator's approval.
+claim before Scheduler.write(_, _, _) { last is_approved returned true }
+
+// The operator is only asked once the report has been written out.
+claim before is_approved() { last report.describe returned text and show(text) returned _ }
+
+// No report follows the question.
+claim before report.describe(_, _, _) { is_approved never called }
+
+// The steps that are taken lead to the orders in that report.
+claim before Filing.next_order(filing) {
+  last report.describe(shown, _, _) returned _
+    and filing.hours == shown.filing.hours
+    and filing.target == shown.filing.target
+}
+
+// ## Claims about keeping the schedule within the limits
+
+// What's written is the step that a Filing has just taken, which keeps the schedule safe.
+claim before Scheduler.write(_, order, _) { last Filing.next_order returned step and step == order }
+
+// The filing's schedule stays in step with the scheduler's. It begins as the one that was shown,
+// and is only changed by its own steps.
+claim before Filing.next_order(filing) {
+  if Filing.next_order called {
+    last Filing.next_order(stepped) returned _ and identical(filing, stepped)
+  } else {
+    last report.describe(shown, _, _) returned _ and identical(filing, shown.filing)
+  }
+}
+
+// It takes no step until the one before has been confirmed.
+claim before Filing.next_order(_) {
+  Scheduler.write.calls.size == Filing.next_order.calls.size and Scheduler.write never failed
+}
+
+// Each write is conditional on the version that the one before it left, or else that was read.
+claim before Scheduler.write(_, _, version) {
+  if Scheduler.write called {
+    last Scheduler.write returned latest and version == latest
+  } else {
+    last Scheduler.snapshot returned snapshot and version == snapshot.version
+  }
+}
+
+// ## Claims about orders that have begun
+
+// Each order is checked against the clock before it's written.
+claim before Scheduler.write(_, order, _) { last GateClock.is_open(_, order.hour) returned true }
+
+// That check goes by the scheduler's time.
+claim before GateClock.is_open(clock, _) { last Scheduler.clock returned told and clock == told }
+
+// Whatever this machine's clocks say, no order is edited that had begun when the run did.
+claim before Scheduler.write(_, order, _) {
+  last Scheduler.clock returned clock and order.hour.start() > clock.told + 5m
+}
+
+// ## The commands
 
 // An hour that begins sooner than this is left alone, to give the operator time to read the plan.
 const planning_lead: Duration = 5m
