@@ -43,14 +43,14 @@ pub fn propose(
   require schedule.from < first_open and schedule.from <= river.accounts_from
   proved require every release in releases { schedule.from <= release.from }
 
-  claim if succeeds { result.filing.limits == river.limits }
-
   // A schedule is only refused for a pending hour that really breaks the limits.
   claim if fails Refusal.already_unsafe(hour, _) {
     hour >= first_open and not schedule.is_safe_at(river.limits, hour)
   }
 
-  // The filing has every pending order and no other, and starts from the last begun hour's flow.
+  // The filing has the river's limits, has every pending order and no other, and starts from the
+  // last begun hour's flow.
+  claim if succeeds { result.filing.limits == river.limits }
   claim if succeeds {
     result.filing.pending.from == first_open and result.filing.pending.is_rest_of(schedule)
   }
@@ -122,6 +122,7 @@ pub fn propose(
   // So it is if any request is cut, and then that water doesn't go to its juniors.
   claim if succeeds { promises.cuts_juniors_first(releases, result.filing, latest) }
 
+  // The hours that have begun say what's owed, and where the gate is.
   limits = river.limits
   begun = schedule.hourly(first_open.since(schedule.from))
   previous = begun[begun.size - 1]
@@ -132,6 +133,7 @@ pub fn propose(
   count = horizon.hours_to_plan(limits, releases, first_open, previous, debt.due)
   if first_open.checked_plus(count) is none { fail Refusal.past_calendar }
 
+  // A filing can only keep to the limits if the pending orders already do.
   pending = schedule.rest(first_open, previous.flow)
   filed = pending.hourly(max(count, pending.last_change().since(first_open) + 1))
   if first_breach(limits, previous.flow, filed) is some(i) {
@@ -139,6 +141,7 @@ pub fn propose(
     fail Refusal.already_unsafe(first_open.plus(i), books)
   }
 
+  // The demand takes in the begun hours too, since their unmet water is still reported.
   demand = requests.demand(releases, limits.minimum_flow, schedule.from, begun.size + count)
   was_needed = smoothing.least_after(limits, demand[..begun.size])
   ranking = Ranking.new(limits, releases, first_open, begun, filed)

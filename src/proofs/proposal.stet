@@ -19,7 +19,7 @@ pub proof fn bad_hours_change_no_plan(
     identical(one.filing, another.filing) and one.unmet == another.unmet
   }
 
-  // Nor do they decide whether there's a plan at all.
+  // It never happens that one gets a plan and the other is refused.
   claim if propose(river, releases, schedule, screened, first_open) returns _
       and propose(river, releases, schedule, other, first_open) fails _ {
     false
