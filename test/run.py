@@ -10,6 +10,7 @@ import random
 import subprocess
 import sys
 import tempfile
+import textwrap
 import unittest
 
 DEMO = pathlib.Path(__file__).resolve().parent.parent / "demo"
@@ -75,6 +76,13 @@ class BuiltProgram(unittest.TestCase):
         self.assertIn("6  short", self.reservoir("file", DEMO_RIVER, DEMO_REQUESTS))
         self.assertEqual(self.hourly_flows(20)[9:], [10, 16, 15, 35, 45, 65, 45, 40, 40, 20, 10])
         self.assertIn("need no changes", self.reservoir("file", DEMO_RIVER, DEMO_REQUESTS))
+
+    def test_the_readme_shows_the_demo_as_it_runs(self):
+        readme = (DEMO.parent / "README.md").read_text()
+        report, prompt, outcome = self.reservoir("file", DEMO_RIVER, DEMO_REQUESTS).partition("Type yes to approve:")
+        for shown in [(DEMO / "river.json").read_text(), DEMO_REQUESTS, report + prompt]:
+            self.assertIn(textwrap.indent(shown, "    "), readme)
+        self.assertIn(f'it says "{outcome.strip()}"', readme)
 
     def test_a_year_of_requests_gets_just_the_flows_that_it_needs(self):
         rng, wanted, demand = random.Random(1), [], [10] * 9000
