@@ -39,7 +39,8 @@ pub fn Debt.plan(self, planner: Planner) -> List<Setting> {
   if planner.previous.correction >= 0 or tolerated_overrun <= 0 { return plan }
 
   catching_up = plan.sum(setting => max(setting.correction, 0))
-  prove catching_up >= 0
+  if catching_up == 0 { return plan }
+  prove catching_up > 0
   planner.settings(@due - min(tolerated_overrun, catching_up))
 }
 
